@@ -1,0 +1,3 @@
+// Turns a density function into a table that draws from it.
+
+pub module
