@@ -1,0 +1,29 @@
+// The reasons for which a table isn't made.
+
+// What the density returned at one place.
+pub data Reading { at: F64, value: F64 }
+
+pub type Refusal = negative_density(Reading) | density_not_finite(Reading) | infinite_mass(F64)
+
+pub Refusal is Shown {
+  fn text(self) -> Text {
+    match self {
+      :negative_density(found) => "the density is negative at {found.at}, where it's {found.value}"
+      :density_not_finite(found) => {
+        "the density is {found.value} at {found.at}; if only that point is bad, list it as a break"
+      }
+      :infinite_mass(near) => "the density's integral is infinite or too large, near {near}"
+    }
+  }
+}
+
+// Returns what's wrong with a reading, if a density can't have that value.
+pub fn Reading.refusal(self) -> Refusal? {
+  claim (result is none) == (0.0 <= @value <= F64.max_value())
+  claim (result is some(:negative_density(_))) == (@value < 0.0)
+  claim if result is some(:negative_density(found)) { identical(found, self) }
+
+  if @value < 0.0 { return :negative_density(self) }
+  if not @value.is_finite() { return :density_not_finite(self) }
+  none
+}
