@@ -44,6 +44,13 @@ pub fn Cell.measure<E>(density: fn(F64) -> F64 fails E, low: F64, high: F64) -> 
   Cell { low, high, mass, error, odd_point: point(low, high, oddest(series)), integral }
 }
 
+// Spreads a known mass evenly.
+pub fn Cell.flat(low: F64, high: F64, mass: F64) -> Cell {
+  var series = [0.0; point_count]
+  series[0] = mass / 2.0
+  Cell { low, high, mass, error: 0.0, odd_point: low, integral: integral_of(series) }
+}
+
 // Every value that goes into a table comes through here.
 pub fn read_density<E>(density: fn(F64) -> F64 fails E, at: F64) -> F64 fails Refusal | E {
   reading = Reading { at, value: density(at) }

@@ -1,0 +1,155 @@
+// Lays the first cells over a range, before any are refined.
+//
+// The range is cut at anchors, which are its ends, its breaks and zero. Those are where densities
+// have their jumps, poles and narrow peaks, so the density is never read at one. Instead a ladder
+// of ever smaller cells closes in on it, and a ladder of ever larger ones runs toward infinity.
+
+import ./cell { Cell, read_density }
+import ./refusal { Refusal }
+
+const parts_between_anchors = 32
+const inward_ratio = 1.0 / 16.0
+const outward_ratio = 2.0
+
+// A rung with less than this share of the mass found so far is quiet.
+const quiet_share = 1e-12
+
+// A ladder looks this much further for a second peak, once the density has died away.
+const max_quiet_rungs = 40
+
+// A tail that shrinks more slowly than this power of its distance is taken not to shrink.
+const min_decay = 1e-4
+
+pub type Mesh {
+  // These are in no order.
+  pub readonly cells: List<Cell> = [],
+  pub readonly doubts: List<Doubt> = [],
+  rough_mass: F64 = 0.0,
+}
+
+// Mass that may be at a place which no cell can measure.
+pub data Doubt { near: F64, mass: F64 }
+
+// A ladder's edge. The weight is the density there times its distance from the anchor, which is
+// about the mass that lies beyond it.
+type Foothold { at: F64, distance: F64, weight: F64 }
+
+// The cuts are the range's ends and its breaks, in rising order.
+pub fn Mesh.lay<E>(density: fn(F64) -> F64 fails E, cuts: [F64]) -> Mesh fails Refusal | E {
+  var mesh = Mesh {}
+  for i in 1..cuts.size {
+    (low, high) = (cuts[i - 1], cuts[i])
+    if low < 0.0 < high {
+      mesh.cover(density, low, 0.0)
+      mesh.cover(density, 0.0, high)
+    } else {
+      mesh.cover(density, low, high)
+    }
+  }
+
+  mesh
+}
+
+// Covers what lies between two neighboring anchors.
+fn Mesh.cover<E>(edit self, density: fn(F64) -> F64 fails E, low: F64, high: F64)
+    fails Refusal | E {
+  (first, last) = (nearest_place(low, high), nearest_place(high, low))
+  if first > last { return }
+
+  if low.is_finite() and high.is_finite() {
+    part = (high - low) / F64(parts_between_anchors)
+    var edges =
+      List.filled_by(parts_between_anchors - 1, i => (low + part * F64(i + 1)).clamp(first, last))
+    edges.dedup()
+    for i in 1..edges.size { @add(Cell.measure(density, edges[i - 1], edges[i])) }
+    @climb(density, low, edges[0], low)
+    @climb(density, high, edges[edges.size - 1], high)
+  } else {
+    (anchor, far) = if low.is_finite() { (low, high) } else { (high, low) }
+
+    // Beside a huge anchor, a step of 1 would be rounded away.
+    start = (anchor + max(1.0, anchor.abs() * 1e-9).copysign(far)).clamp(first, last)
+    @climb(density, anchor, start, anchor)
+    @climb(density, anchor, start, far)
+  }
+}
+
+// Adds a ladder of cells from `start` toward `goal`, which is the anchor or an infinity.
+fn Mesh.climb<E>(edit self, density: fn(F64) -> F64 fails E, anchor: F64, start: F64, goal: F64)
+    fails Refusal | E {
+  ratio = if goal.is_finite() { inward_ratio } else { outward_ratio }
+  last = nearest_place(goal, start)
+  var edge = Foothold.find(density, anchor, start), mass = 0.0, quiet_rungs = 0, decay = 0.0
+  while edge.at != last and quiet_rungs < max_quiet_rungs {
+    at = (anchor + (edge.at - anchor) * ratio).clamp(min(start, last), max(start, last))
+    (rung, next) = @measure_rung(density, anchor, edge, at)
+
+    // This goes by the ladder's own mass, so that a peak elsewhere can't cut its search short.
+    mass += rung.mass
+    quiet_rungs = if rung.mass < mass * quiet_share { quiet_rungs + 1 } else { 0 }
+    decay = (edge.weight / next.weight).ln() / (edge.distance / next.distance).ln().abs()
+    @add(rung)
+    edge = next
+  }
+
+  @close_ladder(edge, goal, decay)
+}
+
+// Ordinary formulas break down where they have long since died away: x * x * exp(-x) is infinity
+// times 0 at 1e200. So a NaN or an infinity counts as 0 on a rung that's otherwise quiet.
+fn Mesh.measure_rung<E>(
+  self,
+  density: fn(F64) -> F64 fails E,
+  anchor: F64,
+  edge: Foothold,
+  at: F64,
+) -> (Cell, Foothold) fails Refusal | E {
+  (low, high) = (min(edge.at, at), max(edge.at, at))
+  if @is_quiet(edge.weight) {
+    rung = Cell.measure(x => zero_if_broken(density(x)), low, high)
+    if @is_quiet(rung.mass) {
+      return (rung, Foothold.find(x => zero_if_broken(density(x)), anchor, at))
+    }
+  }
+
+  (Cell.measure(density, low, high), Foothold.find(density, anchor, at))
+}
+
+// Accounts for what lies beyond a ladder's last edge, supposing that the weight goes on shrinking
+// by the same power of the distance, which is `decay`.
+fn Mesh.close_ladder(edit self, edge: Foothold, goal: F64, decay: F64) {
+  beyond = edge.weight / decay.max_ignoring_nan(min_decay)
+  if goal.is_finite() {
+    mass = if decay > min_decay { beyond } else { edge.weight }
+    @add(Cell.flat(min(edge.at, goal), max(edge.at, goal), mass))
+
+    // A level density would have exactly the edge's weight there.
+    @doubts.push(Doubt { near: goal, mass: (beyond - edge.weight).abs() })
+  } else {
+    @doubts.push(Doubt { near: goal, mass: beyond })
+  }
+}
+
+fn Mesh.add(edit self, take cell: Cell) {
+  @rough_mass += cell.mass
+  @cells.push(cell)
+}
+
+fn Mesh.is_quiet(self, mass: F64) -> Bool { mass <= @rough_mass * quiet_share }
+
+fn Foothold.find<E>(density: fn(F64) -> F64 fails E, anchor: F64, at: F64) -> Foothold
+    fails Refusal | E {
+  distance = (at - anchor).abs()
+  Foothold { at, distance, weight: read_density(density, at) * distance }
+}
+
+// Returns the closest place to an anchor at which the density is read. The floats next to zero are
+// left out, since they have too few digits to integrate over.
+fn nearest_place(anchor: F64, toward: F64) -> F64 {
+  if anchor == 0.0 { F64.smallest_normal().copysign(toward) } else { anchor.nextafter(toward) }
+}
+
+// Minus infinity is left as it is, to be refused as negative.
+fn zero_if_broken(value: F64) -> F64 {
+  if value <= F64.max_value() { value } else { 0.0 }
+}
