@@ -71,6 +71,22 @@ pub fn Cell.mass_below(self, x: F64) -> F64 {
   (@integral[0] - previous + z * sum).clamp(0.0, @mass)
 }
 
+// Returns a place that has this mass below it, as nearly as floats allow.
+pub fn Cell.place_of(self, mass: F64) -> F64 {
+  var low = @low, high = @high, shortfall = mass, excess = @mass - mass, should_halve = false
+  while min(shortfall, excess) > 4.0 * F64.epsilon() * @mass {
+    guess = low + (high - low) * if should_halve { 0.5 } else { shortfall / (shortfall + excess) }
+    if should_halve and not low < guess < high { break }
+    over = @mass_below(guess) - mass
+    if over < 0.0 { (low, shortfall) = (guess, -over) } else { (high, excess) = (guess, over) }
+
+    // A straight line is usually the better guess, but only halving is sure to make progress.
+    should_halve = not should_halve
+  }
+
+  if shortfall <= excess { low } else { high }
+}
+
 // Returns the edges of the smaller cells that should replace this one, or none if no float is
 // inside it. The odd point is one of them, since it may be the only sign of a narrow peak, which
 // two plain halves would lose.

@@ -3,7 +3,11 @@
 // What the density returned at one place.
 pub data Reading { at: F64, value: F64 }
 
-pub type Refusal = negative_density(Reading) | density_not_finite(Reading) | infinite_mass(F64)
+pub type Refusal =
+  | negative_density(Reading)
+  | density_not_finite(Reading)
+  | infinite_mass(F64)
+  | no_mass
 
 pub Refusal is Shown {
   fn text(self) -> Text {
@@ -13,6 +17,7 @@ pub Refusal is Shown {
         "the density is {found.value} at {found.at}; if only that point is bad, list it as a break"
       }
       :infinite_mass(near) => "the density's integral is infinite or too large, near {near}"
+      :no_mass => "no mass was found; if the density has a narrow peak, list its place as a break"
     }
   }
 }
