@@ -1,0 +1,20 @@
+fn gentle(t: F64) -> F64 { ((1.0 + t / 5.0).powi(5) - 1.0) / (1.2.powi(5) - 1.0) }
+
+test "a gentle polynomial is reproduced" {
+  curve = Curve.through(knots.map(gentle)) else panic("it should fit")
+  for step in 0..=100 {
+    t = F64(step) / 100.0
+    expect curve.at(t).is_near(gentle(t), 2e-15)
+    expect straight.at(t).is_near(t, F64.epsilon())
+  }
+}
+
+test "heights that dip, bend sharply or aren't numbers give no curve" {
+  expect Curve.through([0.0, 0.3, 0.6, 0.5, 0.9, 1.0]) is none
+  expect Curve.through(knots.map(t => t * t * t)) is none
+  expect Curve.through(knots.map(_ => F64.nan())) is none
+}
+
+test "each step gains height" (curve: Curve, step: Step) {
+  if step > 0 { expect curve.height(step - 1) < curve.height(step) }
+}
