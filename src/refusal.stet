@@ -8,6 +8,7 @@ pub type Refusal =
   | density_not_finite(Reading)
   | infinite_mass(F64)
   | no_mass
+  | needs_more_pieces(Int)
 
 pub Refusal is Shown {
   fn text(self) -> Text {
@@ -18,6 +19,7 @@ pub Refusal is Shown {
       }
       :infinite_mass(near) => "the density's integral is infinite or too large, near {near}"
       :no_mass => "no mass was found; if the density has a narrow peak, list its place as a break"
+      :needs_more_pieces(count) => "max_pieces has to be at least {count}, for the breaks"
     }
   }
 }

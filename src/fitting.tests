@@ -1,0 +1,44 @@
+fn pieces_for(density: fn(F64) -> F64, cuts: [F64], max_pieces: Int = 1000) -> List<Piece> {
+  fit_pieces(Integral.of(density, cuts, 1e-12, 1000), cuts, 1e-10, max_pieces)
+}
+
+test "a level density takes one piece, which reaches both ends" {
+  expect pieces_for(_ => 7.0, [-1.0, 3.0]) is [piece]
+    and piece.low == -1.0
+    and piece.high == 3.0
+    and piece.quantile(0.75).is_near(2.0, 1e-14)
+}
+
+test "pieces are split until each meets the tolerance" {
+  pieces = pieces_for(x => (-x).exp(), [0.0, F64.infinity()])
+  expect pieces.size < 150
+  for piece in pieces {
+    u = piece.start + 0.43 / piece.scale
+    expect piece.error <= 1e-10 and (1.0 - (-piece.quantile(u)).exp()).is_near(u, 1e-10)
+  }
+}
+
+test "splitting stops at the limit" {
+  limit = each(1..20)
+  pieces = pieces_for(x => (-x).exp(), [0.0, 50.0], limit)
+  expect pieces.size == limit and pieces.any(piece => piece.error > 1e-10)
+}
+
+test "a tail ends where its mass does, however wide the range is" {
+  expect pieces_for(x => (-x).exp(), [0.0, 1e9]).all(piece => piece.high < 30.0)
+}
+
+test "a stretch with no mass gets no piece, and each other one needs its own" {
+  cuts = [0.0, 1.0, 2.0, 3.0]
+  expect pieces_for(gapped, cuts, 2).map(piece => (piece.low, piece.high))
+    == [(0.0, 1.0), (2.0, 3.0)]
+  expect pieces_for(gapped, cuts, 1) fails :needs_more_pieces(2)
+}
+
+fn gapped(x: F64) -> F64 {
+  if 1.0 < x < 2.0 { 0.0 } else { 1.0 }
+}
+
+test "a range may be wider than the largest float" {
+  expect pieces_for(_ => 1e-300, [-F64.max_value(), F64.max_value()]).size == 2
+}

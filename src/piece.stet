@@ -1,0 +1,30 @@
+// One piece of an inverse table, which turns a run of uniform numbers into draws.
+
+import ./curve { Curve }
+
+pub data Piece {
+  // The first uniform number that it serves, and the reciprocal of its share of them.
+  start: F64,
+  scale: F64,
+  // The curve runs from `origin` for `width`.
+  curve: Curve,
+  origin: F64,
+  width: F64,
+  // Its least and greatest draws.
+  low: F64,
+  high: F64,
+  // The largest error in probability at its test points, with the integral's own error added.
+  error: F64,
+}
+  where start.is_finite()
+    and 0.0 < scale <= F64.max_value()
+    and origin.is_finite()
+    and 0.0 <= width <= F64.max_value()
+    and low.is_finite()
+    and high.is_finite()
+    and low <= high
+
+pub fn Piece.quantile(self, u: F64) -> F64 {
+  // Rounding could otherwise carry the curve's end just past the start of the next piece.
+  (@origin + @width * @curve.at((u - @start) * @scale)).clamp(@low, @high)
+}
