@@ -1,3 +1,96 @@
 // Turns a density function into a table that draws from it.
+//
+//     bell = samplers.fit(x => (-x * x / 2.0).exp(), -F64.infinity(), F64.infinity())
+//     for miss in bell.misses() { Log.line("{miss}") }
+//     x = bell.draw(edit rng)
+//
+// Every error and tolerance here is in probability. It's the difference between a uniform number
+// and the share of the density's mass that's below the draw for that number.
 
 pub module
+
+import random { Rng }
+import ./src/fitting { fit_pieces }
+import ./src/integral { Integral }
+import ./src/inverse { Inverse }
+import ./src/piece { Piece, worst_error }
+import ./src/refusal
+
+// The part of the tolerance that integration may use up.
+const integration_aim = 0.05
+
+pub type Refusal = refusal.Refusal
+pub type Reading = refusal.Reading
+
+// A fitted inverse distribution. It doesn't keep the density, and drawing doesn't change it.
+pub type Table {
+  inverse: Inverse,
+  pub readonly tolerance: F64,
+  // The density's integral over the range.
+  pub readonly mass: F64,
+}
+
+// A piece that missed the tolerance: the draws that it gives, and its error.
+pub data Miss { low: F64, high: F64, error: F64 }
+
+pub Miss is Shown {
+  fn text(self) -> Text {
+    "draws from {@low} to {@high} may be off by {@error} in probability"
+  }
+}
+
+// Fits a table to a density, which needn't integrate to 1. Either end may be infinite.
+//
+// The breaks are where the density jumps, has a corner, is infinite or has a narrow peak. They may
+// be in any order, and those outside the range don't matter. The density is never called at an end,
+// at a break or at 0.
+//
+// `max_splits` limits how often the integration subdivides, at up to 51 calls of the density each.
+// If that, `max_pieces` or the spacing of floats puts the tolerance out of reach, a table is still
+// returned, and `misses` says where it falls short.
+pub fn fit<E>(
+  density: fn(F64) -> F64 fails E,
+  low: F64,
+  high: F64,
+  breaks: [F64] = [],
+  tolerance: F64 = 1e-10,
+  max_pieces: Int = 10_000,
+  max_splits: Size = 50_000,
+) -> Table fails Refusal | E {
+  if not low < high { fail Refusal.bad_range }
+  if breaks.any(at => at.is_nan()) { fail Refusal.bad_break }
+  if not 0.0 < tolerance < 1.0 { fail Refusal.bad_tolerance }
+
+  var cuts = [low] + breaks.filter(at => low < at < high).sorted_by(at => at) + [high]
+  cuts.dedup()
+  integral = Integral.of(density, cuts, tolerance * integration_aim, max_splits)
+  pieces = fit_pieces(integral, cuts, tolerance, max_pieces)
+  Table { inverse: Inverse.new(pieces, low, high), tolerance, mass: integral.mass }
+}
+
+// Turns a uniform number into a draw. A larger number never gives a smaller draw.
+pub fn Table.quantile(self, u: F64) -> F64 {
+  require 0.0 <= u <= 1.0
+
+  @inverse.at(u)
+}
+
+pub fn Table.draw(self, edit rng: Rng) -> F64 { @inverse.at(rng.float()) }
+
+// The ends of the range that every draw is in.
+pub fn Table.low(self) -> F64 { @inverse.low }
+pub fn Table.high(self) -> F64 { @inverse.high }
+
+pub fn Table.piece_count(self) -> Int { @inverse.pieces.size }
+
+// Returns the largest error of any piece.
+pub fn Table.error(self) -> F64 { worst_error(@inverse.pieces) }
+
+// Lists the pieces that missed the tolerance, from left to right.
+pub fn Table.misses(self) -> List<Miss> {
+  @inverse.pieces.filter(piece => not piece.error <= @tolerance).map(miss_of)
+}
+
+fn miss_of(piece: Piece) -> Miss {
+  Miss { low: piece.low, high: piece.high, error: piece.error }
+}

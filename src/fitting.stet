@@ -54,7 +54,7 @@ pub fn fit_pieces(integral: Integral, cuts: [F64], tolerance: F64, max_pieces: I
 fn is_worse(a: Trial, b: Trial) -> Bool { a.misfit > b.misfit }
 
 fn first_spans(integral: Integral, cuts: [F64]) -> List<Span> {
-  (low, high) = (integral.place_of(0.0), integral.place_of(1.0))
+  (low, high) = integral.extent()
   var places = [low] + cuts.filter(cut => low < cut < high) + [high]
 
   // On each side of zero, a width can't overflow.

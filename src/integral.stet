@@ -46,6 +46,9 @@ pub fn Integral.of<E>(
   }
 }
 
+// Returns where the mass begins and ends.
+pub fn Integral.extent(self) -> (F64, F64) { (@cells[0].low, @cells[@cells.size - 1].high) }
+
 pub fn Integral.share_below(self, x: F64) -> F64 {
   index = @cells.partition_point(cell => cell.high <= x)
   cell = @cells.get(index) else return 1.0

@@ -28,3 +28,9 @@ pub fn Piece.quantile(self, u: F64) -> F64 {
   // Rounding could otherwise carry the curve's end just past the start of the next piece.
   (@origin + @width * @curve.at((u - @start) * @scale)).clamp(@low, @high)
 }
+
+pub fn worst_error(pieces: [Piece]) -> F64 {
+  var worst = 0.0
+  for piece in pieces { worst = max(worst, piece.error) }
+  worst
+}

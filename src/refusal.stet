@@ -9,6 +9,9 @@ pub type Refusal =
   | infinite_mass(F64)
   | no_mass
   | needs_more_pieces(Int)
+  | bad_range
+  | bad_break
+  | bad_tolerance
 
 pub Refusal is Shown {
   fn text(self) -> Text {
@@ -19,7 +22,10 @@ pub Refusal is Shown {
       }
       :infinite_mass(near) => "the density's integral is infinite or too large, near {near}"
       :no_mass => "no mass was found; if the density has a narrow peak, list its place as a break"
-      :needs_more_pieces(count) => "max_pieces has to be at least {count}, for the breaks"
+      :needs_more_pieces(count) => "max_pieces has to be at least {count}"
+      :bad_range => "the range's low end has to be below its high end"
+      :bad_break => "a break is NaN"
+      :bad_tolerance => "the tolerance has to be above 0 and below 1"
     }
   }
 }

@@ -1,0 +1,68 @@
+import ./src/helpers { refusal_of }
+
+const infinity = F64.infinity()
+
+fn bell(x: F64) -> F64 { (-x * x / 2.0).exp() }
+
+test "a bell curve has the quantiles in the books" {
+  normal = fit(bell, -infinity, infinity)
+  expect normal.misses().is_empty() and normal.error() <= 1e-10
+  expect normal.mass.is_near(2.5066282746310002, 1e-11)
+  expect normal.quantile(0.5).is_near(0.0, 1e-9)
+  expect normal.quantile(0.975).is_near(1.959963984540054, 1e-8)
+  expect -8.0 < normal.quantile(0.0) < -6.3 and 6.3 < normal.quantile(1.0) < 8.0
+}
+
+test "draws have the density's mean and variance" {
+  gamma = fit(x => x * x * (-x).exp(), 0.0, infinity)
+  var rng = random.new(1)
+  draws = List.filled_by(40_000, _ => gamma.draw(edit rng))
+  expect (draws.sum() / 40_000.0).is_near(3.0, 0.04)
+  expect (draws.sum(x => (x - 3.0).powi(2)) / 40_000.0).is_near(3.0, 0.15)
+}
+
+test "the index finds the piece that a plain search does, even at the joins" {
+  normal = fit(bell, -infinity, infinity)
+  pieces = normal.inverse.pieces
+  for piece in pieces {
+    for u in [piece.start.nextafter(0.0), piece.start, piece.start.nextafter(1.0)] {
+      expect pieces.last_where(other => other.start <= u)?.quantile(u) == normal.quantile(u)
+    }
+  }
+}
+
+test "breaks may be unsorted, repeated or outside the range" {
+  stairs = fit(x => x.ceil(), 0.0, 3.0, breaks: [2.0, 7.0, 1.0, 2.0, 0.0, -infinity])
+  expect stairs.piece_count() == 3 and stairs.quantile(0.75).is_near(2.5, 1e-13)
+}
+
+test "with too few pieces, the ones that miss are listed" {
+  table_of_two =
+    fit(x => if x < 1.0 { 1.0 } else { bell(x) }, 0.0, 4.0, breaks: [1.0], max_pieces: 2)
+  expect table_of_two.piece_count() == 2
+  expect table_of_two.misses() == [Miss { low: 1.0, high: 4.0, error: table_of_two.error() }]
+}
+
+test "a negative density is refused, with the place" {
+  refused = refusal_of(() => fit(x => x.sin(), 0.0, 3.2))
+  expect refused is some(:negative_density(found))
+    and 3.14 < found.at < 3.2
+    and found.value == found.at.sin()
+  expect "{Refusal.negative_density(Reading { at: 2.5, value: -1.0 })}"
+    == "the density is negative at 2.5, where it's -1"
+}
+
+test "arguments that make no sense are refused" {
+  expect fit(bell, 1.0, each(1.0, 0.0, F64.nan())) fails :bad_range
+  expect fit(bell, 0.0, 1.0, breaks: [F64.nan()]) fails :bad_break
+  expect fit(bell, 0.0, 1.0, tolerance: each(0.0, -1.0, 1.0, F64.nan())) fails :bad_tolerance
+  expect fit(bell, 0.0, 1.0, max_pieces: each(0, -1)) fails :needs_more_pieces(1)
+}
+
+data OffTheChart {}
+
+fn charted(x: F64) -> F64 {
+  if x > 0.9 { fail OffTheChart {} } else { 1.0 }
+}
+
+test "the density's own failure is passed on" { expect fit(charted, 0.0, 1.0) fails OffTheChart {} }
