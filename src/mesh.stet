@@ -14,8 +14,8 @@ const outward_ratio = 2.0
 // A rung with less than this share of the mass found so far is quiet.
 const quiet_share = 1e-12
 
-// A ladder looks this much further for a second peak, once the density has died away.
-const max_quiet_rungs = 40
+// A ladder looks this much further for a second peak, once its rungs add nothing to its mass.
+const max_idle_rungs = 40
 
 // A tail that shrinks more slowly than this power of its distance is taken not to shrink.
 const min_decay = 1e-4
@@ -30,9 +30,8 @@ pub type Mesh {
 // Mass that may be at a place which no cell can measure.
 pub data Doubt { near: F64, mass: F64 }
 
-// A ladder's edge. The weight is the density there times its distance from the anchor, which is
-// about the mass that lies beyond it.
-type Foothold { at: F64, distance: F64, weight: F64 }
+// An edge between two rungs, with its distance from the anchor and the density there.
+type Foothold { at: F64, distance: F64, density: F64 }
 
 // The cuts are the range's ends and its breaks, in rising order.
 pub fn Mesh.lay<E>(density: fn(F64) -> F64 fails E, cuts: [F64]) -> Mesh fails Refusal | E {
@@ -79,15 +78,20 @@ fn Mesh.climb<E>(edit self, density: fn(F64) -> F64 fails E, anchor: F64, start:
     fails Refusal | E {
   ratio = if goal.is_finite() { inward_ratio } else { outward_ratio }
   last = nearest_place(goal, start)
-  var edge = Foothold.find(density, anchor, start), mass = 0.0, quiet_rungs = 0, decay = 0.0
-  while edge.at != last and quiet_rungs < max_quiet_rungs {
+  var edge = Foothold.find(density, anchor, start), mass = 0.0, idle_rungs = 0, decay = 0.0
+  while edge.at != last and idle_rungs < max_idle_rungs {
     at = (anchor + (edge.at - anchor) * ratio).clamp(min(start, last), max(start, last))
     (rung, next) = @measure_rung(density, anchor, edge, at)
 
     // This goes by the ladder's own mass, so that a peak elsewhere can't cut its search short.
     mass += rung.mass
-    quiet_rungs = if rung.mass < mass * quiet_share { quiet_rungs + 1 } else { 0 }
-    decay = (edge.weight / next.weight).ln() / (edge.distance / next.distance).ln().abs()
+    idle_rungs = if rung.mass < mass * F64.epsilon() { idle_rungs + 1 } else { 0 }
+    decay = (edge.weight() / next.weight()).ln() / (edge.distance / next.distance).ln().abs()
+    if 0.0 < next.density < F64.smallest_normal() <= edge.density {
+      // The density is about to read as 0, however much of its tail is left.
+      @doubts.push(Doubt { near: goal, mass: next.mass_beyond(decay) })
+    }
+
     @add(rung)
     edge = next
   }
@@ -105,7 +109,7 @@ fn Mesh.measure_rung<E>(
   at: F64,
 ) -> (Cell, Foothold) fails Refusal | E {
   (low, high) = (min(edge.at, at), max(edge.at, at))
-  if @is_quiet(edge.weight) {
+  if @is_quiet(edge.weight()) {
     rung = Cell.measure(x => zero_if_broken(density(x)), low, high)
     if @is_quiet(rung.mass) {
       return (rung, Foothold.find(x => zero_if_broken(density(x)), anchor, at))
@@ -115,16 +119,13 @@ fn Mesh.measure_rung<E>(
   (Cell.measure(density, low, high), Foothold.find(density, anchor, at))
 }
 
-// Accounts for what lies beyond a ladder's last edge, supposing that the weight goes on shrinking
-// by the same power of the distance, which is `decay`.
+// Accounts for what lies beyond a ladder's last edge.
 fn Mesh.close_ladder(edit self, edge: Foothold, goal: F64, decay: F64) {
-  beyond = edge.weight / decay.max_ignoring_nan(min_decay)
+  beyond = edge.mass_beyond(decay)
   if goal.is_finite() {
-    mass = if decay > min_decay { beyond } else { edge.weight }
+    mass = if decay > min_decay { beyond } else { edge.weight() }
     @add(Cell.flat(min(edge.at, goal), max(edge.at, goal), mass))
-
-    // A level density would have exactly the edge's weight there.
-    @doubts.push(Doubt { near: goal, mass: (beyond - edge.weight).abs() })
+    @doubts.push(Doubt { near: goal, mass: (beyond - edge.weight()).abs() })
   } else {
     @doubts.push(Doubt { near: goal, mass: beyond })
   }
@@ -139,9 +140,14 @@ fn Mesh.is_quiet(self, mass: F64) -> Bool { mass <= @rough_mass * quiet_share }
 
 fn Foothold.find<E>(density: fn(F64) -> F64 fails E, anchor: F64, at: F64) -> Foothold
     fails Refusal | E {
-  distance = (at - anchor).abs()
-  Foothold { at, distance, weight: read_density(density, at) * distance }
+  Foothold { at, distance: (at - anchor).abs(), density: read_density(density, at) }
 }
+
+// The mass that a level density would have between here and the anchor.
+fn Foothold.weight(self) -> F64 { @density * @distance }
+
+// Supposes that the weight goes on shrinking by the same power of the distance, which is `decay`.
+fn Foothold.mass_beyond(self, decay: F64) -> F64 { @weight() / decay.max_ignoring_nan(min_decay) }
 
 // Returns the closest place to an anchor at which the density is read. The floats next to zero are
 // left out, since they have too few digits to integrate over.
