@@ -15,6 +15,7 @@ import ./src/integral { Integral }
 import ./src/inverse { Inverse }
 import ./src/piece { Piece, worst_error }
 import ./src/refusal
+import ./src/truncation { truncate }
 
 // The part of the tolerance that integration may use up.
 const integration_aim = 0.05
@@ -57,15 +58,31 @@ pub fn fit<E>(
   max_pieces: Int = 10_000,
   max_splits: Size = 50_000,
 ) -> Table fails Refusal | E {
-  if not low < high { fail Refusal.bad_range }
+  check_request(low, high, tolerance)
   if breaks.any(at => at.is_nan()) { fail Refusal.bad_break }
-  if not 0.0 < tolerance < 1.0 { fail Refusal.bad_tolerance }
 
   var cuts = [low] + breaks.filter(at => low < at < high).sorted_by(at => at) + [high]
   cuts.dedup()
   integral = Integral.of(density, cuts, tolerance * integration_aim, max_splits)
   pieces = fit_pieces(integral, cuts, tolerance, max_pieces)
   Table { inverse: Inverse.new(pieces, low, high), tolerance, mass: integral.mass }
+}
+
+// Returns a table for the part of this one's range that's between `low` and `high`.
+//
+// Errors grow as the mass shrinks: a subrange with a hundredth of it has up to about 200 times the
+// error. The new table's misses allow for that, and go by this one's tolerance unless you give
+// another.
+pub fn Table.restrict(self, low: F64, high: F64, tolerance: F64? = none) -> Table fails Refusal {
+  new_tolerance = tolerance else @tolerance
+  check_request(low, high, new_tolerance)
+  (inverse, share) = truncate(@inverse, low, high) else fail Refusal.subrange_too_rare
+  Table { inverse, tolerance: new_tolerance, mass: @mass * share }
+}
+
+fn check_request(low: F64, high: F64, tolerance: F64) {
+  if not low < high { fail Refusal.bad_range }
+  if not 0.0 < tolerance < 1.0 { fail Refusal.bad_tolerance }
 }
 
 // Turns a uniform number into a draw. A larger number never gives a smaller draw.

@@ -66,3 +66,30 @@ fn charted(x: F64) -> F64 {
 }
 
 test "the density's own failure is passed on" { expect fit(charted, 0.0, 1.0) fails OffTheChart {} }
+
+test "a restricted table has its own range and mass" {
+  half = fit(bell, -infinity, 30.0).restrict(0.0, infinity, tolerance: 1e-9)
+  expect half.low() == 0.0 and half.high() == 30.0 and half.misses().is_empty()
+  expect half.mass.is_near(2.5066282746310002 / 2.0, 1e-9)
+  expect half.quantile(0.95).is_near(1.959963984540054, 1e-8)
+}
+
+test "restricting to a rare tail lists what no longer meets the tolerance" {
+  tail = fit(bell, -infinity, infinity).restrict(4.0, infinity)
+  expect tail.tolerance == 1e-10 and tail.misses().size == tail.piece_count()
+}
+
+test "restricting to the whole range changes no draw" {
+  normal = fit(bell, -infinity, infinity)
+  same = normal.restrict(-infinity, infinity)
+  expect same.misses().is_empty()
+  for u in [0.0, 0.3, 1.0] { expect same.quantile(u) == normal.quantile(u) }
+}
+
+test "a subrange with no mass to speak of is refused" {
+  gapped = fit(x => if 1.0 < x < 2.0 { 0.0 } else { bell(x) }, 0.0, infinity, breaks: [1.0, 2.0])
+  (low, high) =
+    each((-2.0, -1.0), (-1.0, 0.0), (1.0, 2.0), (1.2, 1.3), (6.6, infinity), (9.0, 10.0))
+  expect gapped.restrict(low, high) fails :subrange_too_rare
+  expect gapped.restrict(high, low) fails :bad_range
+}

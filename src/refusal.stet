@@ -12,6 +12,7 @@ pub type Refusal =
   | bad_range
   | bad_break
   | bad_tolerance
+  | subrange_too_rare
 
 pub Refusal is Shown {
   fn text(self) -> Text {
@@ -26,6 +27,7 @@ pub Refusal is Shown {
       :bad_range => "the range's low end has to be below its high end"
       :bad_break => "a break is NaN"
       :bad_tolerance => "the tolerance has to be above 0 and below 1"
+      :subrange_too_rare => "the subrange's mass is lost in the table's error; fit a table to it"
     }
   }
 }

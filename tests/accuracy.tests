@@ -112,6 +112,16 @@ test "a tail that's cut short by underflow is listed" {
   expect_honest(pareto, x => 1.0 - x.pow(-0.1))
 }
 
+test "a restricted table is as accurate as it says, even when it's restricted again" {
+  (low, high) = each((-infinity, -3.0), (-0.001, 0.002), (1.0, 2.0), (4.0, infinity))
+  normal = fit(bell, -infinity, infinity, tolerance: 1e-12)
+  source = if each(false, true) { normal.restrict(low - 0.5, high + 0.5) } else { normal }
+  error = source.restrict(low, high).error()
+  part = source.restrict(low, high, tolerance: error)
+  expect error < 1e-7 and part.misses() == [] and part.low() == low and part.high() == high
+  expect_honest(part, x => (bell_cdf(x) - bell_cdf(low)) / (bell_cdf(high) - bell_cdf(low)))
+}
+
 type Shape = normal | laplace | box
 data Bump { shape: Shape, center: F64, width: F64, weight: F64 }
 
@@ -179,6 +189,14 @@ fn expect_sound(density: fn(F64) -> F64, low: F64, high: F64, breaks: [F64], tol
     return
   }
 
+  expect_rules_hold(fitted, low, high)
+
+  (from, to) = (fitted.quantile(0.2), fitted.quantile(0.9))
+  part = fitted.restrict(from, to) catch _ { return }
+  expect_rules_hold(part, from, to)
+}
+
+fn expect_rules_hold(fitted: Table, low: F64, high: F64) {
   expect fitted.piece_count() <= 60 and fitted.error() >= 0.0
   draws = uniforms.map(u => fitted.quantile(u))
   expect draws.all(x => x.is_finite() and low <= x <= high)
