@@ -94,6 +94,19 @@ pub fn Table.quantile(self, u: F64) -> F64 {
 
 pub fn Table.draw(self, edit rng: Rng) -> F64 { @inverse.at(rng.float()) }
 
+// Returns an antithetic pair: the draws for u and for 1 - u. When one is low the other is high, so
+// their average varies less than that of two separate draws.
+pub fn Table.draw_pair(self, edit rng: Rng) -> (F64, F64) {
+  u = rng.float()
+  (@inverse.at(u), @inverse.at(1.0 - u))
+}
+
+// Returns a draw from each table for the same u, to compare two models under the same luck.
+pub fn Table.draw_with(self, other: Table, edit rng: Rng) -> (F64, F64) {
+  u = rng.float()
+  (@inverse.at(u), other.inverse.at(u))
+}
+
 // The ends of the range that every draw is in.
 pub fn Table.low(self) -> F64 { @inverse.low }
 pub fn Table.high(self) -> F64 { @inverse.high }

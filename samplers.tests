@@ -93,3 +93,22 @@ test "a subrange with no mass to speak of is refused" {
   expect gapped.restrict(low, high) fails :subrange_too_rare
   expect gapped.restrict(high, low) fails :bad_range
 }
+
+test "a pair is an ordinary draw and its opposite" {
+  waits = fit(x => (-x).exp(), 0.0, infinity)
+  var rng = random.new(2), twin = random.new(2)
+  for _ in 0..1000 {
+    (first, second) = waits.draw_pair(edit rng)
+    expect first == waits.draw(edit twin)
+    expect ((-first).exp() + (-second).exp()).is_near(1.0, 2e-10)
+  }
+}
+
+test "two tables can be drawn from with the same luck" {
+  (level, ramp) = (fit(_ => 1.0, 0.0, 1.0), fit(x => x, 0.0, 1.0))
+  var rng = random.new(3), twin = random.new(3)
+  for _ in 0..1000 {
+    (first, second) = level.draw_with(ramp, edit rng)
+    expect first == level.draw(edit twin) and first.is_near(second * second, 2e-10)
+  }
+}
