@@ -15,6 +15,7 @@ import ./src/integral { Integral }
 import ./src/inverse { Inverse }
 import ./src/piece { Piece, worst_error }
 import ./src/refusal
+import ./src/stream
 import ./src/truncation { truncate }
 
 // The part of the tolerance that integration may use up.
@@ -22,6 +23,7 @@ const integration_aim = 0.05
 
 pub type Refusal = refusal.Refusal
 pub type Reading = refusal.Reading
+pub type SortedDraws = stream.SortedDraws
 
 // A fitted inverse distribution. It doesn't keep the density, and drawing doesn't change it.
 pub type Table {
@@ -105,6 +107,12 @@ pub fn Table.draw_pair(self, edit rng: Rng) -> (F64, F64) {
 pub fn Table.draw_with(self, other: Table, edit rng: Rng) -> (F64, F64) {
   u = rng.float()
   (@inverse.at(u), other.inverse.at(u))
+}
+
+// Streams a sample of `count` independent draws from least to greatest, in constant memory. The
+// stream seeds a generator of its own from `rng`.
+pub fn Table.sorted_draws(self, count: Size, edit rng: Rng) -> SortedDraws {
+  stream.start(@inverse, count, edit rng)
 }
 
 // The ends of the range that every draw is in.

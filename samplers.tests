@@ -112,3 +112,41 @@ test "two tables can be drawn from with the same luck" {
     expect first == level.draw(edit twin) and first.is_near(second * second, 2e-10)
   }
 }
+
+test "a sorted stream has the size that was asked for, in order and in range" {
+  count = each(0, 1, 2, 5000)
+  middle = fit(bell, -infinity, infinity).restrict(-1.0, 2.0)
+  var rng = random.new(4)
+  draws = middle.sorted_draws(count, edit rng).list()
+  expect draws.size == count and draws == draws.sorted_by(x => x)
+  expect draws.all(x => -1.0 <= x <= 2.0)
+}
+
+test "a sorted stream follows the density" {
+  ramp = fit(x => x, 0.0, 1.0)
+  var rng = random.new(5)
+
+  // This is the Kolmogorov-Smirnov test, at a level of one in a thousand.
+  for rank, x in ramp.sorted_draws(40_000, edit rng).list() {
+    expect (x * x).is_near(F64(rank) / 40_000.0, 1.95 / 200.0)
+  }
+}
+
+test "each rank of a short stream varies as it would in a sample that was sorted" {
+  level = fit(_ => 1.0, 0.0, 1.0)
+  var rng = random.new(6)
+  samples = List.filled_by(10_000, _ => level.sorted_draws(3, edit rng).list())
+  for rank in 0..3 {
+    mean = F64(rank + 1) / 4.0
+    variance = samples.sum(sample => (sample[rank] - mean).powi(2)) / 10_000.0
+    expect (samples.sum(sample => sample[rank]) / 10_000.0).is_near(mean, 0.008)
+    expect variance.is_near(mean * (1.0 - mean) / 5.0, 0.002)
+  }
+}
+
+test "a stream of a trillion draws starts at once" {
+  level = fit(_ => 1.0, 0.0, 1.0)
+  var rng = random.new(7)
+  expect level.sorted_draws(1_000_000_000_000, edit rng).get(999) is some(x)
+    and x.is_near(1e-9, 1e-10)
+}
