@@ -12,7 +12,7 @@ pub module
 import random { Rng }
 import ./src/fitting { fit_pieces }
 import ./src/integral { Integral }
-import ./src/inverse { Inverse }
+import ./src/inverse { Inverse, inverse_rises }
 import ./src/piece { Piece, worst_error }
 import ./src/refusal
 import ./src/stream
@@ -60,6 +60,8 @@ pub fn fit<E>(
   max_pieces: Int = 10_000,
   max_splits: Size = 50_000,
 ) -> Table fails Refusal | E {
+  claim if succeeds { result.low() == low and result.high() == high }
+
   check_request(low, high, tolerance)
   if breaks.any(at => at.is_nan()) { fail Refusal.bad_break }
 
@@ -76,6 +78,10 @@ pub fn fit<E>(
 // error. The new table's misses allow for that, and go by this one's tolerance unless you give
 // another.
 pub fn Table.restrict(self, low: F64, high: F64, tolerance: F64? = none) -> Table fails Refusal {
+  claim if succeeds {
+    result.low() == max(low, @low()) and result.high() == min(high, @high())
+  }
+
   new_tolerance = tolerance else @tolerance
   check_request(low, high, new_tolerance)
   (inverse, share) = truncate(@inverse, low, high) else fail Refusal.subrange_too_rare
@@ -91,20 +97,38 @@ fn check_request(low: F64, high: F64, tolerance: F64) {
 pub fn Table.quantile(self, u: F64) -> F64 {
   require 0.0 <= u <= 1.0
 
+  claim @is_in_range(result)
+
   @inverse.at(u)
 }
 
-pub fn Table.draw(self, edit rng: Rng) -> F64 { @inverse.at(rng.float()) }
+pub proof fn quantile_rises(fitted: Table, a: F64, b: F64) {
+  require 0.0 <= a <= b <= 1.0
+
+  claim fitted.quantile(a) <= fitted.quantile(b)
+
+  inverse_rises(fitted.inverse, a, b)
+}
+
+pub fn Table.draw(self, edit rng: Rng) -> F64 {
+  claim @is_in_range(result)
+
+  @inverse.at(rng.float())
+}
 
 // Returns an antithetic pair: the draws for u and for 1 - u. When one is low the other is high, so
 // their average varies less than that of two separate draws.
 pub fn Table.draw_pair(self, edit rng: Rng) -> (F64, F64) {
+  claim @is_in_range(result.0) and @is_in_range(result.1)
+
   u = rng.float()
   (@inverse.at(u), @inverse.at(1.0 - u))
 }
 
 // Returns a draw from each table for the same u, to compare two models under the same luck.
 pub fn Table.draw_with(self, other: Table, edit rng: Rng) -> (F64, F64) {
+  claim @is_in_range(result.0) and other.is_in_range(result.1)
+
   u = rng.float()
   (@inverse.at(u), other.inverse.at(u))
 }
@@ -118,6 +142,8 @@ pub fn Table.sorted_draws(self, count: Size, edit rng: Rng) -> SortedDraws {
 // The ends of the range that every draw is in.
 pub fn Table.low(self) -> F64 { @inverse.low }
 pub fn Table.high(self) -> F64 { @inverse.high }
+
+pub spec fn Table.is_in_range(self, x: F64) -> Bool { x.is_finite() and @low() <= x <= @high() }
 
 pub fn Table.piece_count(self) -> Int { @inverse.pieces.size }
 

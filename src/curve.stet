@@ -56,7 +56,11 @@ pub fn Curve.through(heights: [F64]) -> Curve? {
 }
 
 // Returns the height at a fraction of the way along. The curve is level outside 0 to 1.
-pub fn Curve.at(self, fraction: F64) -> F64 { F64(@height(step_at(fraction))) / F64(unit) }
+pub fn Curve.at(self, fraction: F64) -> F64 {
+  claim result.is_finite()
+
+  F64(@height(step_at(fraction))) / F64(unit)
+}
 
 fn Curve.height(self, step: Step) -> Int {
   s = offset_of(step)

@@ -1,6 +1,6 @@
 // A row of pieces that make one rising curve, with an index that finds a piece in constant time.
 
-import ./piece { Piece }
+import ./piece { Piece, piece_rises }
 
 // With this many, most slots lie within one piece, so a search seldom takes a step.
 const slots_per_piece = 16
@@ -30,14 +30,44 @@ pub fn Inverse.new(take pieces: List<Piece>, low: F64, high: F64) -> Inverse {
   Inverse { pieces, low, high, guide }
 }
 
-pub fn Inverse.at(self, u: F64) -> F64 { @pieces[@piece_for(u)].quantile(u) }
+pub fn Inverse.at(self, u: F64) -> F64 {
+  claim result.is_finite() and @low <= result <= @high
+
+  @pieces[@piece_for(u)].quantile(u)
+}
 
 // Returns the index of the last piece that starts at or before u, or else of the first.
 fn Inverse.piece_for(self, u: F64) -> Int {
+  claim 0 <= result < @pieces.size
+  claim result == 0 or not u < @pieces[result].start
+  claim result == @pieces.size - 1 or not @pieces[result + 1].start <= u
+
   var index: Int = @guide[(u * F64(@guide.size)).to_int_clamped(0, @guide.size - 1)]
 
   // Rounding can put u in the slot after its own.
   while u < @pieces[index].start and index > 0 { index -= 1 }
   while index + 1 < @pieces.size and @pieces[index + 1].start <= u { index += 1 }
   index
+}
+
+pub proof fn inverse_rises(inverse: Inverse, a: F64, b: F64) {
+  require a <= b
+
+  claim inverse.at(a) <= inverse.at(b)
+
+  (i, j) = (inverse.piece_for(a), inverse.piece_for(b))
+  if i == j {
+    piece_rises(inverse.pieces[i], a, b)
+  } else {
+    in_order(inverse, min(i, j), max(i, j))
+  }
+}
+
+proof fn in_order(inverse: Inverse, i: Int, j: Int) {
+  require 0 <= i < j < inverse.pieces.size
+
+  claim inverse.pieces[i].start <= inverse.pieces[j].start
+  claim inverse.pieces[i].high <= inverse.pieces[j].low
+
+  if i < j - 1 { in_order(inverse, i, j - 1) }
 }

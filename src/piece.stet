@@ -1,6 +1,6 @@
 // One piece of an inverse table, which turns a run of uniform numbers into draws.
 
-import ./curve { Curve }
+import ./curve { Curve, curve_rises }
 
 pub data Piece {
   // The first uniform number that it serves, and the reciprocal of its share of them.
@@ -25,8 +25,33 @@ pub data Piece {
     and low <= high
 
 pub fn Piece.quantile(self, u: F64) -> F64 {
+  claim @low <= result <= @high
+
+  @place_at(@curve.at((u - @start) * @scale))
+}
+
+fn Piece.place_at(self, height: F64) -> F64 {
   // Rounding could otherwise carry the curve's end just past the start of the next piece.
-  (@origin + @width * @curve.at((u - @start) * @scale)).clamp(@low, @high)
+  (@origin + @width * height).clamp(@low, @high)
+}
+
+pub proof fn piece_rises(piece: Piece, a: F64, b: F64) {
+  require a <= b
+
+  claim piece.quantile(a) <= piece.quantile(b)
+
+  (s, t) = ((a - piece.start) * piece.scale, (b - piece.start) * piece.scale)
+  curve_rises(piece.curve, s, t)
+  place_rises(piece, piece.curve.at(s), piece.curve.at(t))
+}
+
+proof fn place_rises(piece: Piece, a: F64, b: F64) {
+  require a.is_finite(), b.is_finite(), a <= b
+
+  claim piece.place_at(a) <= piece.place_at(b)
+
+  prove piece.width * a <= piece.width * b
+  prove piece.origin + piece.width * a <= piece.origin + piece.width * b
 }
 
 pub fn worst_error(pieces: [Piece]) -> F64 {
