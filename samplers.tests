@@ -150,3 +150,10 @@ test "a stream of a trillion draws starts at once" {
   expect level.sorted_draws(1_000_000_000_000, edit rng).get(999) is some(x)
     and x.is_near(1e-9, 1e-10)
 }
+
+test "a cut at the range's own end allows for the draws that were rounded onto it" {
+  breaks = [-1e9 + 1.0, 0.0]
+  boxes = fit(x => if breaks[0] < x < 0.0 { 0.0 } else { 1.0 }, -1e9, 1.0, breaks, max_pieces: 2)
+  same = boxes.restrict(-1e9, 1.0)
+  expect same.quantile(0.75).is_near(0.5, 2e-10) or same.misses().any(miss => miss.low == 0.0)
+}

@@ -42,7 +42,7 @@ fn share_where(inverse: Inverse, is_below: fn(F64) -> Bool) -> F64 {
 
 // Returns how far the table's share below x can be off. If x is between two pieces, both count.
 fn error_near(inverse: Inverse, x: F64) -> F64 {
-  if not inverse.low < x < inverse.high { return 0.0 }
+  if not (x.is_finite() and inverse.low <= x <= inverse.high) { return 0.0 }
   after = inverse.pieces.partition_point(piece => piece.low < x)
   worst_error(inverse.pieces[max(after - 1, 0)..].first_items(2))
 }
