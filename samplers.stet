@@ -61,6 +61,9 @@ pub fn fit<E>(
   max_splits: Size = 50_000,
 ) -> Table fails Refusal | E {
   claim if succeeds { result.low() == low and result.high() == high }
+  claim if succeeds {
+    1 <= result.piece_count() <= max_pieces and result.tolerance == tolerance
+  }
 
   check_request(low, high, tolerance)
   if breaks.any(at => at.is_nan()) { fail Refusal.bad_break }
@@ -81,6 +84,9 @@ pub fn Table.restrict(self, low: F64, high: F64, tolerance: F64? = none) -> Tabl
   claim if succeeds {
     result.low() == max(low, @low()) and result.high() == min(high, @high())
   }
+
+  claim if succeeds { result.piece_count() <= @piece_count() }
+  claim if succeeds { result.tolerance == (tolerance else @tolerance) }
 
   new_tolerance = tolerance else @tolerance
   check_request(low, high, new_tolerance)
@@ -152,6 +158,13 @@ pub fn Table.error(self) -> F64 { worst_error(@inverse.pieces) }
 
 // Lists the pieces that missed the tolerance, from left to right.
 pub fn Table.misses(self) -> List<Miss> {
+  claim every piece in @inverse.pieces {
+    piece.error <= @tolerance
+      or any miss in result { miss.low == piece.low and miss.high == piece.high }
+  }
+
+  claim every miss in result { not miss.error <= @tolerance }
+
   @inverse.pieces.filter(piece => not piece.error <= @tolerance).map(miss_of)
 }
 

@@ -31,12 +31,16 @@ type Trial { span: Span, piece: Piece, misfit: F64 }
 // Starts with a piece between each two cuts, and splits the worst piece until all are good enough
 // or there's no room for another. Returns them in order.
 pub fn fit_pieces(integral: Integral, cuts: [F64], tolerance: F64, max_pieces: Int) -> List<Piece> {
+  claim if succeeds { result.size <= max_pieces }
+
   spans = first_spans(integral, cuts)
   if spans.size > max_pieces { fail Refusal.needs_more_pieces(spans.size) }
 
   var open = Heap.of(spans.map(span => span.fit(integral, tolerance)), is_worse)
   var pieces = List<Piece>()
   while open.size + pieces.size < max_pieces {
+    invariant open.size + pieces.size <= max_pieces
+
     worst = open.pop(is_worse) else break
     if worst.misfit > tolerance * aim and worst.span.halves(integral) is some((left, right)) {
       open.push(left.fit(integral, tolerance), is_worse)
