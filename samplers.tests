@@ -157,3 +157,19 @@ test "a cut at the range's own end allows for the draws that were rounded onto i
   same = boxes.restrict(-1e9, 1.0)
   expect same.quantile(0.75).is_near(0.5, 2e-10) or same.misses().any(miss => miss.low == 0.0)
 }
+
+test "one negative value is enough for a refusal, whichever call returns it" {
+  var places = List<F64>()
+  _ = fit(x => {
+    places.push(x)
+    (-(x - 0.3).abs()).exp()
+  }, -1.0, infinity)
+
+  for call in 0..places.size by 7 {
+    at = places[call]
+    refused = refusal_of(
+      () => fit(x => if x == at { -1e-300 } else { (-(x - 0.3).abs()).exp() }, -1.0, infinity)
+    )
+    expect refused == :negative_density(Reading { at, value: -1e-300 })
+  }
+}

@@ -1,0 +1,44 @@
+// Runs the package at sizes that are too large for an ordinary test.
+
+import random
+import samplers { Table, fit }
+
+const infinity = F64.infinity()
+
+fn bell(x: F64) -> F64 { (-x * x / 2.0).exp() }
+fn bell_cdf(x: F64) -> F64 { (-x / 2.0.sqrt()).erfc() / 2.0 }
+
+fn check_many_breaks() {
+  bars =
+    fit(x => 1.0 + x.floor().floor_mod(4.0), 0.0, 10_000.0, List.filled_by(10_000, i => F64(i)))
+  if bars.piece_count() != 10_000 or not bars.misses().is_empty() { panic("a bar isn't one piece") }
+  if not bars.quantile(0.5).is_near(5000.0, 1e-6) { panic("the bars have the wrong median") }
+}
+
+fn check_many_pieces() {
+  hopeless = fit(bell, -infinity, infinity, tolerance: 1e-20, max_pieces: 50_000)
+  if hopeless.piece_count() != 50_000 { panic("the piece limit wasn't what stopped it") }
+  if hopeless.misses().size != 50_000 { panic("a miss wasn't listed") }
+}
+
+fn check_long_stream(normal: Table) {
+  count = 10_000_000
+  var rng = random.new(1), rank = 0, previous = -infinity
+  for x in normal.sorted_draws(count, edit rng) {
+    if x < previous { panic("the stream fell") }
+    if not bell_cdf(x).is_near(F64(rank) / F64(count), 1.95 / F64(count).sqrt()) {
+      panic("the stream drifted from its distribution")
+    }
+
+    previous = x
+    rank += 1
+  }
+
+  if rank != count { panic("the stream has the wrong size") }
+}
+
+fn main() {
+  check_many_breaks()
+  check_many_pieces()
+  check_long_stream(fit(bell, -infinity, infinity))
+}
