@@ -15,3 +15,20 @@
 4. Every piece either meets my tolerance at its test points, or is listed as a miss.
 5. If my density is found to be negative, I get no table, and I'm told where.
 6. A sorted stream gives me exactly as many draws as I asked for, in order.
+
+## Other rules that a user would notice
+- The density is never called at an end of the range, at a break, or at 0.
+- Breaks may be unsorted or repeated, and those outside the range are ignored. A NaN is refused.
+- A density that's NaN or infinite is refused, with the place. The exception is on the way to an
+  end, a break or 0, where under 1e-12 of the mass seems to be left. There it counts as 0, since
+  ordinary formulas overflow in their tails.
+- A density with no mass is refused, and so is one whose integral diverges at an end, a break or 0.
+- Each stretch between breaks that has mass needs a piece. A `max_pieces` below that is refused.
+- If the integral itself misses the tolerance, every piece is listed, since each draw depends on it.
+- A thin tail is cut where a hundredth of the tolerance is left beyond it. So `quantile(0)` and
+  `quantile(1)` needn't be the range's ends.
+- No draw lands inside a stretch between breaks that has no mass. A gap whose ends weren't listed
+  may get draws, about as seldom as the tolerance.
+- `quantile` panics on a number outside 0 to 1, as a caller's mistake.
+- `restrict` uses the overlap of the subrange and the table's range. It refuses one with so little
+  mass that the new table's error could reach 1.
