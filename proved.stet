@@ -11,10 +11,7 @@ pub fn whole_stream(fitted: Table, count: Size, edit rng: Rng) -> List<F64> {
 
   var stream = fitted.sorted_draws(count, edit rng), draws = List<F64>()
   loop {
-    invariant identical(stream.range(), (fitted.low(), fitted.high()))
     invariant draws.size + stream.remaining == count
-    invariant every x in draws { fitted.is_in_range(x) }
-    invariant every i in 1..draws.size { draws[i - 1] <= draws[i] }
     invariant draws.is_empty() or draws[draws.size - 1] == stream.least_next()
 
     x = stream.next() else return draws

@@ -112,6 +112,7 @@ proof fn product_change(s: Int, t: Int, x: Int, y: Int, least: Int, most: Int) {
   spec slack = ((y - x).abs() + 2) * (1 << 63)
   claim least * (t - s) - slack <= change <= most * (t - s) + slack
 
+  // The change has one part from the offset and one from the value, which are bounded in turn.
   prove t * y - s * x == (t - s) * x + t * (y - x)
   prove least * (t - s) <= (t - s) * x <= most * (t - s)
   prove (t * (y - x)).abs() <= (y - x).abs() * (1 << 63)

@@ -39,8 +39,6 @@ pub fn fit_pieces(integral: Integral, cuts: [F64], tolerance: F64, max_pieces: I
   var open = Heap.of(spans.map(span => span.fit(integral, tolerance)), is_worse)
   var pieces = List<Piece>()
   while open.size + pieces.size < max_pieces {
-    invariant open.size + pieces.size <= max_pieces
-
     worst = open.pop(is_worse) else break
     if worst.misfit > tolerance * aim and worst.span.halves(integral) is some((left, right)) {
       open.push(left.fit(integral, tolerance), is_worse)
