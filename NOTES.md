@@ -19,9 +19,9 @@
 ## Other rules that a user would notice
 - The density is never called at an end of the range, at a break, or at 0.
 - Breaks may be unsorted or repeated, and those outside the range are ignored. A NaN is refused.
-- A density that's NaN or infinite is refused, with the place. The exception is on the way to an
-  end, a break or 0, where under 1e-12 of the mass seems to be left. There it counts as 0, since
-  ordinary formulas overflow in their tails.
+- A density that's NaN or infinite is refused, with the place. The exception is in an infinite
+  tail, or close to an end, a break or 0, where under 1e-12 of the mass seems to be left. There it
+  counts as 0, since ordinary formulas overflow in such places.
 - A density with no mass is refused, and so is one whose integral diverges at an end, a break or 0.
 - Each stretch between breaks that has mass needs a piece. A `max_pieces` below that is refused.
 - If the integral itself misses the tolerance, every piece is listed, since each draw depends on it.
