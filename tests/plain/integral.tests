@@ -1,0 +1,108 @@
+// The plain version of src/integral.stet, from before it was tuned.
+
+import math { ExactSum }
+import ./cell { Cell }
+import ./mesh { Mesh }
+import /src/refusal { Refusal }
+
+const rounding_error = 4.0 * F64.epsilon()
+
+pub type Integral {
+  cells: List<Cell>,
+  pub readonly shares: List<F64>,
+  pub readonly mass: F64,
+  pub readonly error: F64,
+} where cells.size > 0 and shares.size == cells.size + 1
+
+pub fn Integral.of<E>(
+  density: fn(F64) -> F64 fails E,
+  cuts: [F64],
+  goal: F64,
+  max_splits: Int,
+) -> Integral fails Refusal | E {
+  mesh = Mesh.lay(density, cuts)
+  var cells = refined(density, mesh.cells, max(goal, rounding_error), max_splits)
+  error = cells.sum(cell => cell.error) + mesh.doubts.sum(doubt => doubt.mass)
+  cells.retain(cell => cell.mass > 0.0)
+  cells.sort_by(cell => cell.low)
+
+  totals = running_totals(cells)
+  mass = totals[cells.size]
+  if mass < F64.smallest_normal() { fail Refusal.no_mass }
+  if mesh.doubts.first_where(doubt => not doubt.mass < mass) is some(doubt) {
+    fail Refusal.infinite_mass(doubt.near)
+  }
+
+  Integral {
+    cells,
+    shares: totals.map(total => total / mass),
+    mass,
+    error: error / mass + rounding_error,
+  }
+}
+
+pub fn Integral.extent(self) -> (F64, F64) { (@cells[0].low, @cells[@cells.size - 1].high) }
+
+pub fn Integral.share_below(self, x: F64) -> F64 {
+  index = @cells.partition_point(cell => cell.high <= x)
+  cell = @cells.get(index) else return 1.0
+  min(@shares[index] + cell.mass_below(x) / @mass, @shares[index + 1])
+}
+
+pub fn Integral.place_of(self, share: F64) -> F64 {
+  require 0.0 <= share <= 1.0
+
+  index = @shares[1..].partition_point(end => end < share)
+  cell = @cells[index]
+  if share == @shares[index + 1] { return cell.high }
+  cell.place_of((share - @shares[index]) * @mass)
+}
+
+fn refined<E>(
+  density: fn(F64) -> F64 fails E,
+  first_cells: [Cell],
+  goal: F64,
+  max_splits: Int,
+) -> List<Cell> fails Refusal | E {
+  var work = Refinement {}, finest = List<Cell>()
+  for cell in first_cells { work.add(cell) }
+  for _ in 0..max_splits {
+    if work.open_error.value() <= goal * work.mass.value() { break }
+    worst = work.open.pop(is_worse) else break
+    work.open_error.add(-worst.error)
+    if worst.finer_edges() is some(edges) {
+      work.mass.add(-worst.mass)
+      for i in 1..edges.size { work.add(Cell.measure(density, edges[i - 1], edges[i])) }
+    } else {
+      finest.push(worst)
+    }
+  }
+
+  work.open.into_list() + finest
+}
+
+type Refinement {
+  open: Heap<Cell> = Heap(),
+  open_error: ExactSum = ExactSum.new(),
+  mass: ExactSum = ExactSum.new(),
+}
+
+fn Refinement.add(edit self, take cell: Cell) {
+  @mass.add(cell.mass)
+  @open_error.add(cell.error)
+  @open.push(cell, is_worse)
+}
+
+fn is_worse(a: Cell, b: Cell) -> Bool { a.error > b.error }
+
+fn running_totals(cells: [Cell]) -> List<F64> {
+  var totals: List<F64> = [0.0], sum = ExactSum.new()
+  for cell in cells {
+    sum.add(cell.mass)
+    total = sum.value()
+    if not total.is_finite() { fail Refusal.infinite_mass(cell.low) }
+    totals.push(total)
+  }
+
+  totals
+}

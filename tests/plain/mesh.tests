@@ -1,0 +1,137 @@
+// The plain version of src/mesh.stet, from before it was tuned.
+
+import ./cell { Cell, read_density }
+import /src/refusal { Refusal }
+
+const parts_between_anchors = 32
+const inward_ratio = 1.0 / 16.0
+const outward_ratio = 2.0
+
+const quiet_share = 1e-12
+
+const max_idle_rungs = 40
+
+const min_decay = 1e-4
+
+pub type Mesh {
+  pub readonly cells: List<Cell> = [],
+  pub readonly doubts: List<Doubt> = [],
+  rough_mass: F64 = 0.0,
+}
+
+pub data Doubt { near: F64, mass: F64 }
+
+type Foothold { at: F64, distance: F64, density: F64 }
+
+pub fn Mesh.lay<E>(density: fn(F64) -> F64 fails E, cuts: [F64]) -> Mesh fails Refusal | E {
+  var mesh = Mesh {}
+  for i in 1..cuts.size {
+    (low, high) = (cuts[i - 1], cuts[i])
+    if low < 0.0 < high {
+      mesh.cover(density, low, 0.0)
+      mesh.cover(density, 0.0, high)
+    } else {
+      mesh.cover(density, low, high)
+    }
+  }
+
+  mesh
+}
+
+fn Mesh.cover<E>(edit self, density: fn(F64) -> F64 fails E, low: F64, high: F64)
+    fails Refusal | E {
+  (first, last) = (nearest_place(low, high), nearest_place(high, low))
+  if first > last { return }
+
+  if low.is_finite() and high.is_finite() {
+    part = (high - low) / F64(parts_between_anchors)
+    var edges =
+      List.filled_by(parts_between_anchors - 1, i => (low + part * F64(i + 1)).clamp(first, last))
+    edges.dedup()
+    for i in 1..edges.size { @add(Cell.measure(density, edges[i - 1], edges[i])) }
+    @climb(density, low, edges[0], low)
+    @climb(density, high, edges[edges.size - 1], high)
+  } else {
+    (anchor, far) = if low.is_finite() { (low, high) } else { (high, low) }
+
+    start = (anchor + max(1.0, anchor.abs() * 1e-9).copysign(far)).clamp(first, last)
+    @climb(density, anchor, start, anchor)
+    @climb(density, anchor, start, far)
+  }
+}
+
+fn Mesh.climb<E>(edit self, density: fn(F64) -> F64 fails E, anchor: F64, start: F64, goal: F64)
+    fails Refusal | E {
+  ratio = if goal.is_finite() { inward_ratio } else { outward_ratio }
+  last = nearest_place(goal, start)
+  var edge = Foothold.find(density, anchor, start), mass = 0.0, idle_rungs = 0, decay = 0.0
+  while edge.at != last and idle_rungs < max_idle_rungs {
+    at = (anchor + (edge.at - anchor) * ratio).clamp(min(start, last), max(start, last))
+    (rung, next) = @measure_rung(density, anchor, edge, at)
+
+    mass += rung.mass
+    idle_rungs = if rung.mass < mass * F64.epsilon() { idle_rungs + 1 } else { 0 }
+    decay = (edge.weight() / next.weight()).ln() / (edge.distance / next.distance).ln().abs()
+    if 0.0 < next.density < F64.smallest_normal() <= edge.density {
+      @doubts.push(Doubt { near: goal, mass: next.mass_beyond(decay) })
+    }
+
+    @add(rung)
+    edge = next
+  }
+
+  @close_ladder(edge, goal, decay)
+}
+
+fn Mesh.measure_rung<E>(
+  self,
+  density: fn(F64) -> F64 fails E,
+  anchor: F64,
+  edge: Foothold,
+  at: F64,
+) -> (Cell, Foothold) fails Refusal | E {
+  (low, high) = (min(edge.at, at), max(edge.at, at))
+  if @is_quiet(edge.weight()) {
+    rung = Cell.measure(x => zero_if_broken(density(x)), low, high)
+    if @is_quiet(rung.mass) {
+      return (rung, Foothold.find(x => zero_if_broken(density(x)), anchor, at))
+    }
+  }
+
+  (Cell.measure(density, low, high), Foothold.find(density, anchor, at))
+}
+
+fn Mesh.close_ladder(edit self, edge: Foothold, goal: F64, decay: F64) {
+  beyond = edge.mass_beyond(decay)
+  if goal.is_finite() {
+    mass = if decay > min_decay { beyond } else { edge.weight() }
+    @add(Cell.flat(min(edge.at, goal), max(edge.at, goal), mass))
+    @doubts.push(Doubt { near: goal, mass: (beyond - edge.weight()).abs() })
+  } else {
+    @doubts.push(Doubt { near: goal, mass: beyond })
+  }
+}
+
+fn Mesh.add(edit self, take cell: Cell) {
+  @rough_mass += cell.mass
+  @cells.push(cell)
+}
+
+fn Mesh.is_quiet(self, mass: F64) -> Bool { mass <= @rough_mass * quiet_share }
+
+fn Foothold.find<E>(density: fn(F64) -> F64 fails E, anchor: F64, at: F64) -> Foothold
+    fails Refusal | E {
+  Foothold { at, distance: (at - anchor).abs(), density: read_density(density, at) }
+}
+
+fn Foothold.weight(self) -> F64 { @density * @distance }
+
+fn Foothold.mass_beyond(self, decay: F64) -> F64 { @weight() / decay.max_ignoring_nan(min_decay) }
+
+fn nearest_place(anchor: F64, toward: F64) -> F64 {
+  if anchor == 0.0 { F64.smallest_normal().copysign(toward) } else { anchor.nextafter(toward) }
+}
+
+fn zero_if_broken(value: F64) -> F64 {
+  if value <= F64.max_value() { value } else { 0.0 }
+}
