@@ -13,7 +13,7 @@ import random { Rng }
 import ./src/fitting { fit_pieces }
 import ./src/integral { Integral }
 import ./src/inverse { Inverse, inverse_rises }
-import ./src/piece { Piece, worst_error }
+import ./src/piece { Piece, ticks, worst_error }
 import ./src/refusal
 import ./src/stream
 import ./src/truncation { truncate }
@@ -105,7 +105,7 @@ pub fn Table.quantile(self, u: F64) -> F64 {
 
   claim @is_in_range(result)
 
-  @inverse.at(u)
+  @inverse.at(u * ticks)
 }
 
 pub proof fn quantile_rises(fitted: Table, a: F64, b: F64) {
@@ -113,13 +113,13 @@ pub proof fn quantile_rises(fitted: Table, a: F64, b: F64) {
 
   claim fitted.quantile(a) <= fitted.quantile(b)
 
-  inverse_rises(fitted.inverse, a, b)
+  inverse_rises(fitted.inverse, a * ticks, b * ticks)
 }
 
 pub fn Table.draw(self, edit rng: Rng) -> F64 {
   claim @is_in_range(result)
 
-  @inverse.at(rng.float())
+  @inverse.at(rng.float() * ticks)
 }
 
 // Returns an antithetic pair: the draws for u and for 1 - u. When one is low the other is high, so
@@ -128,7 +128,7 @@ pub fn Table.draw_pair(self, edit rng: Rng) -> (F64, F64) {
   claim @is_in_range(result.0) and @is_in_range(result.1)
 
   u = rng.float()
-  (@inverse.at(u), @inverse.at(1.0 - u))
+  (@inverse.at(u * ticks), @inverse.at((1.0 - u) * ticks))
 }
 
 // Returns a draw from each table for the same u, to compare two models under the same luck.
@@ -136,7 +136,7 @@ pub fn Table.draw_with(self, other: Table, edit rng: Rng) -> (F64, F64) {
   claim @is_in_range(result.0) and other.is_in_range(result.1)
 
   u = rng.float()
-  (@inverse.at(u), other.inverse.at(u))
+  (@inverse.at(u * ticks), other.inverse.at(u * ticks))
 }
 
 // Streams a sample of `count` independent draws from least to greatest, in constant memory. The
@@ -159,15 +159,16 @@ pub fn Table.error(self) -> F64 { worst_error(@inverse.pieces) }
 // Lists the pieces that missed the tolerance, from left to right.
 pub fn Table.misses(self) -> List<Miss> {
   claim every piece in @inverse.pieces {
-    piece.error <= @tolerance
-      or any miss in result { miss.low == piece.low and miss.high == piece.high }
+    piece.error <= @tolerance or any miss in result {
+      miss.low == max(piece.low, @low()) and miss.high == min(piece.high, @high())
+    }
   }
 
   claim every miss in result { not miss.error <= @tolerance }
 
-  @inverse.pieces.filter(piece => not piece.error <= @tolerance).map(miss_of)
+  @inverse.pieces.filter(piece => not piece.error <= @tolerance).map(piece => @miss_of(piece))
 }
 
-fn miss_of(piece: Piece) -> Miss {
-  Miss { low: piece.low, high: piece.high, error: piece.error }
+fn Table.miss_of(self, piece: Piece) -> Miss {
+  Miss { low: max(piece.low, @low()), high: min(piece.high, @high()), error: piece.error }
 }

@@ -25,8 +25,10 @@ test "the index finds the piece that a plain search does, even at the joins" {
   normal = fit(bell, -infinity, infinity)
   pieces = normal.inverse.pieces
   for piece in pieces {
-    for u in [piece.start.nextafter(0.0), piece.start, piece.start.nextafter(1.0)] {
-      expect pieces.last_where(other => other.start <= u)?.quantile(u) == normal.quantile(u)
+    join = piece.start / ticks
+    for u in [join.nextafter(0.0), join, join.nextafter(1.0)] {
+      expect pieces.last_where(other => other.start <= u * ticks)?.at(u * ticks)
+        == normal.quantile(u)
     }
   }
 }

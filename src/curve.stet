@@ -11,12 +11,12 @@ const degree = 5
 const unit = 1 << 60
 
 // How many different inputs there are.
-const steps = 1 << 52
+pub const steps = 1 << 52
 
 // Where a curve is pinned to its heights. Chebyshev points keep the error between them even.
 pub const knots = List.filled_by(degree + 1, i => (1.0 - (pi * F64(i) / F64(degree)).cos()) / 2.0)
 
-type Step = Int where 0 <= it < steps
+pub type Step = Int where 0 <= it < steps
 
 // Within these ranges the slope outweighs all the higher terms, so every Curve rises.
 type Middle = Int where 0 <= it <= unit
@@ -55,11 +55,10 @@ pub fn Curve.through(heights: [F64]) -> Curve? {
   }
 }
 
-// Returns the height at a fraction of the way along. The curve is level outside 0 to 1.
-pub fn Curve.at(self, fraction: F64) -> F64 {
+pub fn Curve.at(self, step: Step) -> F64 {
   claim result.is_finite()
 
-  F64(@height(step_at(fraction))) / F64(unit)
+  F64(@height(step)) / F64(unit)
 }
 
 fn Curve.height(self, step: Step) -> Int {
@@ -69,19 +68,17 @@ fn Curve.height(self, step: Step) -> Int {
 
 fn to_fixed_point(number: F64) -> Int? { (number * F64(unit)).to_int() }
 
-fn step_at(fraction: F64) -> Step { (fraction * F64(steps)).to_int_clamped(0, steps - 1) }
-
 // An offset counts in 2^-64ths, so that a product with one is the high half of one multiplication.
 fn offset_of(step: Step) -> Int { (step - steps / 2) * (1 << 12) }
 
 fn times(offset: Int, value: Int) -> Int { Int((i128(offset) * i128(value)) >> 64) }
 
-pub proof fn curve_rises(curve: Curve, a: F64, b: F64) {
+pub proof fn curve_rises(curve: Curve, a: Step, b: Step) {
   require a <= b
 
   claim curve.at(a) <= curve.at(b)
 
-  height_rises(curve, step_at(a), step_at(b))
+  height_rises(curve, a, b)
 }
 
 // This follows Horner's rule outward, with a bound on each partial sum.

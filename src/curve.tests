@@ -2,10 +2,11 @@ fn gentle(t: F64) -> F64 { ((1.0 + t / 5.0).powi(5) - 1.0) / (1.2.powi(5) - 1.0)
 
 test "a gentle polynomial is reproduced" {
   curve = Curve.through(knots.map(gentle)) else panic("it should fit")
-  for step in 0..=100 {
-    t = F64(step) / 100.0
-    expect curve.at(t).is_near(gentle(t), 2e-15)
-    expect straight.at(t).is_near(t, F64.epsilon())
+  for percent in 0..=100 {
+    t = F64(percent) / 100.0
+    step = (t * F64(steps)).to_int_clamped(0, steps - 1)
+    expect curve.at(step).is_near(gentle(t), 2e-15)
+    expect straight.at(step).is_near(t, F64.epsilon())
   }
 }
 

@@ -1,9 +1,9 @@
 // Fits pieces to the inverse of an integral.
 
 import math { pi }
-import ./curve { Curve, knots, straight }
+import ./curve { Curve, knots, steps, straight }
 import ./integral { Integral }
-import ./piece { Piece }
+import ./piece { Piece, ticks }
 import ./refusal { Refusal }
 
 // A piece aims for this part of the tolerance. The rest is room for the integral's error, and for
@@ -107,11 +107,9 @@ fn Span.fit(self, integral: Integral, tolerance: F64) -> Trial {
   // A straight line always rises, and if it fits badly then the piece is split.
   curve = Curve.through([0.0] + inner_heights + [1.0]) else straight
   var piece = Piece {
-    start: @from.share,
-    scale: 1.0 / @share(),
+    start: @from.share * ticks,
+    rate: F64(steps) / ticks / @share(),
     curve,
-    origin: low,
-    width,
     low,
     high,
     error: integral.error,
@@ -119,7 +117,7 @@ fn Span.fit(self, integral: Integral, tolerance: F64) -> Trial {
 
   var misfit = 0.0
   for u in @test_points(integral) {
-    misfit = max(misfit, (integral.share_below(piece.quantile(u)) - u).abs())
+    misfit = max(misfit, (integral.share_below(piece.at(u * ticks)) - u).abs())
   }
 
   piece.error += misfit

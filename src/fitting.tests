@@ -6,15 +6,15 @@ test "a level density takes one piece, which reaches both ends" {
   expect pieces_for(_ => 7.0, [-1.0, 3.0]) is [piece]
     and piece.low == -1.0
     and piece.high == 3.0
-    and piece.quantile(0.75).is_near(2.0, 1e-14)
+    and piece.at(0.75 * ticks).is_near(2.0, 1e-14)
 }
 
 test "pieces are split until each meets the tolerance" {
   pieces = pieces_for(x => (-x).exp(), [0.0, F64.infinity()])
   expect pieces.size < 150
   for piece in pieces {
-    u = piece.start + 0.43 / piece.scale
-    expect piece.error <= 1e-10 and (1.0 - (-piece.quantile(u)).exp()).is_near(u, 1e-10)
+    u = (piece.start + 0.43 * F64(steps) / piece.rate) / ticks
+    expect piece.error <= 1e-10 and (1.0 - (-piece.at(u * ticks)).exp()).is_near(u, 1e-10)
   }
 }
 

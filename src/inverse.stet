@@ -1,6 +1,6 @@
 // A row of pieces that make one rising curve, with an index that finds a piece in constant time.
 
-import ./piece { Piece, piece_rises }
+import ./piece { Piece, piece_rises, ticks }
 
 // With this many, most slots lie within one piece, so a search seldom takes a step.
 const slots_per_piece = 16
@@ -14,7 +14,8 @@ pub type Inverse {
 }
   where guide.size > 0
     and (every index in guide { index < pieces.size })
-    and (every piece in pieces { low <= piece.low and piece.high <= high })
+    and low <= high
+    and (every piece in pieces { low <= piece.high and piece.low <= high })
     and every i in 1..pieces.size {
       pieces[i - 1].start <= pieces[i].start and pieces[i - 1].high <= pieces[i].low
     }
@@ -25,28 +26,30 @@ pub fn Inverse.new(take pieces: List<Piece>, low: F64, high: F64) -> Inverse {
   slots = pieces.size * slots_per_piece
   guide = List.filled_by(
     slots,
-    slot => Size(pieces[1..].partition_point(piece => piece.start <= F64(slot) / F64(slots))),
+    slot => Size(
+      pieces[1..].partition_point(piece => piece.start <= F64(slot) / F64(slots) * ticks)
+    ),
   )
   Inverse { pieces, low, high, guide }
 }
 
-pub fn Inverse.at(self, u: F64) -> F64 {
+pub fn Inverse.at(self, tick: F64) -> F64 {
   claim result.is_finite() and @low <= result <= @high
 
-  @pieces[@piece_for(u)].quantile(u)
+  @pieces[@piece_for(tick)].within(tick, @low, @high)
 }
 
-// Returns the index of the last piece that starts at or before u, or else of the first.
-fn Inverse.piece_for(self, u: F64) -> Int {
+// Returns the index of the last piece that starts at or before the tick, or else of the first.
+fn Inverse.piece_for(self, tick: F64) -> Int {
   claim 0 <= result < @pieces.size
-  claim result == 0 or not u < @pieces[result].start
-  claim result == @pieces.size - 1 or not @pieces[result + 1].start <= u
+  claim result == 0 or not tick < @pieces[result].start
+  claim result == @pieces.size - 1 or not @pieces[result + 1].start <= tick
 
-  var index: Int = @guide[(u * F64(@guide.size)).to_int_clamped(0, @guide.size - 1)]
+  var index: Int = @guide[(tick / ticks * F64(@guide.size)).to_int_clamped(0, @guide.size - 1)]
 
-  // Rounding can put u in the slot after its own.
-  while u < @pieces[index].start and index > 0 { index -= 1 }
-  while index + 1 < @pieces.size and @pieces[index + 1].start <= u { index += 1 }
+  // Rounding can put a tick in the slot after its own.
+  while tick < @pieces[index].start and index > 0 { index -= 1 }
+  while index + 1 < @pieces.size and @pieces[index + 1].start <= tick { index += 1 }
   index
 }
 

@@ -1,57 +1,61 @@
 // One piece of an inverse table, which turns a run of uniform numbers into draws.
 
-import ./curve { Curve, curve_rises }
+import ./curve { Curve, Step, curve_rises, steps }
+
+// Inside a table, a uniform number is counted in ticks, and this many make 1. That's the unit in
+// which a generator makes them. Scaling by a power of two changes no rounding.
+pub const ticks = F64(1 << 53)
 
 pub data Piece {
-  // The first uniform number that it serves, and the reciprocal of its share of them.
+  // The first tick that it serves, and how many of the curve's steps each tick takes.
   start: F64,
-  scale: F64,
-  // The curve runs from `origin` for `width`.
+  rate: F64,
   curve: Curve,
-  origin: F64,
-  width: F64,
-  // Its least and greatest draws.
+  // The curve's ends. A restricted table may use only a part of what's between them.
   low: F64,
   high: F64,
   // The largest error in probability at its test points, with the integral's own error added.
   error: F64,
 }
   where start.is_finite()
-    and 0.0 < scale <= F64.max_value()
-    and origin.is_finite()
-    and 0.0 <= width <= F64.max_value()
+    and 0.0 < rate <= F64.max_value()
     and low.is_finite()
     and high.is_finite()
     and low <= high
+    and 0.0 <= high - low <= F64.max_value()
 
-pub fn Piece.quantile(self, u: F64) -> F64 {
-  claim @low <= result <= @high
+pub fn Piece.at(self, tick: F64) -> F64 { @within(tick, @low, @high) }
 
-  @place_at(@curve.at((u - @start) * @scale))
+// Returns the draw for a tick, in a table that has this range.
+pub fn Piece.within(self, tick: F64, low: F64, high: F64) -> F64 {
+  // Rounding could otherwise carry the curve's end just past the start of the next piece.
+  @place_at(@step_at(tick)).clamp(max(@low, low), min(@high, high))
 }
 
-fn Piece.place_at(self, height: F64) -> F64 {
-  // Rounding could otherwise carry the curve's end just past the start of the next piece.
-  (@origin + @width * height).clamp(@low, @high)
+// The piece is level before its first step and after its last.
+pub fn Piece.step_at(self, tick: F64) -> Step {
+  ((tick - @start) * @rate).to_int_clamped(0, steps - 1)
+}
+
+pub fn Piece.place_at(self, step: Step) -> F64 { @low + (@high - @low) * @curve.at(step) }
+
+pub proof fn place_rises(piece: Piece, s: Step, t: Step) {
+  require s <= t
+
+  claim piece.place_at(s) <= piece.place_at(t)
+
+  curve_rises(piece.curve, s, t)
+  (width, a, b) = (piece.high - piece.low, piece.curve.at(s), piece.curve.at(t))
+  prove width * a <= width * b
+  prove piece.low + width * a <= piece.low + width * b
 }
 
 pub proof fn piece_rises(piece: Piece, a: F64, b: F64) {
   require a <= b
 
-  claim piece.quantile(a) <= piece.quantile(b)
+  claim piece.place_at(piece.step_at(a)) <= piece.place_at(piece.step_at(b))
 
-  (s, t) = ((a - piece.start) * piece.scale, (b - piece.start) * piece.scale)
-  curve_rises(piece.curve, s, t)
-  place_rises(piece, piece.curve.at(s), piece.curve.at(t))
-}
-
-proof fn place_rises(piece: Piece, a: F64, b: F64) {
-  require a.is_finite(), b.is_finite(), a <= b
-
-  claim piece.place_at(a) <= piece.place_at(b)
-
-  prove piece.width * a <= piece.width * b
-  prove piece.origin + piece.width * a <= piece.origin + piece.width * b
+  place_rises(piece, piece.step_at(a), piece.step_at(b))
 }
 
 pub fn worst_error(pieces: [Piece]) -> F64 {

@@ -1,7 +1,7 @@
 // Cuts an inverse table down to a subrange, without the density.
 
 import ./inverse { Inverse }
-import ./piece { Piece, worst_error }
+import ./piece { Piece, ticks, worst_error }
 
 // Halving the uniform numbers this often reaches the spacing of those next to 1.
 const halvings = 53
@@ -18,10 +18,8 @@ pub fn truncate(whole: Inverse, low: F64, high: F64) -> (Inverse, F64)? {
   least_share = share - 2.0 * cut_error
   pieces = whole.pieces.filter(piece => low < piece.high and piece.low < high).map(piece => Piece {
     ..piece,
-    start: (piece.start - start) / share,
-    scale: piece.scale * share,
-    low: max(piece.low, low),
-    high: min(piece.high, high),
+    start: (piece.start - start * ticks) / share,
+    rate: piece.rate * share,
     error: (piece.error + cut_error) / least_share,
   })
 
@@ -30,11 +28,11 @@ pub fn truncate(whole: Inverse, low: F64, high: F64) -> (Inverse, F64)? {
 
 // Returns the share of the uniform numbers whose draws pass a test, which the small ones pass.
 fn share_where(inverse: Inverse, is_below: fn(F64) -> Bool) -> F64 {
-  if is_below(inverse.at(1.0)) { return 1.0 }
+  if is_below(inverse.at(ticks)) { return 1.0 }
   var share = 0.0, step = 1.0
   for _ in 0..halvings {
     step /= 2.0
-    if is_below(inverse.at(share + step)) { share += step }
+    if is_below(inverse.at((share + step) * ticks)) { share += step }
   }
 
   share
