@@ -1,4 +1,5 @@
 import ./src/helpers { refusal_of }
+import ./src/piece { ticks }
 
 const infinity = F64.infinity()
 

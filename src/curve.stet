@@ -8,7 +8,7 @@ import math { pi }
 const degree = 5
 
 // A height or a coefficient of 1.
-const unit = 1 << 60
+pub const unit = 1 << 60
 
 // How many different inputs there are.
 pub const steps = 1 << 52
@@ -61,7 +61,7 @@ pub fn Curve.at(self, step: Step) -> F64 {
   F64(@height(step)) / F64(unit)
 }
 
-fn Curve.height(self, step: Step) -> Int {
+pub fn Curve.height(self, step: Step) -> Int {
   s = offset_of(step)
   @c0 + times(s, @c1 + times(s, @c2 + times(s, @c3 + times(s, @c4 + times(s, @c5)))))
 }
@@ -71,7 +71,7 @@ fn to_fixed_point(number: F64) -> Int? { (number * F64(unit)).to_int() }
 // An offset counts in 2^-64ths, so that a product with one is the high half of one multiplication.
 fn offset_of(step: Step) -> Int { (step - steps / 2) * (1 << 12) }
 
-fn times(offset: Int, value: Int) -> Int { Int((i128(offset) * i128(value)) >> 64) }
+fn times(offset: Int, value: Int) -> Int { Int((i128(value) * i128(offset)) >> 64) }
 
 pub proof fn curve_rises(curve: Curve, a: Step, b: Step) {
   require a <= b

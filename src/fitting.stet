@@ -1,7 +1,7 @@
 // Fits pieces to the inverse of an integral.
 
 import math { pi }
-import ./curve { Curve, knots, steps, straight }
+import ./curve { Curve, knots, steps, straight, unit }
 import ./integral { Integral }
 import ./piece { Piece, ticks }
 import ./refusal { Refusal }
@@ -112,6 +112,7 @@ fn Span.fit(self, integral: Integral, tolerance: F64) -> Trial {
     curve,
     low,
     high,
+    grain: width / F64(unit),
     error: integral.error,
   }
 

@@ -1,15 +1,28 @@
 // A row of pieces that make one rising curve, with an index that finds a piece in constant time.
+//
+// The ticks are divided into equal slots, and each slot has a shortcut to the piece at its middle.
+// About 99 ticks in 100 are well inside that piece, where a draw needs no search and no clamping.
 
+import hint
 import ./piece { Piece, piece_rises, ticks }
 
-// With this many, most slots lie within one piece, so a search seldom takes a step.
-const slots_per_piece = 16
+// The count of slots is rounded up to a power of two. Pieces are split at their medians, so most of
+// them then begin where a slot does.
+const slots_per_piece = 8
+const min_slots = 512
+
+// A slot holds this if its ticks have to be searched for. A table with more pieces has no
+// shortcuts.
+const no_shortcut = u16.max_value()
+
+const pieces_per_guide = 4
 
 pub type Inverse {
   pub readonly pieces: List<Piece>,
   pub readonly low: F64,
   pub readonly high: F64,
-  // For each equal slot of uniform numbers, the piece that serves its first one.
+  shortcuts: List<u16>,
+  // Where a search begins, for each equal run of ticks.
   guide: List<Size>,
 }
   where guide.size > 0
@@ -19,23 +32,90 @@ pub type Inverse {
     and every i in 1..pieces.size {
       pieces[i - 1].start <= pieces[i].start and pieces[i - 1].high <= pieces[i].low
     }
+  claim every index in @shortcuts {
+    index >= @pieces.size or @pieces[index].is_regular(end_of(@pieces, index))
+  }
+  claim if @shortcuts.size > 0 {
+    @shortcuts[0] >= @pieces.size
+      and @shortcuts[@shortcuts.size - 1] >= @pieces.size
+      and cuts_only_end_slots(@pieces, @low, @high, @shortcuts.size)
+  }
 
 pub fn Inverse.new(take pieces: List<Piece>, low: F64, high: F64) -> Inverse {
   require pieces.size > 0
 
-  slots = pieces.size * slots_per_piece
-  guide = List.filled_by(
-    slots,
-    slot => Size(
-      pieces[1..].partition_point(piece => piece.start <= F64(slot) / F64(slots) * ticks)
-    ),
-  )
-  Inverse { pieces, low, high, guide }
+  (shortcuts, guide) = (shortcuts_to(pieces, low, high), guide_to(pieces))
+  Inverse { pieces, low, high, shortcuts, guide }
 }
 
-pub fn Inverse.at(self, tick: F64) -> F64 {
+fn shortcuts_to(pieces: [Piece], low: F64, high: F64) -> List<u16> {
+  if pieces.size > no_shortcut { return [] }
+  slots = max(1 << (pieces.size * slots_per_piece - 1).bit_width(), min_slots)
+  if not cuts_only_end_slots(pieces, low, high, slots) { return [] }
+
+  // The first slot and the last get no shortcut, since the range may cut their pieces short.
+  var shortcuts = List.filled(slots, no_shortcut), from = 1
+  for index, piece in pieces {
+    end = end_of(pieces, index)
+    to = (end / ticks * F64(slots) + 0.5).to_int_clamped(from, slots - 1)
+    if from < to and piece.is_regular(end) { shortcuts[from..to].fill(u16(index)) }
+    from = to
+  }
+
+  shortcuts
+}
+
+fn cuts_only_end_slots(pieces: [Piece], low: F64, high: F64, slots: Int) -> Bool {
+  half_slot = ticks / F64(2 * slots)
+  low <= pieces[0].at(half_slot) and pieces[pieces.size - 1].at(ticks - half_slot) <= high
+}
+
+// Returns the first tick that's past a piece.
+fn end_of(pieces: [Piece], index: Int) -> F64 { pieces.get(index + 1)?.start else F64.infinity() }
+
+fn guide_to(pieces: [Piece]) -> List<Size> {
+  runs = pieces.size.ceil_div(pieces_per_guide)
+  var index: Size = 0
+  List.filled_by(runs, run => {
+    middle = (F64(run) + 0.5) * (ticks / F64(runs))
+    while index + 1 < pieces.size and pieces[index + 1].start <= middle { index += 1 }
+    index
+  })
+}
+
+pub inline fn Inverse.at(self, u: F64) -> F64 {
+  tested claim result.is_finite() and @low <= result <= @high
+
+  @in_slot(@slot_of((1.0 + u).bits() <<% 12), u * ticks)
+}
+
+// Returns the draw for the number that `Rng.float` would make of these random bits.
+pub inline fn Inverse.for_bits(self, bits: u64) -> F64 {
+  @in_slot(@slot_of(bits), F64(Int(bits >> 11)))
+}
+
+// Returns the draw for 1 minus that number.
+pub inline fn Inverse.opposite(self, bits: u64) -> F64 {
+  @in_slot(@shortcuts.size - 1 - @slot_of(bits), ticks - F64(Int(bits >> 11)))
+}
+
+inline fn Inverse.slot_of(self, bits: u64) -> Int { Int(bits.mul_high(u64(@shortcuts.size))) }
+
+inline fn Inverse.in_slot(self, slot: Int, tick: F64) -> F64 {
+  if @shortcuts.get(slot) is some(index)
+      and @pieces.get(index) is some(piece)
+      and piece.inner_at(tick) is some(x) {
+    return x
+  }
+
+  hint.cold_path()
+  @search(tick)
+}
+
+fn Inverse.search(self, tick: F64) -> F64 {
   claim result.is_finite() and @low <= result <= @high
 
+  hint.no_inline()
   @pieces[@piece_for(tick)].within(tick, @low, @high)
 }
 
@@ -46,8 +126,6 @@ fn Inverse.piece_for(self, tick: F64) -> Int {
   claim result == @pieces.size - 1 or not @pieces[result + 1].start <= tick
 
   var index: Int = @guide[(tick / ticks * F64(@guide.size)).to_int_clamped(0, @guide.size - 1)]
-
-  // Rounding can put a tick in the slot after its own.
   while tick < @pieces[index].start and index > 0 { index -= 1 }
   while index + 1 < @pieces.size and @pieces[index + 1].start <= tick { index += 1 }
   index

@@ -1,10 +1,14 @@
 // One piece of an inverse table, which turns a run of uniform numbers into draws.
 
-import ./curve { Curve, Step, curve_rises, steps }
+import ./curve { Curve, Step, curve_rises, steps, unit }
 
 // Inside a table, a uniform number is counted in ticks, and this many make 1. That's the unit in
 // which a generator makes them. Scaling by a power of two changes no rounding.
 pub const ticks = F64(1 << 53)
+
+// A step that's at least this far from both ends is an inner one. That's all but one in two
+// million.
+const margin = 1 << 30
 
 pub data Piece {
   // The first tick that it serves, and how many of the curve's steps each tick takes.
@@ -14,6 +18,8 @@ pub data Piece {
   // The curve's ends. A restricted table may use only a part of what's between them.
   low: F64,
   high: F64,
+  // The width for each unit of the curve's height.
+  grain: F64,
   // The largest error in probability at its test points, with the integral's own error added.
   error: F64,
 }
@@ -38,6 +44,21 @@ pub fn Piece.step_at(self, tick: F64) -> Step {
 }
 
 pub fn Piece.place_at(self, step: Step) -> F64 { @low + (@high - @low) * @curve.at(step) }
+
+// Returns the draw for a tick that's at an inner step, with no clamping.
+pub inline fn Piece.inner_at(self, tick: F64) -> F64? {
+  step = try ((tick - @start) * @rate).to_int(margin, steps - margin - 1)
+  @low + @grain * F64(@curve.height(step))
+}
+
+// Whether `inner_at` answers only for ticks before `end`, and gives what `at` does. That's so
+// unless the piece is only a few floats wide, or its grain has underflowed.
+pub fn Piece.is_regular(self, end: F64) -> Bool {
+  @step_at(end) >= steps - margin
+    and @grain * F64(unit) == @high - @low
+    and @low <= @place_at(margin)
+    and @place_at(steps - margin) <= @high
+}
 
 pub proof fn place_rises(piece: Piece, s: Step, t: Step) {
   require s <= t

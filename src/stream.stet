@@ -5,7 +5,6 @@
 
 import random { Rng }
 import ./inverse { Inverse, inverse_rises }
-import ./piece { ticks }
 
 pub type SortedDraws {
   inverse: read Inverse,
@@ -22,7 +21,7 @@ pub fn start(inverse: Inverse, count: Size, edit seeds: Rng) -> SortedDraws {
 }
 
 // No draw that's still to come is below this.
-pub fn SortedDraws.least_next(self) -> F64 { @inverse.at(@u * ticks) }
+pub fn SortedDraws.least_next(self) -> F64 { @inverse.at(@u) }
 
 pub spec fn SortedDraws.range(self) -> (F64, F64) { (@inverse.low, @inverse.high) }
 
@@ -39,10 +38,10 @@ pub SortedDraws is Iterator {
     // Nothing promises that expm1 never steps back by a bit.
     u = -@log_above.expm1()
     if u > @u {
-      proof inverse_rises(@inverse, @u * ticks, u * ticks)
+      proof inverse_rises(@inverse, @u, u)
       @u = u
     }
 
-    @inverse.at(@u * ticks)
+    @inverse.at(@u)
   }
 }

@@ -28,11 +28,11 @@ pub fn truncate(whole: Inverse, low: F64, high: F64) -> (Inverse, F64)? {
 
 // Returns the share of the uniform numbers whose draws pass a test, which the small ones pass.
 fn share_where(inverse: Inverse, is_below: fn(F64) -> Bool) -> F64 {
-  if is_below(inverse.at(ticks)) { return 1.0 }
+  if is_below(inverse.at(1.0)) { return 1.0 }
   var share = 0.0, step = 1.0
   for _ in 0..halvings {
     step /= 2.0
-    if is_below(inverse.at((share + step) * ticks)) { share += step }
+    if is_below(inverse.at(share + step)) { share += step }
   }
 
   share
