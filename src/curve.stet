@@ -3,6 +3,7 @@
 // In floats, a rising polynomial does dip, since neighboring inputs round differently. So this one
 // is worked out in fixed point, where one step of the input gains more than rounding can lose.
 
+import hint
 import math { pi }
 
 const degree = 5
@@ -64,6 +65,14 @@ pub fn Curve.at(self, step: Step) -> F64 {
 pub fn Curve.height(self, step: Step) -> Int {
   s = offset_of(step)
   @c0 + times(s, @c1 + times(s, @c2 + times(s, @c3 + times(s, @c4 + times(s, @c5)))))
+}
+
+// Vectors have no such multiplication, and in a function of its own this loop keeps its registers.
+pub fn Curve.find_heights(self, inputs: [Step], edit heights: [Int]) {
+  require heights.size == inputs.size
+
+  hint.no_inline()
+  for i, step in inputs { heights[i] = @height(step) }
 }
 
 fn to_fixed_point(number: F64) -> Int? { (number * F64(unit)).to_int() }

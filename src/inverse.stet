@@ -4,7 +4,8 @@
 // About 99 ticks in 100 are well inside that piece, where a draw needs no search and no clamping.
 
 import hint
-import ./piece { Piece, piece_rises, ticks }
+import cpu/simd512
+import ./piece { Piece, batch_size, piece_rises, ticks }
 
 // The count of slots is rounded up to a power of two. Pieces are split at their medians, so most of
 // them then begin where a slot does.
@@ -97,6 +98,25 @@ pub inline fn Inverse.for_bits(self, bits: u64) -> F64 {
 // Returns the draw for 1 minus that number.
 pub inline fn Inverse.opposite(self, bits: u64) -> F64 {
   @in_slot(@shortcuts.size - 1 - @slot_of(bits), ticks - F64(Int(bits >> 11)))
+}
+
+// Replaces each uniform number by its draw. It's quickest if one piece serves them all.
+pub simd fn Inverse.turn_into_draws(self, edit numbers: [F64]) {
+  require 0 < numbers.size <= batch_size
+
+  simd512.enable()
+  index = @piece_for(numbers[0] * ticks)
+  (piece, end) = (@pieces[index], end_of(@pieces, index))
+  var strays = 0
+  for u in numbers {
+    strays += Int(not ((piece.start <= u * ticks) & (u * ticks < end)))
+  }
+
+  if strays == 0 {
+    piece.turn_into_draws(edit numbers, @low, @high)
+  } else {
+    for edit number in numbers { number = @at(number) }
+  }
 }
 
 inline fn Inverse.slot_of(self, bits: u64) -> Int { Int(bits.mul_high(u64(@shortcuts.size))) }

@@ -10,6 +10,9 @@ pub const ticks = F64(1 << 53)
 // million.
 const margin = 1 << 30
 
+// The most draws that are made side by side.
+pub const batch_size = 64
+
 pub data Piece {
   // The first tick that it serves, and how many of the curve's steps each tick takes.
   start: F64,
@@ -36,6 +39,19 @@ pub fn Piece.at(self, tick: F64) -> F64 { @within(tick, @low, @high) }
 pub fn Piece.within(self, tick: F64, low: F64, high: F64) -> F64 {
   // Rounding could otherwise carry the curve's end just past the start of the next piece.
   @place_at(@step_at(tick)).clamp(max(@low, low), min(@high, high))
+}
+
+// Replaces each uniform number by what `within` gives for it, in loops that can be vectorized.
+pub inline fn Piece.turn_into_draws(self, edit numbers: [F64], low: F64, high: F64) {
+  require numbers.size <= batch_size
+
+  var inputs: [Step; batch_size] = [0; batch_size], heights = [0; batch_size]
+  for i, u in numbers { inputs[i] = @step_at(u * ticks) }
+  @curve.find_heights(inputs[..numbers.size], edit heights[..numbers.size])
+  (least, most) = (max(@low, low), min(@high, high))
+  for i in 0..numbers.size {
+    numbers[i] = (@low + (@high - @low) * (F64(heights[i]) / F64(unit))).clamp(least, most)
+  }
 }
 
 // The piece is level before its first step and after its last.

@@ -4,44 +4,69 @@
 // uniform, and the others are uniform in what's left.
 
 import random { Rng }
-import ./inverse { Inverse, inverse_rises }
+import cpu/simd512
+import ./inverse { Inverse }
+import ./piece { batch_size }
 
 pub type SortedDraws {
   inverse: read Inverse,
-  rng: Rng,
   pub readonly remaining: Size,
-  // The latest uniform number.
-  u: F64 = 0.0,
-  // The logarithm of 1 - u, which keeps its precision at both ends of a long stream.
+  uniforms: Uniforms,
+  // Draws are made a batch at a time, so that the work fills vectors.
+  batch: [F64; batch_size] = [0.0; batch_size],
+  used: Size = batch_size,
+  latest: F64,
+}
+
+// Makes the stream's uniform numbers.
+type Uniforms {
+  rng: Rng,
+  // The logarithm of 1 minus the last number, which keeps its precision at both ends of a stream.
   log_above: F64 = 0.0,
 }
 
 pub fn start(inverse: Inverse, count: Size, edit seeds: Rng) -> SortedDraws {
-  SortedDraws { inverse, rng: random.new(seeds.next()), remaining: count }
+  uniforms = Uniforms { rng: random.new(seeds.next()) }
+  SortedDraws { inverse, remaining: count, uniforms, latest: inverse.at(0.0) }
 }
 
 // No draw that's still to come is below this.
-pub fn SortedDraws.least_next(self) -> F64 { @inverse.at(@u) }
+pub fn SortedDraws.least_next(self) -> F64 { @latest }
 
 pub spec fn SortedDraws.range(self) -> (F64, F64) { (@inverse.low, @inverse.high) }
 
 pub SortedDraws is Iterator {
-  fn next(edit self) -> F64? {
+  inline fn next(edit self) -> F64? {
     claim (result is none) == (old @remaining == 0)
     claim @remaining == max(old @remaining - 1, 0) and identical(@range(), (old self).range())
-    claim if result is some(x) { (old self).least_next() <= x and x == @least_next() }
+    tested claim if result is some(x) { (old self).least_next() <= x and x == @least_next() }
 
     if @remaining == 0 { return none }
-    @log_above += (1.0 - @rng.float()).ln() / F64(@remaining)
-    @remaining -= 1
-
-    // Nothing promises that expm1 never steps back by a bit.
-    u = -@log_above.expm1()
-    if u > @u {
-      proof inverse_rises(@inverse, @u, u)
-      @u = u
+    if @used >= batch_size {
+      edit numbers = @batch[..min(@remaining, batch_size)]
+      @uniforms.fill(edit numbers, @remaining)
+      @inverse.turn_into_draws(edit numbers)
+      @used = 0
     }
 
-    @inverse.at(@u)
+    // Nothing promises that expm1 never steps back by a bit.
+    if @batch[@used] >= @latest { @latest = @batch[@used] }
+    @used += 1
+    @remaining -= 1
+    @latest
   }
+}
+
+// Makes the next numbers of a stream that has this many left. The steps that depend on the number
+// before have loops of their own, so that the others are vectorized.
+simd fn Uniforms.fill(edit self, edit numbers: [F64], remaining: Size) {
+  simd512.enable()
+  for edit number in numbers { number = @rng.float() }
+  for i in 0..numbers.size { numbers[i] = (1.0 - numbers[i]).ln() / F64(remaining - i) }
+  for edit number in numbers {
+    @log_above += number
+    number = @log_above
+  }
+
+  for edit number in numbers { number = -number.expm1() }
 }
