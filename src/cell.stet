@@ -9,6 +9,7 @@ import ./refusal { Reading, Refusal }
 
 const degree = 16
 const point_count = degree + 1
+pub const term_count = point_count + 1
 
 // Row k has the Chebyshev polynomial of degree k at each point. So row 1 has the points themselves,
 // which fall from 1 to -1.
@@ -25,7 +26,7 @@ pub type Cell {
   // The point whose reading agreed least with the others.
   odd_point: F64,
   // The Chebyshev coefficients of the integral from `low`.
-  integral: [F64; point_count + 1],
+  pub readonly integral: [F64; term_count],
 }
 
 pub fn Cell.measure<E>(density: fn(F64) -> F64 fails E, low: F64, high: F64) -> Cell
@@ -71,22 +72,6 @@ pub fn Cell.mass_below(self, x: F64) -> F64 {
   (@integral[0] - previous + z * sum).clamp(0.0, @mass)
 }
 
-// Returns a place that has this mass below it, as nearly as floats allow.
-pub fn Cell.place_of(self, mass: F64) -> F64 {
-  var low = @low, high = @high, shortfall = mass, excess = @mass - mass, should_halve = false
-  while min(shortfall, excess) > 4.0 * F64.epsilon() * @mass {
-    guess = low + (high - low) * if should_halve { 0.5 } else { shortfall / (shortfall + excess) }
-    if should_halve and not low < guess < high { break }
-    over = @mass_below(guess) - mass
-    if over < 0.0 { (low, shortfall) = (guess, -over) } else { (high, excess) = (guess, over) }
-
-    // A straight line is usually the better guess, but only halving is sure to make progress.
-    should_halve = not should_halve
-  }
-
-  if shortfall <= excess { low } else { high }
-}
-
 // Returns the edges of the smaller cells that should replace this one, or none if no float is
 // inside it. The odd point is one of them, since it may be the only sign of a narrow peak, which
 // two plain halves would lose.
@@ -119,8 +104,8 @@ fn end_weight(index: Int) -> F64 {
   if index == 0 or index == degree { 0.5 } else { 1.0 }
 }
 
-fn integral_of(series: Series) -> [F64; point_count + 1] {
-  var integral = [0.0; point_count + 1]
+fn integral_of(series: Series) -> [F64; term_count] {
+  var integral = [0.0; term_count]
   for k in 1..=point_count {
     before = if k == 1 { 2.0 * series[0] } else { series[k - 1] }
     after = if k < degree { series[k + 1] } else { 0.0 }

@@ -1,5 +1,6 @@
 // Fits pieces to the inverse of an integral.
 
+import arrays
 import math { pi }
 import ./curve { Curve, knots, steps, straight, unit }
 import ./integral { Integral }
@@ -19,14 +20,40 @@ const test_fractions = List.filled_by(21, i => (1.0 - (pi * F64(i) / 20.0).cos()
 // A share smaller than this gets no piece, since no random number would land in it.
 const min_share = F64.epsilon() * F64.epsilon()
 
+// The most trials that are split side by side.
+const max_batch = 256
+
 // A place, and the share of the mass that's below it.
 type Mark { at: F64, share: F64 }
 
 // The part of the range that one piece answers for.
 type Span { from: Mark, to: Mark }
 
-// The misfit is the part of the piece's error that splitting can cure.
-type Trial { span: Span, piece: Piece, misfit: F64 }
+// The places in a span that its fit and its split depend on.
+type Survey {
+  // Where it would begin and end without its thin ends.
+  first: F64,
+  last: F64,
+  median: F64,
+  inner_knots: [F64; 4],
+}
+
+const places_per_survey = 7
+
+type Trial {
+  span: Span,
+  median: F64,
+  piece: Piece,
+  // The part of the piece's error that splitting can cure.
+  misfit: F64,
+  outcome: Outcome,
+}
+
+// What becomes of a trial when it's the worst. Its halves are the trials at `left` and `left + 1`.
+type Outcome = undecided | kept | split(Size)
+
+// A trial's place in the queue.
+type Rank { misfit: F64, trial: Size }
 
 // Starts with a piece between each two cuts, and splits the worst piece until all are good enough
 // or there's no room for another. Returns them in order.
@@ -36,24 +63,49 @@ pub fn fit_pieces(integral: Integral, cuts: [F64], tolerance: F64, max_pieces: I
   spans = first_spans(integral, cuts)
   if spans.size > max_pieces { fail Refusal.needs_more_pieces(spans.size) }
 
-  var open = Heap.of(spans.map(span => span.fit(integral, tolerance)), is_worse)
-  var pieces = List<Piece>()
-  while open.size + pieces.size < max_pieces {
-    worst = open.pop(is_worse) else break
-    if worst.misfit > tolerance * aim and worst.span.halves(integral) is some((left, right)) {
-      open.push(left.fit(integral, tolerance), is_worse)
-      open.push(right.fit(integral, tolerance), is_worse)
+  var trials = fit_spans(integral, spans, tolerance), kept = List<Size>()
+  var open = Heap.of(List.filled_by(spans.size, i => rank_of(trials, i)), is_worse)
+  while open.size + kept.size < max_pieces {
+    worst = open.peek()?.trial else break
+    if trials[worst].outcome is :undecided {
+      room = max_pieces - open.size - kept.size
+      decide(edit trials, open.unordered().first_items(min(room, max_batch)), integral, tolerance)
+    }
+
+    open.pop(is_worse)
+    if trials[worst].outcome is :split(left) {
+      open.push(rank_of(trials, left), is_worse)
+      open.push(rank_of(trials, left + 1), is_worse)
     } else {
-      pieces.push(worst.piece)
+      kept.push(worst)
     }
   }
 
-  pieces.append(open.unordered().map(trial => trial.piece))
-  pieces.sort_by(piece => piece.start)
-  pieces
+  kept.append(open.unordered().map(rank => rank.trial))
+  kept.sort_by(index => trials[index].piece.start)
+  kept.map(index => trials[index].piece)
 }
 
-fn is_worse(a: Trial, b: Trial) -> Bool { a.misfit > b.misfit }
+fn rank_of(trials: [Trial], trial: Size) -> Rank { Rank { misfit: trials[trial].misfit, trial } }
+
+fn is_worse(a: Rank, b: Rank) -> Bool { a.misfit > b.misfit }
+
+// Fits the halves of these trials ahead of their turns, since many fits at once are much cheaper.
+fn decide(edit trials: List<Trial>, ranks: [Rank], integral: Integral, tolerance: F64) {
+  var halves = List<Span>()
+  for rank in ranks {
+    next = trials.size + halves.size
+    edit trial = trials[rank.trial]
+    if trial.outcome is not :undecided { continue }
+    trial.outcome = :kept
+    if trial.span.halves(Mark.of(integral, trial.median)) is some((left, right)) {
+      trial.outcome = :split(next)
+      halves.extend([left, right])
+    }
+  }
+
+  trials.append(fit_spans(integral, halves, tolerance))
+}
 
 fn first_spans(integral: Integral, cuts: [F64]) -> List<Span> {
   (low, high) = integral.extent()
@@ -76,36 +128,58 @@ fn Span.has_mass(self) -> Bool { @share() >= min_share }
 // Returns the share that's a fraction of the way through the span's mass.
 fn Span.share_at(self, fraction: F64) -> F64 { min(@from.share + fraction * @share(), @to.share) }
 
-// Where the density is 0, many places have the same share, and some may be outside the span.
-fn Span.place_at(self, integral: Integral, fraction: F64) -> F64 {
-  integral.place_of(@share_at(fraction)).clamp(@from.at, @to.at)
+// Returns the shares whose places make up the span's survey.
+fn Span.survey_shares(self, tolerance: F64) -> [F64; places_per_survey] {
+  thin = min(tolerance * thin_end / @share(), 0.125)
+  arrays.map(
+    [thin, 1.0 - thin, 0.5, knots[1], knots[2], knots[3], knots[4]],
+    part => @share_at(part),
+  )
+}
+
+fn Span.survey(self, places: [F64]) -> Survey {
+  require places.size == places_per_survey
+
+  // Where the density is 0, many places have the same share, and some may be outside the span.
+  var at = [0.0; places_per_survey]
+  for i, place in places { at[i] = place.clamp(@from.at, @to.at) }
+  Survey { first: at[0], last: at[1], median: at[2], inner_knots: [at[3], at[4], at[5], at[6]] }
 }
 
 // Splits at the median, or returns none if floats are too coarse to put mass on both sides.
-fn Span.halves(self, integral: Integral) -> (Span, Span)? {
-  median = Mark.of(integral, @place_at(integral, 0.5))
+fn Span.halves(self, median: Mark) -> (Span, Span)? {
   (left, right) = (Span { from: @from, to: median }, Span { from: median, to: @to })
   if left.has_mass() and right.has_mass() { (left, right) } else { none }
 }
 
 // Returns the span's ends, without any long stretch that has next to no mass. The last piece of a
 // tail would meet the tolerance with it, but its rare draws would be wild enough to spoil a mean.
-fn Span.trimmed(self, integral: Integral, tolerance: F64) -> (F64, F64) {
-  fraction = min(tolerance * thin_end / @share(), 0.125)
-  (first, last) = (@place_at(integral, fraction), @place_at(integral, 1.0 - fraction))
+fn Span.trimmed(self, survey: Survey) -> (F64, F64) {
   long = (@to.at - @from.at) / 16.0
-  low = if first - @from.at > long { min(first, last) } else { @from.at }
-  high = if @to.at - last > long { last } else { @to.at }
+  low = if survey.first - @from.at > long { min(survey.first, survey.last) } else { @from.at }
+  high = if @to.at - survey.last > long { survey.last } else { @to.at }
   (low, high)
 }
 
-fn Span.fit(self, integral: Integral, tolerance: F64) -> Trial {
-  (low, high) = @trimmed(integral, tolerance)
+fn fit_spans(integral: Integral, spans: [Span], tolerance: F64) -> List<Trial> {
+  var shares = List<F64>()
+  shares.reserve(spans.size * places_per_survey)
+  for span in spans { shares.extend(span.survey_shares(tolerance)) }
+  places = integral.places_of(shares)
+  List.filled_by(spans.size, i => {
+    survey = spans[i].survey(places[i * places_per_survey..][..places_per_survey])
+    spans[i].fit(survey, integral, tolerance)
+  })
+}
+
+fn Span.fit(self, survey: Survey, integral: Integral, tolerance: F64) -> Trial {
+  (low, high) = @trimmed(survey)
   width = high - low
-  inner_heights = knots[1..knots.size - 1].map(knot => (@place_at(integral, knot) - low) / width)
+  var heights = [0.0, 0.0, 0.0, 0.0, 0.0, 1.0]
+  for i, place in survey.inner_knots { heights[i + 1] = (place - low) / width }
 
   // A straight line always rises, and if it fits badly then the piece is split.
-  curve = Curve.through([0.0] + inner_heights + [1.0]) else straight
+  curve = Curve.through(heights) else straight
   var piece = Piece {
     start: @from.share * ticks,
     rate: F64(steps) / ticks / @share(),
@@ -122,7 +196,8 @@ fn Span.fit(self, integral: Integral, tolerance: F64) -> Trial {
   }
 
   piece.error += misfit
-  Trial { span: self, piece, misfit }
+  outcome: Outcome = if misfit > tolerance * aim { :undecided } else { :kept }
+  Trial { span: self, median: survey.median, piece, misfit, outcome }
 }
 
 // The integral's cells crowd around whatever is awkward in the density, so their edges are tested

@@ -1,7 +1,9 @@
 // A density's cumulative distribution, found by adaptive integration.
 
 import math { ExactSum }
+import cpu/simd512
 import ./cell { Cell }
+import ./cell_lanes { Lane, Searches, lane_count, zeros }
 import ./mesh { Mesh }
 import ./refusal { Refusal }
 
@@ -55,14 +57,39 @@ pub fn Integral.share_below(self, x: F64) -> F64 {
   min(@shares[index] + cell.mass_below(x) / @mass, @shares[index + 1])
 }
 
-// Returns a place that has this share of the mass below it.
-pub fn Integral.place_of(self, share: F64) -> F64 {
-  require 0.0 <= share <= 1.0
+// Returns a place for each share, which has that share of the mass below it.
+pub simd fn Integral.places_of(self, shares: [F64]) -> List<F64> {
+  simd512.enable()
+  var places = List.filled(shares.size, 0.0), searches = Searches.new()
 
-  index = @shares[1..].partition_point(end => end < share)
-  cell = @cells[index]
-  if share == @shares[index + 1] { return cell.high }
-  cell.place_of((share - @shares[index]) * @mass)
+  // Some searches take three times as long as others, so a lane gets a new one as soon as it's
+  // idle.
+  var jobs = [0; lane_count], idle = u32.max_value(), next = 0
+  loop {
+    while idle != 0 and next < shares.size {
+      (share, lane) = (shares[next], Lane(idle.trailing_zeros()))
+      index = @shares[1..].partition_point(end => end < share)
+      if share == @shares[index + 1] {
+        places[next] = @cells[index].high
+      } else if searches.begin(lane, @cells[index], (share - @shares[index]) * @mass) {
+        jobs[lane] = next
+        idle &= idle - 1
+      } else {
+        places[next] = searches.place(lane)
+      }
+
+      next += 1
+    }
+
+    if idle == u32.max_value() { return places }
+    var ended = searches.step() & ~idle
+    idle |= ended
+    while ended != 0 {
+      lane = Lane(ended.trailing_zeros())
+      places[jobs[lane]] = searches.place(lane)
+      ended &= ended - 1
+    }
+  }
 }
 
 // Splits the cell with the largest error, again and again.

@@ -12,7 +12,7 @@ test "shares and places match a heavy-tailed distribution" {
   expect cauchy.mass.is_near(pi, 1e-13) and cauchy.error < 2e-13
   for step in 0..=100 {
     share = F64(step) / 100.0
-    x = cauchy.place_of(share)
+    x = cauchy.places_of([share])[0]
     expect (0.5 + x.atan() / pi).is_near(share, cauchy.error)
     expect cauchy.share_below(x).is_near(share, 1e-15)
   }
