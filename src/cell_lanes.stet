@@ -18,21 +18,23 @@ pub type CellLanes {
   integral: [Row; term_count] = [zeros; term_count],
 }
 
+pub inline fn CellLanes.new() -> CellLanes { CellLanes {} }
+
 pub inline fn CellLanes.load(edit self, lane: Lane, cell: Cell) {
   (@low[lane], @high[lane], @mass[lane]) = (cell.low, cell.high, cell.mass)
   for term in 0..term_count { @integral[term][lane] = cell.integral[term] }
 }
 
 // Gives what `Cell.mass_below` does, in each lane.
-inline fn CellLanes.masses_below(self, x: Row) -> Row {
+pub inline fn CellLanes.masses_below(self, x: Row) -> Row {
   // This is Clenshaw's recurrence.
-  var z = zeros, twice_z = zeros, sum = zeros, previous = zeros
+  var z = zeros, twice_z = zeros, sum = @integral[term_count - 1], previous = zeros
   for k in 0..lane_count {
     z[k] = (x[k] - @low[k]) / (@high[k] - @low[k]) * 2.0 - 1.0
     twice_z[k] = 2.0 * z[k]
   }
 
-  for term in reverse 1..term_count {
+  for term in reverse 1..term_count - 1 {
     for k in 0..lane_count {
       (sum[k], previous[k]) = (@integral[term][k] - previous[k] + twice_z[k] * sum[k], sum[k])
     }

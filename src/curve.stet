@@ -35,7 +35,8 @@ pub fn Curve.through(heights: [F64]) -> Curve? {
   require heights.size == degree + 1
 
   // These become Newton's divided differences, and then plain coefficients.
-  var terms = copy heights
+  var terms = [0.0; degree + 1]
+  terms.copy_from(heights)
   for order in 1..=degree {
     for i in reverse order..degree + 1 {
       terms[i] = (terms[i] - terms[i - 1]) / (knots[i] - knots[i - order])

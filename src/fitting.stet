@@ -2,9 +2,10 @@
 
 import arrays
 import math { pi }
+import cpu/simd512
 import ./curve { Curve, knots, steps, straight, unit }
 import ./integral { Integral }
-import ./piece { Piece, ticks }
+import ./piece { Piece, batch_size, ticks }
 import ./refusal { Refusal }
 
 // A piece aims for this part of the tolerance. The rest is room for the integral's error, and for
@@ -82,7 +83,9 @@ pub fn fit_pieces(integral: Integral, cuts: [F64], tolerance: F64, max_pieces: I
   }
 
   kept.append(open.unordered().map(rank => rank.trial))
-  kept.sort_by(index => trials[index].piece.start)
+
+  // Floats that aren't negative are in the same order as their bits.
+  kept.sort_by_int(index => Int(trials[index].piece.start.bits()))
   kept.map(index => trials[index].piece)
 }
 
@@ -166,13 +169,23 @@ fn fit_spans(integral: Integral, spans: [Span], tolerance: F64) -> List<Trial> {
   shares.reserve(spans.size * places_per_survey)
   for span in spans { shares.extend(span.survey_shares(tolerance)) }
   places = integral.places_of(shares)
-  List.filled_by(spans.size, i => {
-    survey = spans[i].survey(places[i * places_per_survey..][..places_per_survey])
-    spans[i].fit(survey, integral, tolerance)
+  surveys = List.filled_by(
+    spans.size,
+    i => spans[i].survey(places[i * places_per_survey..][..places_per_survey]),
+  )
+  pieces = List.filled_by(spans.size, i => spans[i].fit(surveys[i]))
+  misfits = misfits_of(pieces, spans, integral)
+  List.filled_by(spans.size, i => Trial {
+    span: spans[i],
+    median: surveys[i].median,
+    piece: Piece { ..pieces[i], error: integral.error + misfits[i] },
+    misfit: misfits[i],
+    outcome: if misfits[i] > tolerance * aim { :undecided } else { :kept },
   })
 }
 
-fn Span.fit(self, survey: Survey, integral: Integral, tolerance: F64) -> Trial {
+// Returns the span's piece, whose error has yet to be measured.
+fn Span.fit(self, survey: Survey) -> Piece {
   (low, high) = @trimmed(survey)
   width = high - low
   var heights = [0.0, 0.0, 0.0, 0.0, 0.0, 1.0]
@@ -180,30 +193,54 @@ fn Span.fit(self, survey: Survey, integral: Integral, tolerance: F64) -> Trial {
 
   // A straight line always rises, and if it fits badly then the piece is split.
   curve = Curve.through(heights) else straight
-  var piece = Piece {
+  Piece {
     start: @from.share * ticks,
     rate: F64(steps) / ticks / @share(),
     curve,
     low,
     high,
     grain: width / F64(unit),
-    error: integral.error,
+    error: 0.0,
+  }
+}
+
+// Returns each piece's largest error at the test points of its span.
+simd fn misfits_of(pieces: [Piece], spans: [Span], integral: Integral) -> List<F64> {
+  simd512.enable()
+  var points = List<F64>(), bounds: List<Size> = [0]
+  points.reserve(2 * spans.size * test_fractions.size)
+  for span in spans {
+    span.add_test_points(edit points, integral)
+    bounds.push(points.size)
   }
 
-  var misfit = 0.0
-  for u in @test_points(integral) {
-    misfit = max(misfit, (integral.share_below(piece.at(u * ticks)) - u).abs())
+  // Each point goes through its piece and back through the integral.
+  var echoes = copy points
+  for i, piece in pieces {
+    for from in bounds[i]..bounds[i + 1] by batch_size {
+      piece.turn_into_draws(
+        edit echoes[from..min(from + batch_size, bounds[i + 1])],
+        piece.low,
+        piece.high,
+      )
+    }
   }
 
-  piece.error += misfit
-  outcome: Outcome = if misfit > tolerance * aim { :undecided } else { :kept }
-  Trial { span: self, median: survey.median, piece, misfit, outcome }
+  integral.turn_into_shares(edit echoes)
+  List.filled_by(pieces.size, i => {
+    var misfit = 0.0
+    for j in bounds[i]..bounds[i + 1] { misfit = max(misfit, (echoes[j] - points[j]).abs()) }
+    misfit
+  })
 }
 
 // The integral's cells crowd around whatever is awkward in the density, so their edges are tested
 // too.
-fn Span.test_points(self, integral: Integral) -> List<F64> {
+inline fn Span.add_test_points(self, edit points: List<F64>, integral: Integral) {
   first = integral.shares.partition_point(share => share <= @from.share)
-  last = integral.shares.partition_point(share => share < @to.share)
-  test_fractions.map(fraction => @share_at(fraction)) + integral.shares[first..last]
+  for fraction in test_fractions { points.push(@share_at(fraction)) }
+  for share in integral.shares[first..] {
+    if share >= @to.share { break }
+    points.push(share)
+  }
 }

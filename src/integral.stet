@@ -3,7 +3,7 @@
 import math { ExactSum }
 import cpu/simd512
 import ./cell { Cell }
-import ./cell_lanes { Lane, Searches, lane_count, zeros }
+import ./cell_lanes { CellLanes, Lane, Searches, lane_count, zeros }
 import ./mesh { Mesh }
 import ./refusal { Refusal }
 
@@ -57,6 +57,31 @@ pub fn Integral.share_below(self, x: F64) -> F64 {
   min(@shares[index] + cell.mass_below(x) / @mass, @shares[index + 1])
 }
 
+// Replaces each place by the share of the mass that's below it.
+pub simd fn Integral.turn_into_shares(self, edit numbers: [F64]) {
+  simd512.enable()
+  var lanes = CellLanes.new(), places = zeros, least = zeros, most = zeros, index = 0
+  for from in 0..numbers.size by lane_count {
+    edit chunk = numbers[from..min(from + lane_count, numbers.size)]
+    for lane, x in chunk {
+      index = @cell_for(x, near: index)
+      lanes.load(Lane(lane), @cells[index])
+      (places[lane], least[lane], most[lane]) = (x, @shares[index], @shares[index + 1])
+      if x >= @cells[index].high { least[lane] = 1.0 }
+    }
+
+    var shares = lanes.masses_below(places)
+    for k in 0..lane_count { shares[k] = min(least[k] + shares[k] / @mass, most[k]) }
+    chunk.copy_from(shares[..chunk.size])
+  }
+}
+
+// Returns the index of the first cell that ends after x, or else of the last.
+inline fn Integral.cell_for(self, x: F64, near: Int) -> Int {
+  if @cells[near].low <= x < @cells[near].high { return near }
+  @cells[..@cells.size - 1].partition_point(cell => cell.high <= x)
+}
+
 // Returns a place for each share, which has that share of the mass below it.
 pub simd fn Integral.places_of(self, shares: [F64]) -> List<F64> {
   simd512.enable()
@@ -64,11 +89,14 @@ pub simd fn Integral.places_of(self, shares: [F64]) -> List<F64> {
 
   // Some searches take three times as long as others, so a lane gets a new one as soon as it's
   // idle.
-  var jobs = [0; lane_count], idle = u32.max_value(), next = 0
+  var jobs = [0; lane_count], idle = u32.max_value(), next = 0, index = 0
   loop {
     while idle != 0 and next < shares.size {
       (share, lane) = (shares[next], Lane(idle.trailing_zeros()))
-      index = @shares[1..].partition_point(end => end < share)
+      if not @shares[index] < share <= @shares[index + 1] {
+        index = @shares[1..].partition_point(end => end < share)
+      }
+
       if share == @shares[index + 1] {
         places[next] = @cells[index].high
       } else if searches.begin(lane, @cells[index], (share - @shares[index]) * @mass) {
