@@ -13,7 +13,7 @@ import random { Rng }
 import ./src/fitting { fit_pieces }
 import ./src/integral { Integral }
 import ./src/inverse { Inverse, inverse_rises }
-import ./src/piece { Piece, worst_error }
+import ./src/piece { Piece, ticks, worst_error }
 import ./src/refusal
 import ./src/stream
 import ./src/truncation { truncate }
@@ -103,7 +103,7 @@ fn check_request(low: F64, high: F64, tolerance: F64) {
 pub inline fn Table.quantile(self, u: F64) -> F64 {
   require 0.0 <= u <= 1.0
 
-  tested claim @is_in_range(result)
+  claim @is_in_range(result)
 
   @inverse.at(u)
 }
@@ -113,11 +113,11 @@ pub proof fn quantile_rises(fitted: Table, a: F64, b: F64) {
 
   claim fitted.quantile(a) <= fitted.quantile(b)
 
-  inverse_rises(fitted.inverse, a, b)
+  inverse_rises(fitted.inverse, a * ticks, b * ticks)
 }
 
 pub inline fn Table.draw(self, edit rng: Rng) -> F64 {
-  tested claim @is_in_range(result)
+  claim @is_in_range(result)
 
   @inverse.for_bits(rng.next())
 }
@@ -125,7 +125,7 @@ pub inline fn Table.draw(self, edit rng: Rng) -> F64 {
 // Returns an antithetic pair: the draws for u and for 1 - u. When one is low the other is high, so
 // their average varies less than that of two separate draws.
 pub inline fn Table.draw_pair(self, edit rng: Rng) -> (F64, F64) {
-  tested claim @is_in_range(result.0) and @is_in_range(result.1)
+  claim @is_in_range(result.0) and @is_in_range(result.1)
 
   bits = rng.next()
   (@inverse.for_bits(bits), @inverse.opposite(bits))
@@ -133,7 +133,7 @@ pub inline fn Table.draw_pair(self, edit rng: Rng) -> (F64, F64) {
 
 // Returns a draw from each table for the same u, to compare two models under the same luck.
 pub inline fn Table.draw_with(self, other: Table, edit rng: Rng) -> (F64, F64) {
-  tested claim @is_in_range(result.0) and other.is_in_range(result.1)
+  claim @is_in_range(result.0) and other.is_in_range(result.1)
 
   bits = rng.next()
   (@inverse.for_bits(bits), other.inverse.for_bits(bits))

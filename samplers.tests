@@ -1,5 +1,4 @@
 import ./src/helpers { refusal_of }
-import ./src/piece { ticks }
 
 const infinity = F64.infinity()
 

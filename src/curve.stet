@@ -57,13 +57,9 @@ pub fn Curve.through(heights: [F64]) -> Curve? {
   }
 }
 
-pub fn Curve.at(self, step: Step) -> F64 {
-  claim result.is_finite()
-
-  F64(@height(step)) / F64(unit)
-}
-
 pub fn Curve.height(self, step: Step) -> Int {
+  claim -4 * unit <= result <= 4 * unit
+
   s = offset_of(step)
   @c0 + times(s, @c1 + times(s, @c2 + times(s, @c3 + times(s, @c4 + times(s, @c5)))))
 }
@@ -71,6 +67,8 @@ pub fn Curve.height(self, step: Step) -> Int {
 // Vectors have no such multiplication, and in a function of its own this loop keeps its registers.
 pub fn Curve.find_heights(self, inputs: [Step], edit heights: [Int]) {
   require heights.size == inputs.size
+
+  claim every i in 0..inputs.size { heights[i] == @height(inputs[i]) }
 
   hint.no_inline()
   for i, step in inputs { heights[i] = @height(step) }
@@ -83,16 +81,8 @@ fn offset_of(step: Step) -> Int { (step - steps / 2) * (1 << 12) }
 
 fn times(offset: Int, value: Int) -> Int { Int((i128(value) * i128(offset)) >> 64) }
 
-pub proof fn curve_rises(curve: Curve, a: Step, b: Step) {
-  require a <= b
-
-  claim curve.at(a) <= curve.at(b)
-
-  height_rises(curve, a, b)
-}
-
 // This follows Horner's rule outward, with a bound on each partial sum.
-proof fn height_rises(curve: Curve, a: Step, b: Step) {
+pub proof fn height_rises(curve: Curve, a: Step, b: Step) {
   require a <= b
 
   claim curve.height(a) <= curve.height(b)

@@ -1,3 +1,5 @@
+fn Curve.at(self, step: Step) -> F64 { F64(@height(step)) / F64(unit) }
+
 fn gentle(t: F64) -> F64 { ((1.0 + t / 5.0).powi(5) - 1.0) / (1.2.powi(5) - 1.0) }
 
 test "a gentle polynomial is reproduced" {

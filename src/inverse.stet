@@ -5,16 +5,20 @@
 
 import hint
 import cpu/simd512
-import ./piece { Piece, batch_size, piece_rises, ticks }
+import ./piece { Piece, batch_size, inner_agrees, piece_rises, ticks }
 
 // The count of slots is rounded up to a power of two. Pieces are split at their medians, so most of
 // them then begin where a slot does.
 const slots_per_piece = 8
 const min_slots = 512
+const max_slots = slots_per_piece << 16
 
 // A slot holds this if its ticks have to be searched for. A table with more pieces has no
 // shortcuts.
 const no_shortcut = u16.max_value()
+
+// Only the first slot and the last have ticks that are closer than this to an end.
+const edge = ticks / F64(2 * max_slots)
 
 const pieces_per_guide = 4
 
@@ -39,7 +43,8 @@ pub type Inverse {
   claim if @shortcuts.size > 0 {
     @shortcuts[0] >= @pieces.size
       and @shortcuts[@shortcuts.size - 1] >= @pieces.size
-      and cuts_only_end_slots(@pieces, @low, @high, @shortcuts.size)
+      and cuts_only_edges(@pieces, @low, @high)
+      and @shortcuts.size <= max_slots
   }
 
 pub fn Inverse.new(take pieces: List<Piece>, low: F64, high: F64) -> Inverse {
@@ -52,7 +57,7 @@ pub fn Inverse.new(take pieces: List<Piece>, low: F64, high: F64) -> Inverse {
 fn shortcuts_to(pieces: [Piece], low: F64, high: F64) -> List<u16> {
   if pieces.size > no_shortcut { return [] }
   slots = max(1 << (pieces.size * slots_per_piece - 1).bit_width(), min_slots)
-  if not cuts_only_end_slots(pieces, low, high, slots) { return [] }
+  if not cuts_only_edges(pieces, low, high) { return [] }
 
   // The first slot and the last get no shortcut, since the range may cut their pieces short.
   var shortcuts = List.filled(slots, no_shortcut), from = 1
@@ -66,9 +71,9 @@ fn shortcuts_to(pieces: [Piece], low: F64, high: F64) -> List<u16> {
   shortcuts
 }
 
-fn cuts_only_end_slots(pieces: [Piece], low: F64, high: F64, slots: Int) -> Bool {
-  half_slot = ticks / F64(2 * slots)
-  low <= pieces[0].at(half_slot) and pieces[pieces.size - 1].at(ticks - half_slot) <= high
+// Whether the range leaves every draw alone, apart from those at the edges.
+fn cuts_only_edges(pieces: [Piece], low: F64, high: F64) -> Bool {
+  low <= pieces[0].at(edge) and pieces[pieces.size - 1].at(ticks - edge) <= high
 }
 
 // Returns the first tick that's past a piece.
@@ -84,25 +89,34 @@ fn guide_to(pieces: [Piece]) -> List<Size> {
   })
 }
 
-pub inline fn Inverse.at(self, u: F64) -> F64 {
-  tested claim result.is_finite() and @low <= result <= @high
+pub spec fn Inverse.is_in_range(self, x: F64) -> Bool { x.is_finite() and @low <= x <= @high }
 
-  @in_slot(@slot_of((1.0 + u).bits() <<% 12), u * ticks)
+pub inline fn Inverse.at(self, u: F64) -> F64 {
+  claim result == @search(u * ticks)
+
+  proof inner_slot_is_off_edges(u, @shortcuts.size)
+  @in_slot((u * F64(@shortcuts.size)).to_int_clamped(), u * ticks)
 }
 
 // Returns the draw for the number that `Rng.float` would make of these random bits.
 pub inline fn Inverse.for_bits(self, bits: u64) -> F64 {
+  claim result == @search(F64(Int(bits >> 11)))
+
   @in_slot(@slot_of(bits), F64(Int(bits >> 11)))
 }
 
 // Returns the draw for 1 minus that number.
 pub inline fn Inverse.opposite(self, bits: u64) -> F64 {
+  claim result == @search(ticks - F64(Int(bits >> 11)))
+
   @in_slot(@shortcuts.size - 1 - @slot_of(bits), ticks - F64(Int(bits >> 11)))
 }
 
 // Replaces each uniform number by its draw. It's quickest if one piece serves them all.
 pub simd fn Inverse.turn_into_draws(self, edit numbers: [F64]) {
   require 0 < numbers.size <= batch_size
+
+  claim every x in numbers { @is_in_range(x) }
 
   simd512.enable()
   index = @piece_for(numbers[0] * ticks)
@@ -119,12 +133,21 @@ pub simd fn Inverse.turn_into_draws(self, edit numbers: [F64]) {
   }
 }
 
-inline fn Inverse.slot_of(self, bits: u64) -> Int { Int(bits.mul_high(u64(@shortcuts.size))) }
+inline fn Inverse.slot_of(self, bits: u64) -> Int {
+  claim if 0 < result < @shortcuts.size - 1 { 1 << 33 <= Int(bits >> 11) <= (1 << 53) - (1 << 33) }
+
+  Int(bits.mul_high(u64(@shortcuts.size)))
+}
 
 inline fn Inverse.in_slot(self, slot: Int, tick: F64) -> F64 {
+  claim if not 0 < slot < @shortcuts.size - 1 or edge <= tick <= ticks - edge {
+    result == @search(tick)
+  }
+
   if @shortcuts.get(slot) is some(index)
       and @pieces.get(index) is some(piece)
       and piece.inner_at(tick) is some(x) {
+    proof shortcut_agrees(self, index, tick)
     return x
   }
 
@@ -132,8 +155,8 @@ inline fn Inverse.in_slot(self, slot: Int, tick: F64) -> F64 {
   @search(tick)
 }
 
-fn Inverse.search(self, tick: F64) -> F64 {
-  claim result.is_finite() and @low <= result <= @high
+pub fn Inverse.search(self, tick: F64) -> F64 {
+  claim @is_in_range(result)
 
   hint.no_inline()
   @pieces[@piece_for(tick)].within(tick, @low, @high)
@@ -154,13 +177,48 @@ fn Inverse.piece_for(self, tick: F64) -> Int {
 pub proof fn inverse_rises(inverse: Inverse, a: F64, b: F64) {
   require a <= b
 
-  claim inverse.at(a) <= inverse.at(b)
+  claim inverse.search(a) <= inverse.search(b)
 
   (i, j) = (inverse.piece_for(a), inverse.piece_for(b))
   if i == j {
     piece_rises(inverse.pieces[i], a, b)
   } else {
     in_order(inverse, min(i, j), max(i, j))
+  }
+}
+
+proof fn shortcut_agrees(inverse: Inverse, index: Int, tick: F64) {
+  require 0 <= index < inverse.pieces.size
+  require inverse.pieces[index].is_regular(end_of(inverse.pieces, index))
+  require inverse.pieces[index].inner_at(tick) is not none
+  require cuts_only_edges(inverse.pieces, inverse.low, inverse.high)
+
+  claim if edge <= tick <= ticks - edge {
+    inverse.pieces[index].inner_at(tick) == inverse.search(tick)
+  }
+
+  (piece, found) = (inverse.pieces[index], inverse.piece_for(tick))
+  inner_agrees(piece, tick, end_of(inverse.pieces, index))
+  if found + 1 < index { in_order(inverse, found + 1, index) }
+  if index + 1 < found { in_order(inverse, index + 1, found) }
+  prove found == index
+  if edge <= tick <= ticks - edge {
+    piece_rises(piece, edge, tick)
+    piece_rises(piece, tick, ticks - edge)
+  }
+}
+
+proof fn inner_slot_is_off_edges(u: F64, slots: Int) {
+  require 0 <= slots <= max_slots
+
+  spec is_inner = 0 < (u * F64(slots)).to_int_clamped() < slots - 1
+  claim if is_inner { edge <= u * ticks <= ticks - edge }
+
+  if is_inner {
+    prove 1.0 <= u * F64(slots) <= F64(slots) - 1.0
+    prove if u > 1.0 { u * F64(slots) >= F64(slots) }
+    prove if u < 0.0 { u * F64(slots) <= 0.0 }
+    prove 0.0 <= u <= 1.0
   }
 }
 

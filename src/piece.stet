@@ -1,6 +1,6 @@
 // One piece of an inverse table, which turns a run of uniform numbers into draws.
 
-import ./curve { Curve, Step, curve_rises, steps, unit }
+import ./curve { Curve, Step, height_rises, steps, unit }
 
 // Inside a table, a uniform number is counted in ticks, and this many make 1. That's the unit in
 // which a generator makes them. Scaling by a power of two changes no rounding.
@@ -32,11 +32,14 @@ pub data Piece {
     and high.is_finite()
     and low <= high
     and 0.0 <= high - low <= F64.max_value()
+    and 0.0 <= grain <= F64.max_value()
 
 pub fn Piece.at(self, tick: F64) -> F64 { @within(tick, @low, @high) }
 
 // Returns the draw for a tick, in a table that has this range.
 pub fn Piece.within(self, tick: F64, low: F64, high: F64) -> F64 {
+  claim if max(@low, low) <= min(@high, high) { max(@low, low) <= result <= min(@high, high) }
+
   // Rounding could otherwise carry the curve's end just past the start of the next piece.
   @place_at(@step_at(tick)).clamp(max(@low, low), min(@high, high))
 }
@@ -45,12 +48,16 @@ pub fn Piece.within(self, tick: F64, low: F64, high: F64) -> F64 {
 pub inline fn Piece.turn_into_draws(self, edit numbers: [F64], low: F64, high: F64) {
   require numbers.size <= batch_size
 
+  claim every i in 0..numbers.size {
+    identical(numbers[i], @within((old numbers)[i] * ticks, low, high))
+  }
+
   var inputs: [Step; batch_size] = [0; batch_size], heights = [0; batch_size]
   for i, u in numbers { inputs[i] = @step_at(u * ticks) }
   @curve.find_heights(inputs[..numbers.size], edit heights[..numbers.size])
   (least, most) = (max(@low, low), min(@high, high))
   for i in 0..numbers.size {
-    numbers[i] = (@low + (@high - @low) * (F64(heights[i]) / F64(unit))).clamp(least, most)
+    numbers[i] = (@low + @distance_for(heights[i])).clamp(least, most)
   }
 }
 
@@ -59,7 +66,23 @@ pub fn Piece.step_at(self, tick: F64) -> Step {
   ((tick - @start) * @rate).to_int_clamped(0, steps - 1)
 }
 
-pub fn Piece.place_at(self, step: Step) -> F64 { @low + (@high - @low) * @curve.at(step) }
+pub fn Piece.place_at(self, step: Step) -> F64 {
+  claim not result.is_nan()
+
+  @low + @distance_for(@curve.height(step))
+}
+
+fn Piece.distance_for(self, height: Int) -> F64 {
+  proved require -4 * unit <= height <= 4 * unit
+
+  claim not result.is_nan()
+
+  proof product_rises(@grain, F64(height), F64(height))
+  if @has_exact_grain() { @grain * F64(height) } else { (@high - @low) * (F64(height) / F64(unit)) }
+}
+
+// The grain can underflow in a piece that's narrower than about 1e-290.
+fn Piece.has_exact_grain(self) -> Bool { @grain * F64(unit) == @high - @low }
 
 // Returns the draw for a tick that's at an inner step, with no clamping.
 pub inline fn Piece.inner_at(self, tick: F64) -> F64? {
@@ -71,9 +94,25 @@ pub inline fn Piece.inner_at(self, tick: F64) -> F64? {
 // unless the piece is only a few floats wide, or its grain has underflowed.
 pub fn Piece.is_regular(self, end: F64) -> Bool {
   @step_at(end) >= steps - margin
-    and @grain * F64(unit) == @high - @low
+    and @has_exact_grain()
     and @low <= @place_at(margin)
     and @place_at(steps - margin) <= @high
+}
+
+pub proof fn inner_agrees(piece: Piece, tick: F64, end: F64) {
+  require piece.is_regular(end), piece.inner_at(tick) is not none
+
+  spec step = piece.step_at(tick)
+  claim piece.start <= tick < end
+  claim piece.inner_at(tick) == piece.place_at(step)
+  claim piece.low <= piece.place_at(step) <= piece.high
+
+  prove margin <= step < steps - margin
+  prove piece.step_at(piece.start) == 0
+  if tick < piece.start { step_rises(piece, tick, piece.start) }
+  if end <= tick { step_rises(piece, end, tick) }
+  place_rises(piece, margin, step)
+  place_rises(piece, step, steps - margin)
 }
 
 pub proof fn place_rises(piece: Piece, s: Step, t: Step) {
@@ -81,10 +120,28 @@ pub proof fn place_rises(piece: Piece, s: Step, t: Step) {
 
   claim piece.place_at(s) <= piece.place_at(t)
 
-  curve_rises(piece.curve, s, t)
-  (width, a, b) = (piece.high - piece.low, piece.curve.at(s), piece.curve.at(t))
-  prove width * a <= width * b
-  prove piece.low + width * a <= piece.low + width * b
+  height_rises(piece.curve, s, t)
+  (a, b) = (piece.curve.height(s), piece.curve.height(t))
+  prove F64(a) <= F64(b)
+  prove F64(a) / F64(unit) <= F64(b) / F64(unit)
+  product_rises(piece.grain, F64(a), F64(b))
+  product_rises(piece.high - piece.low, F64(a) / F64(unit), F64(b) / F64(unit))
+  prove piece.distance_for(a) <= piece.distance_for(b)
+  prove piece.low + piece.distance_for(a) <= piece.low + piece.distance_for(b)
+}
+
+proof fn product_rises(factor: F64, a: F64, b: F64) {
+  require 0.0 <= factor <= F64.max_value(), a.is_finite(), b.is_finite(), a <= b
+
+  claim factor * a <= factor * b
+}
+
+proof fn step_rises(piece: Piece, a: F64, b: F64) {
+  require a <= b
+
+  claim piece.step_at(a) <= piece.step_at(b)
+
+  prove (a - piece.start) * piece.rate <= (b - piece.start) * piece.rate
 }
 
 pub proof fn piece_rises(piece: Piece, a: F64, b: F64) {
@@ -92,6 +149,7 @@ pub proof fn piece_rises(piece: Piece, a: F64, b: F64) {
 
   claim piece.place_at(piece.step_at(a)) <= piece.place_at(piece.step_at(b))
 
+  step_rises(piece, a, b)
   place_rises(piece, piece.step_at(a), piece.step_at(b))
 }
 

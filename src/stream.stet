@@ -17,6 +17,8 @@ pub type SortedDraws {
   used: Size = batch_size,
   latest: F64,
 }
+  claim @inverse.is_in_range(@latest)
+  claim every i in @used..min(@used + @remaining, batch_size) { @inverse.is_in_range(@batch[i]) }
 
 // Makes the stream's uniform numbers.
 type Uniforms {
@@ -39,7 +41,7 @@ pub SortedDraws is Iterator {
   inline fn next(edit self) -> F64? {
     claim (result is none) == (old @remaining == 0)
     claim @remaining == max(old @remaining - 1, 0) and identical(@range(), (old self).range())
-    tested claim if result is some(x) { (old self).least_next() <= x and x == @least_next() }
+    claim if result is some(x) { (old self).least_next() <= x and x == @least_next() }
 
     if @remaining == 0 { return none }
     if @used >= batch_size {
