@@ -213,13 +213,6 @@ proof fn inner_slot_is_off_edges(u: F64, slots: Int) {
 
   spec is_inner = 0 < (u * F64(slots)).to_int_clamped() < slots - 1
   claim if is_inner { edge <= u * ticks <= ticks - edge }
-
-  if is_inner {
-    prove 1.0 <= u * F64(slots) <= F64(slots) - 1.0
-    prove if u > 1.0 { u * F64(slots) >= F64(slots) }
-    prove if u < 0.0 { u * F64(slots) <= 0.0 }
-    prove 0.0 <= u <= 1.0
-  }
 }
 
 proof fn in_order(inverse: Inverse, i: Int, j: Int) {
