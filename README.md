@@ -43,7 +43,7 @@ demo/main.stet is a longer example, which `stet build demo/main.stet -o tmp/demo
 
 `fit` and `restrict` fail with a `Refusal`, which prints as a sentence. For a negative density it's `:negative_density(found)`, with `found.at` and `found.value`.
 
-A normal distribution takes 186 pieces and about 4,000 calls of its density. When it was measured, that fit took 2 ms, a draw 10 ns, and a sorted draw 40 ns.
+A normal distribution takes 186 pieces and about 4,000 calls of its density. Its table takes 22 KB. When bench/load.stet was measured, a typical fit took 0.5 ms, a draw 5 ns, a sorted draw 8 ns and a restriction about 1 µs. To time it yourself, run `stet build bench/load.stet -o tmp/load && tmp/load`.
 
 ## Getting an accurate table
 - **Look at `misses()`.** A table that couldn't reach the tolerance is still returned.
@@ -64,3 +64,5 @@ The proofs of order and range rest on the pieces being finite, in order and insi
 The check on a density's value is proved to refuse each negative one, with its place. That `fit` puts every value through it is only tested.
 
 The rest is only tested: accuracy, against distributions that are known exactly; how paired and sorted draws are distributed; and that `fit` finishes, accepts good densities and doesn't panic. An error is an estimate from test points, and not a bound.
+
+tests/plain has a slow, plain version of the whole package. That the two give the same tables, draws and refusals, to the last bit, is only tested.

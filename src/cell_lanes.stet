@@ -82,6 +82,7 @@ pub inline fn Searches.step(edit self) -> u32 {
     middle = low + (high - low) * 0.5
 
     // A straight line is usually the better guess, but only halving is sure to make progress.
+    // A guess that lands on an end would change nothing, so that turn is skipped.
     halves = (@should_halve[k] != 0) | (straight == low) | (straight == high)
     guess[k] = if halves { middle } else { straight }
     is_stuck[k] = if halves & (not ((low < middle) & (middle < high))) { 1 } else { 0 }

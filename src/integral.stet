@@ -67,6 +67,8 @@ pub simd fn Integral.turn_into_shares(self, edit numbers: [F64]) {
       index = @cell_for(x, near: index)
       lanes.load(Lane(lane), @cells[index])
       (places[lane], least[lane], most[lane]) = (x, @shares[index], @shares[index + 1])
+
+      // Only the last cell can end at or before x.
       if x >= @cells[index].high { least[lane] = 1.0 }
     }
 

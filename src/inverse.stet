@@ -13,8 +13,8 @@ const slots_per_piece = 8
 const min_slots = 512
 const max_slots = slots_per_piece << 16
 
-// A slot holds this if its ticks have to be searched for. A table with more pieces has no
-// shortcuts.
+// A slot holds this if its ticks have to be searched for. A table with more pieces than this has no
+// shortcuts at all.
 const no_shortcut = u16.max_value()
 
 // Only the first slot and the last have ticks that are closer than this to an end.
@@ -91,6 +91,7 @@ fn guide_to(pieces: [Piece]) -> List<Size> {
 
 pub spec fn Inverse.is_in_range(self, x: F64) -> Bool { x.is_finite() and @low <= x <= @high }
 
+// Returns the draw for a uniform number.
 pub inline fn Inverse.at(self, u: F64) -> F64 {
   claim result == @search(u * ticks)
 
@@ -155,6 +156,7 @@ inline fn Inverse.in_slot(self, slot: Int, tick: F64) -> F64 {
   @search(tick)
 }
 
+// Returns the draw for a tick without a shortcut.
 pub fn Inverse.search(self, tick: F64) -> F64 {
   claim @is_in_range(result)
 

@@ -21,6 +21,19 @@ fn check_many_pieces() {
   if hopeless.misses().size != 50_000 { panic("a miss wasn't listed") }
 }
 
+// A table of more than 65,535 pieces has no shortcuts, and finds each piece by a search.
+fn check_draws_from_huge_tables() {
+  for max_pieces in [65_535, 65_536] {
+    huge = fit(bell, -infinity, infinity, tolerance: 1e-20, max_pieces: max_pieces)
+    if huge.piece_count() != max_pieces { panic("the table is smaller than was meant") }
+    var rng = random.new(2), twin = random.new(2)
+    for _ in 0..1_000_000 {
+      (u, x) = (twin.float(), huge.draw(edit rng))
+      if x != huge.quantile(u) or not bell_cdf(x).is_near(u, 1e-13) { panic("a draw is off") }
+    }
+  }
+}
+
 fn check_long_stream(normal: Table) {
   count = 10_000_000
   var rng = random.new(1), rank = 0, previous = -infinity
@@ -40,5 +53,6 @@ fn check_long_stream(normal: Table) {
 fn main() {
   check_many_breaks()
   check_many_pieces()
+  check_draws_from_huge_tables()
   check_long_stream(fit(bell, -infinity, infinity))
 }
