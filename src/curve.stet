@@ -3,7 +3,6 @@
 // In floats, a rising polynomial does dip, since neighboring inputs round differently. So this one
 // is worked out in fixed point, where one step of the input gains more than rounding can lose.
 
-import hint
 import math { pi }
 
 const degree = 5
@@ -64,13 +63,12 @@ pub fn Curve.height(self, step: Step) -> Int {
   @c0 + times(s, @c1 + times(s, @c2 + times(s, @c3 + times(s, @c4 + times(s, @c5)))))
 }
 
-// Vectors have no such multiplication, and in a function of its own this loop keeps its registers.
+// Vectors have no such multiplication, so this loop is kept apart from those that are vectorized.
 pub fn Curve.find_heights(self, inputs: [Step], edit heights: [Int]) {
   require heights.size == inputs.size
 
   claim every i in 0..inputs.size { heights[i] == @height(inputs[i]) }
 
-  hint.no_inline()
   for i, step in inputs { heights[i] = @height(step) }
 }
 

@@ -1,6 +1,5 @@
 // Fits pieces to the inverse of an integral.
 
-import arrays
 import math { pi }
 import cpu/simd512
 import ./curve { Curve, knots, steps, straight, unit }
@@ -134,10 +133,9 @@ fn Span.share_at(self, fraction: F64) -> F64 { min(@from.share + fraction * @sha
 // Returns the shares whose places make up the span's survey.
 fn Span.survey_shares(self, tolerance: F64) -> [F64; places_per_survey] {
   thin = min(tolerance * thin_end / @share(), 0.125)
-  arrays.map(
-    [thin, 1.0 - thin, 0.5, knots[1], knots[2], knots[3], knots[4]],
-    part => @share_at(part),
-  )
+  var numbers = [thin, 1.0 - thin, 0.5, knots[1], knots[2], knots[3], knots[4]]
+  for edit number in numbers { number = @share_at(number) }
+  numbers
 }
 
 fn Span.survey(self, places: [F64]) -> Survey {

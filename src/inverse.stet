@@ -3,7 +3,6 @@
 // The ticks are divided into equal slots, and each slot has a shortcut to the piece at its middle.
 // About 99 ticks in 100 are well inside that piece, where a draw needs no search and no clamping.
 
-import hint
 import cpu/simd512
 import ./piece { Piece, batch_size, inner_agrees, piece_rises, ticks }
 
@@ -152,7 +151,6 @@ inline fn Inverse.in_slot(self, slot: Int, tick: F64) -> F64 {
     return x
   }
 
-  hint.cold_path()
   @search(tick)
 }
 
@@ -160,7 +158,6 @@ inline fn Inverse.in_slot(self, slot: Int, tick: F64) -> F64 {
 pub fn Inverse.search(self, tick: F64) -> F64 {
   claim @is_in_range(result)
 
-  hint.no_inline()
   @pieces[@piece_for(tick)].within(tick, @low, @high)
 }
 
