@@ -59,7 +59,7 @@ These hold for every table, with floating-point rounding included:
 - `misses()` lists every piece whose recorded error is over the tolerance, and each error that it lists is over it. Measuring the errors is only tested.
 - A sorted stream gives exactly the number of draws that was asked for, in order and in range.
 
-The proofs of order and range rest on the pieces being finite, in order and inside the range. That's checked at run time, once, whenever a table is made. What's said of `fit` is proved for any density that has no side effects and doesn't fail.
+The proofs of order and range rest on the pieces being finite, in order and overlapping the range. That's checked at run time, once, whenever a table is made. What's said of `fit` is proved for any density that has no side effects and doesn't fail.
 
 The check on a density's value is proved to refuse each negative one, with its place. That `fit` puts every value through it is only tested.
 

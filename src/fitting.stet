@@ -66,18 +66,19 @@ pub fn fit_pieces(integral: Integral, cuts: [F64], tolerance: F64, max_pieces: I
   var trials = fit_spans(integral, spans, tolerance), kept = List<Size>()
   var open = Heap.of(List.filled_by(spans.size, i => rank_of(trials, i)), is_worse)
   while open.size + kept.size < max_pieces {
-    worst = open.peek()?.trial else break
-    if trials[worst].outcome is :undecided {
-      room = max_pieces - open.size - kept.size
-      decide(edit trials, open.unordered().first_items(min(room, max_batch)), integral, tolerance)
+    room = max_pieces - open.size - kept.size
+    worst = open.pop(is_worse) else break
+    if trials[worst.trial].outcome is :undecided {
+      // Those at the front of the heap are likely to be next.
+      batch = [worst] + open.unordered().first_items(min(room, max_batch) - 1)
+      decide(edit trials, batch, integral, tolerance)
     }
 
-    open.pop(is_worse)
-    if trials[worst].outcome is :split(left) {
+    if trials[worst.trial].outcome is :split(left) {
       open.push(rank_of(trials, left), is_worse)
       open.push(rank_of(trials, left + 1), is_worse)
     } else {
-      kept.push(worst)
+      kept.push(worst.trial)
     }
   }
 
