@@ -2,9 +2,9 @@
 
 import math { pi }
 import cpu/simd512
-import ./curve { Curve, knots, steps, straight, unit }
+import ./curve { Curve, knots, steps, straight }
 import ./integral { Integral }
-import ./piece { Piece, batch_size, ticks }
+import ./piece { Piece, batch_size, grain_of, ticks }
 import ./refusal { Refusal }
 
 // A piece aims for this part of the tolerance. The rest is room for the integral's error, and for
@@ -198,7 +198,7 @@ fn Span.fit(self, survey: Survey) -> Piece {
     curve,
     low,
     high,
-    grain: width / F64(unit),
+    grain: grain_of(width),
     error: 0.0,
   }
 }

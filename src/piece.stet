@@ -81,7 +81,12 @@ fn Piece.distance_for(self, height: Int) -> F64 {
   if @has_exact_grain() { @grain * F64(height) } else { (@high - @low) * (F64(height) / F64(unit)) }
 }
 
-// The grain can underflow in a piece that's narrower than about 1e-290.
+// A piece that's narrower than about 1e-290 gets no grain, since one that has underflowed is both
+// inexact and slow to multiply by.
+pub fn grain_of(width: F64) -> F64 {
+  if width >= F64.smallest_normal() * F64(unit) { width / F64(unit) } else { 0.0 }
+}
+
 fn Piece.has_exact_grain(self) -> Bool { @grain * F64(unit) == @high - @low }
 
 // Returns the draw for a tick that's at an inner step, with no clamping.
@@ -91,7 +96,7 @@ pub inline fn Piece.inner_at(self, tick: F64) -> F64? {
 }
 
 // Whether `inner_at` answers only for ticks before `end`, and gives what `at` does. That's so
-// unless the piece is only a few floats wide, or its grain has underflowed.
+// unless the piece is only a few floats wide, or has no grain.
 pub fn Piece.is_regular(self, end: F64) -> Bool {
   @step_at(end) >= steps - margin
     and @has_exact_grain()
