@@ -12,7 +12,7 @@ pub module
 import random { Rng }
 import ./src/fitting { fit_pieces }
 import ./src/integral { Integral }
-import ./src/inverse { Inverse, inverse_rises }
+import ./src/inverse { Inverse, all_in_order, inverse_rises }
 import ./src/piece { Piece, ticks, worst_error }
 import ./src/refusal
 import ./src/stream
@@ -32,6 +32,7 @@ pub type Table {
   // The density's integral over the range.
   pub readonly mass: F64,
 }
+  claim 0.0 < @tolerance < 1.0
 
 // A piece that missed the tolerance: the draws that it gives, and its error.
 pub data Miss { low: F64, high: F64, error: F64 }
@@ -158,17 +159,40 @@ pub fn Table.error(self) -> F64 { worst_error(@inverse.pieces) }
 
 // Lists the pieces that missed the tolerance, from left to right.
 pub fn Table.misses(self) -> List<Miss> {
+  // There's one miss for each piece that's over the tolerance, with its range and its error.
+  spec missed = @inverse.pieces.filter(piece => not piece.error <= @tolerance)
+  claim result.size == missed.size
+  claim every i, miss in result {
+    miss.low == max(missed[i].low, @low())
+      and miss.high == min(missed[i].high, @high())
+      and identical(miss.error, missed[i].error)
+  }
+
   claim every piece in @inverse.pieces {
     piece.error <= @tolerance or any miss in result {
       miss.low == max(piece.low, @low()) and miss.high == min(piece.high, @high())
     }
   }
 
+  // No warning is needless, outside the range, or about a stretch that another one covers.
   claim every miss in result { not miss.error <= @tolerance }
+  claim every miss in result { @low() <= miss.low <= miss.high <= @high() }
+  claim every i in 1..result.size { result[i - 1].high <= result[i].low }
 
+  claim result.is_empty() == (@error() <= @tolerance)
+
+  proof all_in_order(@inverse)
   @inverse.pieces.filter(piece => not piece.error <= @tolerance).map(piece => @miss_of(piece))
 }
 
 fn Table.miss_of(self, piece: Piece) -> Miss {
   Miss { low: max(piece.low, @low()), high: min(piece.high, @high()), error: piece.error }
+}
+
+// A draw that no miss covers comes from a piece that met the tolerance.
+pub proof fn bad_draw_is_listed(fitted: Table, u: F64) {
+  require 0.0 <= u <= 1.0
+
+  claim fitted.inverse.piece_at(u).error <= fitted.tolerance
+    or any miss in fitted.misses() { miss.low <= fitted.quantile(u) <= miss.high }
 }

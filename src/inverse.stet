@@ -90,6 +90,9 @@ fn guide_to(pieces: [Piece]) -> List<Size> {
 
 pub spec fn Inverse.is_in_range(self, x: F64) -> Bool { x.is_finite() and @low <= x <= @high }
 
+// The piece that gives the draw for a uniform number.
+pub spec fn Inverse.piece_at(self, u: F64) -> Piece { @pieces[@piece_for(u * ticks)] }
+
 // Returns the draw for a uniform number.
 pub inline fn Inverse.at(self, u: F64) -> F64 {
   claim result == @search(u * ticks)
@@ -212,6 +215,14 @@ proof fn inner_slot_is_off_edges(u: F64, slots: Int) {
 
   spec is_inner = 0 < (u * F64(slots)).to_int_clamped() < slots - 1
   claim if is_inner { edge <= u * ticks <= ticks - edge }
+}
+
+pub proof fn all_in_order(inverse: Inverse) {
+  claim every j in 0..inverse.pieces.size {
+    every i in 0..j { inverse.pieces[i].high <= inverse.pieces[j].low }
+  } by {
+    in_order(inverse, i, j)
+  }
 }
 
 proof fn in_order(inverse: Inverse, i: Int, j: Int) {
