@@ -17,6 +17,7 @@ import ./src/piece { Piece, ticks, worst_error }
 import ./src/refusal
 import ./src/stream
 import ./src/truncation { truncate }
+import ./src/uniform { advanced, next_tick }
 
 // The part of the tolerance that integration may use up.
 const integration_aim = 0.05
@@ -100,11 +101,16 @@ fn check_request(low: F64, high: F64, tolerance: F64) {
   if not 0.0 < tolerance < 1.0 { fail Refusal.bad_tolerance }
 }
 
+// The draw for a uniform number that's counted in ticks, of which 2^53 make 1. Each way of drawing
+// claims which tick it gives the draw for.
+pub spec fn Table.draw_at(self, tick: F64) -> F64 { @inverse.search(tick) }
+
 // Turns a uniform number into a draw. A larger number never gives a smaller draw.
 pub inline fn Table.quantile(self, u: F64) -> F64 {
   require 0.0 <= u <= 1.0
 
   claim @is_in_range(result)
+  claim result == @draw_at(u * ticks)
 
   @inverse.at(u)
 }
@@ -119,6 +125,8 @@ pub proof fn quantile_rises(fitted: Table, a: F64, b: F64) {
 
 pub inline fn Table.draw(self, edit rng: Rng) -> F64 {
   claim @is_in_range(result)
+  claim result == @draw_at(next_tick(old rng))
+  claim identical(rng, advanced(old rng))
 
   @inverse.for_bits(rng.next())
 }
@@ -126,7 +134,10 @@ pub inline fn Table.draw(self, edit rng: Rng) -> F64 {
 // Returns an antithetic pair: the draws for u and for 1 - u. When one is low the other is high, so
 // their average varies less than that of two separate draws.
 pub inline fn Table.draw_pair(self, edit rng: Rng) -> (F64, F64) {
+  spec tick = next_tick(old rng)
   claim @is_in_range(result.0) and @is_in_range(result.1)
+  claim result.0 == @draw_at(tick) and result.1 == @draw_at(ticks - tick)
+  claim identical(rng, advanced(old rng))
 
   bits = rng.next()
   (@inverse.for_bits(bits), @inverse.opposite(bits))
@@ -134,7 +145,10 @@ pub inline fn Table.draw_pair(self, edit rng: Rng) -> (F64, F64) {
 
 // Returns a draw from each table for the same u, to compare two models under the same luck.
 pub inline fn Table.draw_with(self, other: Table, edit rng: Rng) -> (F64, F64) {
+  spec tick = next_tick(old rng)
   claim @is_in_range(result.0) and other.is_in_range(result.1)
+  claim result.0 == @draw_at(tick) and result.1 == other.draw_at(tick)
+  claim identical(rng, advanced(old rng))
 
   bits = rng.next()
   (@inverse.for_bits(bits), other.inverse.for_bits(bits))

@@ -96,6 +96,18 @@ test "a subrange with no mass to speak of is refused" {
   expect gapped.restrict(high, low) fails :bad_range
 }
 
+// The claims say this in ticks. The prover can't see that scaling by 2^53 is exact.
+test "each kind of draw is the quantile of the generator's next float" (seed: u64) {
+  (normal, ramp) = (fit(bell, -5.0, 5.0, tolerance: 1e-6), fit(x => x, 0.0, 1.0, tolerance: 1e-6))
+  var rng = random.new(seed), twin = random.new(seed)
+  for _ in 0..200 {
+    (u, v, w) = (twin.float(), twin.float(), twin.float())
+    expect normal.draw(edit rng) == normal.quantile(u)
+    expect normal.draw_pair(edit rng) == (normal.quantile(v), normal.quantile(1.0 - v))
+    expect normal.draw_with(ramp, edit rng) == (normal.quantile(w), ramp.quantile(w))
+  }
+}
+
 test "a pair is an ordinary draw and its opposite" {
   waits = fit(x => (-x).exp(), 0.0, infinity)
   var rng = random.new(2), twin = random.new(2)
