@@ -1,7 +1,10 @@
 // Laws about several calls. This file is only here for its proofs.
 
 import random { Rng }
-import ./samplers { Table, fit }
+import ./samplers { Table, draw_rises, fit }
+import ./src/piece { ticks }
+import ./src/stream { sample_of, source_of }
+import ./src/uniform { Sample, next_sample }
 
 pub data Model { density: fn(F64) -> F64, low: F64, high: F64, breaks: List<F64> }
 
@@ -20,12 +23,49 @@ pub fn whole_stream(fitted: Table, count: Size, edit rng: Rng) -> List<F64> {
   claim every x in result { fitted.is_in_range(x) }
   claim every i in 1..result.size { result[i - 1] <= result[i] }
 
+  // Each is the table's draw for its uniform number, or an earlier draw if that's greater.
+  spec sample = next_sample(old rng, count)
+  claim every i in 0..count { result[i] == highest_draw(fitted, sample, i + 1) }
+
   var stream = fitted.sorted_draws(count, edit rng), draws = List<F64>()
+  spec source = source_of(stream)
   loop {
     invariant draws.size + stream.remaining == count
     invariant draws.is_empty() or draws[draws.size - 1] == stream.least_next()
+    invariant identical(sample_of(stream), sample) and identical(source_of(stream), source)
+    invariant stream.least_next() == highest_draw(fitted, sample, draws.size)
+    invariant every i in 0..draws.size { draws[i] == highest_draw(fitted, sample, i + 1) }
 
     x = stream.next() else return draws
     draws.push(x)
+  }
+}
+
+// The greatest of the draws for a sample's first n numbers.
+spec fn highest_draw(fitted: Table, sample: Sample, n: Int) -> F64 {
+  if n <= 0 { return fitted.draw_at(0.0) }
+  max(fitted.draw_at(sample.uniform(n - 1) * ticks), highest_draw(fitted, sample, n - 1))
+}
+
+// An earlier draw is only repeated where rounding has put the uniform numbers out of order.
+pub proof fn sorted_draw_is_its_own(fitted: Table, sample: Sample, rank: Size) {
+  require sample.is_in_order_at(rank)
+
+  claim highest_draw(fitted, sample, rank + 1) == fitted.draw_at(sample.uniform(rank) * ticks)
+
+  none_is_higher(fitted, sample, rank, sample.uniform(rank))
+}
+
+proof fn none_is_higher(fitted: Table, sample: Sample, n: Int, u: F64) {
+  require 0.0 <= u, every i in 0..n { sample.uniform(i) <= u }
+
+  claim highest_draw(fitted, sample, n) <= fitted.draw_at(u * ticks)
+
+  if n <= 0 {
+    draw_rises(fitted, 0.0, u * ticks)
+  } else {
+    none_is_higher(fitted, sample, n - 1, u)
+    prove sample.uniform(n - 1) <= u
+    draw_rises(fitted, sample.uniform(n - 1) * ticks, u * ticks)
   }
 }

@@ -105,6 +105,14 @@ fn check_request(low: F64, high: F64, tolerance: F64) {
 // claims which tick it gives the draw for.
 pub spec fn Table.draw_at(self, tick: F64) -> F64 { @inverse.search(tick) }
 
+pub proof fn draw_rises(fitted: Table, a: F64, b: F64) {
+  require a <= b
+
+  claim fitted.draw_at(a) <= fitted.draw_at(b)
+
+  inverse_rises(fitted.inverse, a, b)
+}
+
 // Turns a uniform number into a draw. A larger number never gives a smaller draw.
 pub inline fn Table.quantile(self, u: F64) -> F64 {
   require 0.0 <= u <= 1.0
@@ -120,7 +128,7 @@ pub proof fn quantile_rises(fitted: Table, a: F64, b: F64) {
 
   claim fitted.quantile(a) <= fitted.quantile(b)
 
-  inverse_rises(fitted.inverse, a * ticks, b * ticks)
+  draw_rises(fitted, a * ticks, b * ticks)
 }
 
 pub inline fn Table.draw(self, edit rng: Rng) -> F64 {

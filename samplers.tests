@@ -136,6 +136,19 @@ test "a sorted stream has the size that was asked for, in order and in range" {
   expect draws.all(x => -1.0 <= x <= 2.0)
 }
 
+test "no sorted draw is stale or held back, on either side of a batch's end" {
+  count = each(1, 63, 64, 65, 128, 129, 20_000)
+  ramp = fit(x => x, 0.0, 1.0)
+  var rng = random.new(count), twin = random.new(count)
+  var own = random.new(twin.next()), above = 1.0, previous = 0.0
+  for rank, x in ramp.sorted_draws(count, edit rng).list() {
+    // This is the textbook's recurrence, with no logarithms.
+    above *= (1.0 - own.float()).pow(1.0 / F64(count - rank))
+    expect (x * x).is_near(1.0 - above, 1e-10) and x > previous
+    previous = x
+  }
+}
+
 test "a sorted stream follows the density" {
   ramp = fit(x => x, 0.0, 1.0)
   var rng = random.new(5)

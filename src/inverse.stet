@@ -120,16 +120,24 @@ pub simd fn Inverse.turn_into_draws(self, edit numbers: [F64]) {
   require 0 < numbers.size <= batch_size
 
   claim every x in numbers { @is_in_range(x) }
+  claim every i in 0..numbers.size { numbers[i] == @search((old numbers)[i] * ticks) }
 
   simd512.enable()
   index = @piece_for(numbers[0] * ticks)
   (piece, end) = (@pieces[index], end_of(@pieces, index))
   var strays = 0
-  for u in numbers {
+  for i, u in numbers {
+    invariant 0 <= strays <= i
+    invariant strays > 0 or every k in 0..i { piece.start <= numbers[k] * ticks < end }
+
     strays += Int(not ((piece.start <= u * ticks) & (u * ticks < end)))
   }
 
   if strays == 0 {
+    prove every u in numbers { @piece_for(u * ticks) == index } by {
+      serves(self, index, u * ticks)
+    }
+
     piece.turn_into_draws(edit numbers, @low, @high)
   } else {
     for edit number in numbers { number = @at(number) }
@@ -199,15 +207,32 @@ proof fn shortcut_agrees(inverse: Inverse, index: Int, tick: F64) {
     inverse.pieces[index].inner_at(tick) == inverse.search(tick)
   }
 
-  (piece, found) = (inverse.pieces[index], inverse.piece_for(tick))
+  (piece, last) = (inverse.pieces[index], inverse.pieces.size - 1)
   inner_agrees(piece, tick, end_of(inverse.pieces, index))
-  if found + 1 < index { in_order(inverse, found + 1, index) }
-  if index + 1 < found { in_order(inverse, index + 1, found) }
-  prove found == index
+  serves(inverse, index, tick)
   if edge <= tick <= ticks - edge {
     piece_rises(piece, edge, tick)
     piece_rises(piece, tick, ticks - edge)
+    x = piece.place_at(piece.step_at(tick))
+    prove if index > 0 { inverse.low <= inverse.pieces[index - 1].high <= piece.low }
+    prove if index < last { piece.high <= inverse.pieces[index + 1].low <= inverse.high }
+    prove piece.at(edge) <= x
+    prove x <= piece.at(ticks - edge)
+    prove inverse.low <= x <= inverse.high
+    prove piece.within(tick, inverse.low, inverse.high) == x
   }
+}
+
+// A search finds the piece whose run of ticks has this one.
+proof fn serves(inverse: Inverse, index: Int, tick: F64) {
+  require 0 <= index < inverse.pieces.size
+  require inverse.pieces[index].start <= tick < end_of(inverse.pieces, index)
+
+  claim inverse.piece_for(tick) == index
+
+  found = inverse.piece_for(tick)
+  if found + 1 < index { in_order(inverse, found + 1, index) }
+  if index + 1 < found { in_order(inverse, index + 1, found) }
 }
 
 proof fn inner_slot_is_off_edges(u: F64, slots: Int) {

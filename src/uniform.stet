@@ -24,3 +24,40 @@ pub fn advanced(rng: Rng) -> Rng {
   _ = twin.float()
   twin
 }
+
+// The uniform numbers of a sorted sample, worked out one at a time.
+//
+// The least of n uniform numbers leaves a share V^(1/n) of the interval above it, where V is itself
+// uniform, and the others are uniform in what's left.
+pub data Sample { rng: Rng, count: Size }
+
+// The number that has `rank` others before it.
+pub spec fn Sample.uniform(self, rank: Int) -> F64 { -@log_above(rank + 1).expm1() }
+
+// This would always be true without rounding.
+pub spec fn Sample.is_in_order_at(self, rank: Int) -> Bool {
+  0.0 <= @uniform(rank) and every earlier in 0..rank { @uniform(earlier) <= @uniform(rank) }
+}
+
+// The logarithm of the share that's above the first n numbers.
+pub spec fn Sample.log_above(self, n: Int) -> F64 {
+  if n <= 0 { 0.0 } else { @log_above(n - 1) + @log_step(n - 1) }
+}
+
+pub spec fn Sample.log_step(self, rank: Int) -> F64 {
+  if 0 <= rank < @count {
+    (1.0 - next_float(@rng_after(rank))).ln() / F64(@count - rank)
+  } else {
+    0.0
+  }
+}
+
+pub spec fn Sample.rng_after(self, n: Int) -> Rng {
+  if n <= 0 { @rng } else { advanced(@rng_after(n - 1)) }
+}
+
+// Returns the sample that a stream would seed from this generator.
+pub fn next_sample(seeds: Rng, count: Size) -> Sample {
+  var twin = copy seeds
+  Sample { rng: random.new(twin.next()), count }
+}
