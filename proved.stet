@@ -1,20 +1,66 @@
 // Laws about several calls. This file is only here for its proofs.
 
 import random { Rng }
-import ./samplers { Table, draw_rises, fit }
+import ./samplers { Reading, Table, draw_rises, fit }
 import ./src/piece { ticks }
 import ./src/stream { sample_of, source_of }
 import ./src/uniform { Sample, next_sample }
 
-pub data Model { density: fn(F64) -> F64, low: F64, high: F64, breaks: List<F64> }
+// The density returns none where it fails.
+pub data Model { density: fn(F64) -> F64?, low: F64, high: F64, breaks: List<F64> }
+pub data DensityFailed {}
 
 // A function that takes a closure is proved only for the calls that are made of it. This call
-// stands for any density and any arguments.
-pub fn fit_any(model: Model, tolerance: F64, max_pieces: Int, max_splits: Size) -> Table {
+// stands for any density and any arguments. The density notes its own first negative value, so the
+// claims cover every call of it, wherever in `fit` that's made.
+pub fn fit_any(
+  model: Model,
+  tolerance: F64,
+  max_pieces: Int,
+  max_splits: Size,
+  edit negative: Reading?,
+) -> Table {
   claim if succeeds { result.piece_count() <= max_pieces }
   claim if succeeds { result.low() == model.low and result.high() == model.high }
 
-  fit(x => model.density(x), model.low, model.high, model.breaks, tolerance, max_pieces, max_splits)
+  // One negative value is enough for a refusal, which has that value and its place.
+  claim if negative is some(reading) {
+    fails :negative_density(found) and identical(found, reading)
+  }
+
+  negative = none
+  fit(
+    x => {
+      invariant negative is none
+
+      value = model.density(x) else fail DensityFailed {}
+      if value < 0.0 and negative is none { negative = Reading { at: x, value } }
+      value
+    },
+    model.low,
+    model.high,
+    model.breaks,
+    tolerance,
+    max_pieces,
+    max_splits,
+  )
+}
+
+// A density is never blamed for a negative value that it doesn't have.
+pub fn blame_is_fair(model: Model, tolerance: F64, max_pieces: Int, max_splits: Size) -> Table {
+  claim if fails :negative_density(found) {
+    found.value < 0.0 and model.density(found.at) == found.value
+  }
+
+  fit(
+    x => model.density(x) else fail DensityFailed {},
+    model.low,
+    model.high,
+    model.breaks,
+    tolerance,
+    max_pieces,
+    max_splits,
+  )
 }
 
 // A sorted stream gives exactly the number of draws that was asked for, in range and in order.

@@ -31,6 +31,8 @@ pub type Cell {
 
 pub fn Cell.measure<E>(density: fn(F64) -> F64 fails E, low: F64, high: F64) -> Cell
     fails Refusal | E {
+  claim if fails :negative_density(found) { found.value < 0.0 and density(found.at) == found.value }
+
   var values = [0.0; point_count]
   for j in 0..point_count {
     values[j] = read_density(density, point(low, high, j)) * (high - low) / 2.0

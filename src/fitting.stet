@@ -58,7 +58,7 @@ type Rank { misfit: F64, trial: Size }
 // Starts with a piece between each two cuts, and splits the worst piece until all are good enough
 // or there's no room for another. Returns them in order.
 pub fn fit_pieces(integral: Integral, cuts: [F64], tolerance: F64, max_pieces: Int) -> List<Piece> {
-  claim if succeeds { result.size <= max_pieces }
+  claim if succeeds { result.size <= max_pieces } else { fails :needs_more_pieces(_) }
 
   spans = first_spans(integral, cuts)
   if spans.size > max_pieces { fail Refusal.needs_more_pieces(spans.size) }

@@ -129,6 +129,8 @@ fn refined<E>(
   goal: F64,
   max_splits: Int,
 ) -> List<Cell> fails Refusal | E {
+  claim if fails :negative_density(found) { found.value < 0.0 and density(found.at) == found.value }
+
   var work = Refinement {}, finest = List<Cell>()
   for cell in first_cells { work.add(cell) }
   for _ in 0..max_splits {
@@ -164,6 +166,8 @@ fn is_worse(a: Cell, b: Cell) -> Bool { a.error > b.error }
 
 // Returns the mass below each cell, and then the whole mass.
 fn running_totals(cells: [Cell]) -> List<F64> {
+  claim if succeeds { result.size == cells.size + 1 } else { fails :infinite_mass(_) }
+
   var totals: List<F64> = [0.0], sum = ExactSum.new()
   for cell in cells {
     sum.add(cell.mass)

@@ -35,6 +35,8 @@ type Foothold { at: F64, distance: F64, density: F64 }
 
 // The cuts are the range's ends and its breaks, in rising order.
 pub fn Mesh.lay<E>(density: fn(F64) -> F64 fails E, cuts: [F64]) -> Mesh fails Refusal | E {
+  claim if fails :negative_density(found) { found.value < 0.0 and density(found.at) == found.value }
+
   var mesh = Mesh {}
   for i in 1..cuts.size {
     (low, high) = (cuts[i - 1], cuts[i])
@@ -76,6 +78,8 @@ fn Mesh.cover<E>(edit self, density: fn(F64) -> F64 fails E, low: F64, high: F64
 // Adds a ladder of cells from `start` toward `goal`, which is the anchor or an infinity.
 fn Mesh.climb<E>(edit self, density: fn(F64) -> F64 fails E, anchor: F64, start: F64, goal: F64)
     fails Refusal | E {
+  claim if fails :negative_density(found) { found.value < 0.0 and density(found.at) == found.value }
+
   ratio = if goal.is_finite() { inward_ratio } else { outward_ratio }
   last = nearest_place(goal, start)
   var edge = Foothold.find(density, anchor, start), mass = 0.0, idle_rungs = 0, decay = 0.0
