@@ -89,6 +89,7 @@ pub fn Table.restrict(self, low: F64, high: F64, tolerance: F64? = none) -> Tabl
 
   claim if succeeds { result.piece_count() <= @piece_count() }
   claim if succeeds { result.tolerance == (tolerance else @tolerance) }
+  claim terminates
 
   new_tolerance = tolerance else @tolerance
   check_request(low, high, new_tolerance)
