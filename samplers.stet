@@ -16,7 +16,7 @@ import ./src/inverse { Inverse, all_in_order, inverse_rises }
 import ./src/piece { Piece, ticks, worst_error }
 import ./src/refusal
 import ./src/stream
-import ./src/truncation { truncate }
+import ./src/truncation { inherits, truncate }
 import ./src/uniform { advanced, next_tick }
 
 // The part of the tolerance that integration may use up.
@@ -90,6 +90,9 @@ pub fn Table.restrict(self, low: F64, high: F64, tolerance: F64? = none) -> Tabl
   claim if succeeds { result.piece_count() <= @piece_count() }
   claim if succeeds { result.tolerance == (tolerance else @tolerance) }
   claim terminates
+
+  // No piece in the subrange is lost, and none comes to look more accurate than it did.
+  claim if succeeds { inherits(result.inverse, @inverse, low, high) }
 
   new_tolerance = tolerance else @tolerance
   check_request(low, high, new_tolerance)

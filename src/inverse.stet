@@ -46,8 +46,20 @@ pub type Inverse {
       and @shortcuts.size <= max_slots
   }
 
+// Whether these pieces make one rising curve, with each of them in reach of the range.
+pub spec fn is_row(pieces: [Piece], low: F64, high: F64) -> Bool {
+  pieces.size > 0
+    and low <= high
+    and (every piece in pieces { low <= piece.high and piece.low <= high })
+    and every i in 1..pieces.size {
+      pieces[i - 1].start <= pieces[i].start and pieces[i - 1].high <= pieces[i].low
+    }
+}
+
 pub fn Inverse.new(take pieces: List<Piece>, low: F64, high: F64) -> Inverse {
   require pieces.size > 0
+
+  claim identical((result.pieces, result.low, result.high), (old pieces, low, high))
 
   (shortcuts, guide) = (shortcuts_to(pieces, low, high), guide_to(pieces))
   Inverse { pieces, low, high, shortcuts, guide }

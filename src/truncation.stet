@@ -1,7 +1,7 @@
 // Cuts an inverse table down to a subrange, without the density.
 
 import ./curve { steps }
-import ./inverse { Inverse, inverse_rises }
+import ./inverse { Inverse, all_in_order, inverse_rises, is_row }
 import ./piece { Piece, ticks, worst_error }
 
 const last_tick = 1 << 53
@@ -14,33 +14,123 @@ const secants = 5
 // Returns the table for a subrange, and the share of the mass that it holds. Returns none if that
 // share is so small that the new table's error could be 1, which would make its draws meaningless.
 pub fn truncate(whole: Inverse, low: F64, high: F64) -> (Inverse, F64)? {
+  require low < high
+
   claim if result is some((_, share)) {
     any cuts_for(_, a, b) returned cuts {
       identical((a, b), (low, high)) and identical(share, share_of(cuts.1) - share_of(cuts.0))
     }
   }
 
+  claim if result is some((part, _)) {
+    inherits(part, whole, low, high) and part.pieces.size <= whole.pieces.size
+  }
+
   (from, to) = cuts_for(whole, low, high)
   start = share_of(from)
   share = share_of(to) - start
-  cut_error = max(error_near(whole, low), error_near(whole, high)) + F64.epsilon()
-  if share <= 4.0 * cut_error { return none }
+  cut_error = error_of_cuts(whole, low, high)
+  if not share > 4.0 * cut_error { return none }
 
-  // An error at a cut shifts every draw, and both cuts may have overstated the share.
-  least_share = share - 2.0 * cut_error
-  first = whole.pieces.partition_point(piece => piece.high <= low)
-  end = whole.pieces.partition_point(piece => piece.low < high)
-  pieces = whole.pieces[first..end].map(piece => Piece {
-    ..piece,
-    start: (piece.start - start * ticks) / share,
-    rate: piece.rate * share,
-    error: (piece.error + cut_error) / least_share,
-  })
-
+  proof some_piece_overlaps(whole, low, high, from, to)
+  pieces = stretched(overlapping(whole, low, high), start, share, cut_error)
+  prove is_row(pieces, max(whole.low, low), min(whole.high, high))
   (Inverse.new(pieces, max(whole.low, low), min(whole.high, high)), share)
 }
 
-fn share_of(tick: Tick) -> F64 { F64(tick) / ticks }
+// Whether the part has each of the whole's pieces that's in the subrange, with no less of an error.
+pub spec fn inherits(part: Inverse, whole: Inverse, low: F64, high: F64) -> Bool {
+  every piece in whole.pieces {
+    if overlaps(piece, low, high) {
+      any heir in part.pieces { is_heir(heir, piece) }
+    }
+  }
+}
+
+spec fn overlaps(piece: Piece, low: F64, high: F64) -> Bool {
+  low < piece.high and piece.low < high
+}
+
+spec fn is_heir(heir: Piece, piece: Piece) -> Bool {
+  heir.low == piece.low
+    and heir.high == piece.high
+    and heir.curve == piece.curve
+    and (heir.error.is_nan() or piece.error <= max(heir.error, 0.0))
+}
+
+fn overlapping(whole: Inverse, low: F64, high: F64) -> [Piece] {
+  proved require low < high and any piece in whole.pieces { overlaps(piece, low, high) }
+
+  claim is_row(result, whole.low, whole.high) and result.size <= whole.pieces.size
+  claim every piece in result { overlaps(piece, low, high) }
+  claim every piece in whole.pieces {
+    if overlaps(piece, low, high) {
+      any kept in result { identical(kept, piece) }
+    }
+  }
+
+  claim never panics
+
+  proof all_in_order(whole)
+  first = whole.pieces.partition_point(piece => piece.high <= low)
+  end = whole.pieces.partition_point(piece => piece.low < high)
+  prove every i, piece in whole.pieces { overlaps(piece, low, high) == (first <= i < end) }
+  prove every i in first..end {
+    identical(whole.pieces[first..end][i - first], whole.pieces[i])
+  }
+
+  whole.pieces[first..end]
+}
+
+// Stretches the pieces, so that the `share` of the ticks that begins at `start` becomes all of
+// them.
+fn stretched(pieces: [Piece], start: F64, share: F64, cut_error: F64) -> List<Piece> {
+  proved require 0.0 <= start <= 1.0
+    and not cut_error < F64.epsilon()
+    and 4.0 * cut_error < share <= 1.0
+
+  claim result.size == pieces.size
+  claim every i, piece in pieces { is_heir(result[i], piece) }
+  claim every i in 1..pieces.size {
+    if pieces[i - 1].start <= pieces[i].start { result[i - 1].start <= result[i].start }
+  }
+
+  prove not cut_error.is_nan() by {
+    prove if cut_error.is_nan() { (4.0 * cut_error).is_nan() }
+  }
+
+  prove every i in 1..pieces.size {
+    if pieces[i - 1].start <= pieces[i].start {
+      moved(pieces[i - 1].start, start, share) <= moved(pieces[i].start, start, share)
+    }
+  } by {
+    move_rises(pieces[i - 1].start, pieces[i].start, start, share)
+  }
+
+  pieces.map(piece => stretch(piece, start, share, cut_error))
+}
+
+fn moved(tick: F64, start: F64, share: F64) -> F64 { (tick - start * ticks) / share }
+
+fn stretch(piece: Piece, start: F64, share: F64, cut_error: F64) -> Piece {
+  claim if F64.epsilon() <= cut_error and 4.0 * cut_error < share <= 1.0 { is_heir(result, piece) }
+  claim identical(result.start, moved(piece.start, start, share))
+
+  // An error at a cut shifts every draw, and both cuts may have overstated the share.
+  least_share = share - 2.0 * cut_error
+  Piece {
+    ..piece,
+    start: moved(piece.start, start, share),
+    rate: piece.rate * share,
+    error: (piece.error + cut_error) / least_share,
+  }
+}
+
+fn share_of(tick: Tick) -> F64 {
+  claim 0.0 <= result <= 1.0
+
+  F64(tick) / ticks
+}
 
 inline fn draw_for(inverse: Inverse, tick: Tick) -> F64 { inverse.at(share_of(tick)) }
 
@@ -109,11 +199,47 @@ fn guess_tick(inverse: Inverse, x: F64) -> F64 {
   tick
 }
 
+fn error_of_cuts(whole: Inverse, low: F64, high: F64) -> F64 {
+  claim not result < F64.epsilon()
+
+  worse = max(error_near(whole, low), error_near(whole, high))
+  prove not worse < 0.0
+  worse + F64.epsilon()
+}
+
 // Returns how far the table's share below x can be off. If x is between two pieces, both count.
 fn error_near(inverse: Inverse, x: F64) -> F64 {
+  claim not result < 0.0
+
   if not (x.is_finite() and inverse.low <= x <= inverse.high) { return 0.0 }
   after = inverse.pieces.partition_point(piece => piece.low < x)
   worst_error(inverse.pieces[max(after - 1, 0)..].first_items(2))
+}
+
+proof fn move_rises(a: F64, b: F64, start: F64, share: F64) {
+  require a.is_finite(), b.is_finite(), a <= b, 0.0 <= start <= 1.0, 0.0 < share <= 1.0
+
+  claim moved(a, start, share) <= moved(b, start, share)
+
+  prove 0.0 <= start * ticks <= ticks
+  prove a - start * ticks <= b - start * ticks
+}
+
+// The last tick of a subrange has its draw there, and so that draw's piece overlaps it.
+proof fn some_piece_overlaps(whole: Inverse, low: F64, high: F64, from: Tick, to: Tick) {
+  require share_of(to) - share_of(from) > 0.0
+  require if from < to {
+    not draw_for(whole, to) <= low and draw_for(whole, to) < high
+  }
+
+  require low < high
+
+  claim any piece in whole.pieces { overlaps(piece, low, high) }
+  claim low < whole.high and whole.low < high
+
+  prove if to <= from { share_of(to) <= share_of(from) }
+  prove from < to
+  prove overlaps(whole.piece_at(share_of(to)), low, high)
 }
 
 proof fn splits_draws(inverse: Inverse, cut: Tick) {
