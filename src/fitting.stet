@@ -46,14 +46,15 @@ type Trial {
   piece: Piece,
   // The part of the piece's error that splitting can cure.
   misfit: F64,
-  outcome: Outcome,
 }
 
-// What becomes of a trial when it's the worst. Its halves are the trials at `left` and `left + 1`.
-type Outcome = undecided | kept | split(Size)
+// A trial that's in the table so far, and what becomes of it when it's the worst.
+type Leaf { trial: Trial, outcome: Outcome }
+type Outcome = undecided | kept | split(Box<Halves>)
+type Halves { left: Trial, right: Trial }
 
-// A trial's place in the queue.
-type Rank { misfit: F64, trial: Size }
+// A leaf's place in the queue.
+type Rank { misfit: F64, leaf: Size }
 
 // Starts with a piece between each two cuts, and splits the worst piece until all are good enough
 // or there's no room for another. Returns them in order.
@@ -63,51 +64,68 @@ pub fn fit_pieces(integral: Integral, cuts: [F64], tolerance: F64, max_pieces: I
   spans = first_spans(integral, cuts)
   if spans.size > max_pieces { fail Refusal.needs_more_pieces(spans.size) }
 
-  var trials = fit_spans(integral, spans, tolerance), kept = List<Size>()
-  var open = Heap.of(List.filled_by(spans.size, i => rank_of(trials, i)), is_worse)
-  while open.size + kept.size < max_pieces {
-    room = max_pieces - open.size - kept.size
-    worst = open.pop(is_worse) else break
-    if trials[worst.trial].outcome is :undecided {
-      // Those at the front of the heap are likely to be next.
-      batch = [worst] + open.unordered().first_items(min(room, max_batch) - 1)
-      decide(edit trials, batch, integral, tolerance)
-    }
-
-    if trials[worst.trial].outcome is :split(left) {
-      open.push(rank_of(trials, left), is_worse)
-      open.push(rank_of(trials, left + 1), is_worse)
-    } else {
-      kept.push(worst.trial)
-    }
-  }
-
-  kept.append(open.unordered().map(rank => rank.trial))
-
-  // Floats that aren't negative are in the same order as their bits.
-  kept.sort_by_int(index => Int(trials[index].piece.start.bits()))
-  kept.map(index => trials[index].piece)
+  var leaves = fit_spans(integral, spans, tolerance).map(trial => Leaf.of(trial, tolerance))
+  split_leaves(edit leaves, integral, tolerance, max_pieces)
+  leaves.sort_by(leaf => leaf.trial.span.from.share)
+  leaves.map(leaf => leaf.trial.piece)
 }
 
-fn rank_of(trials: [Trial], trial: Size) -> Rank { Rank { misfit: trials[trial].misfit, trial } }
+fn split_leaves(edit leaves: List<Leaf>, integral: Integral, tolerance: F64, max_pieces: Int) {
+  claim old leaves.size <= leaves.size <= max(old leaves.size, max_pieces)
+
+  var open = Heap.of(List.filled_by(leaves.size, i => rank_of(leaves, i)), is_worse)
+  while leaves.size < max_pieces {
+    decreases (max_pieces - leaves.size, open.size)
+
+    worst = open.pop(is_worse) else break
+    if leaves[worst.leaf].outcome is :undecided {
+      // Those at the front of the heap are likely to be next.
+      batch = [worst] + open.unordered().first_items(min(max_pieces - leaves.size, max_batch) - 1)
+      decide(edit leaves, batch, integral, tolerance)
+    }
+
+    if split(edit leaves, worst.leaf, tolerance) {
+      open.push(rank_of(leaves, worst.leaf), is_worse)
+      open.push(rank_of(leaves, leaves.size - 1), is_worse)
+    }
+  }
+}
+
+// If a leaf has halves, puts the left one in its place and the right one at the end.
+fn split(edit leaves: List<Leaf>, index: Size, tolerance: F64) -> Bool {
+  :split(halves) = leaves[index].outcome else return false
+  (left, right) = (Leaf.of(halves.left, tolerance), Leaf.of(halves.right, tolerance))
+  leaves[index] = left
+  leaves.push(right)
+  true
+}
+
+fn Leaf.of(trial: Trial, tolerance: F64) -> Leaf {
+  Leaf { trial, outcome: if trial.misfit > tolerance * aim { :undecided } else { :kept } }
+}
+
+fn rank_of(leaves: [Leaf], leaf: Size) -> Rank { Rank { misfit: leaves[leaf].trial.misfit, leaf } }
 
 fn is_worse(a: Rank, b: Rank) -> Bool { a.misfit > b.misfit }
 
-// Fits the halves of these trials ahead of their turns, since many fits at once are much cheaper.
-fn decide(edit trials: List<Trial>, ranks: [Rank], integral: Integral, tolerance: F64) {
-  var halves = List<Span>()
+// Fits the halves of these leaves ahead of their turns, since many fits at once are much cheaper.
+fn decide(edit leaves: [Leaf], ranks: [Rank], integral: Integral, tolerance: F64) {
+  var parents = List<Size>(), halves = List<Span>()
   for rank in ranks {
-    next = trials.size + halves.size
-    edit trial = trials[rank.trial]
-    if trial.outcome is not :undecided { continue }
-    trial.outcome = :kept
-    if trial.span.halves(Mark.of(integral, trial.median)) is some((left, right)) {
-      trial.outcome = :split(next)
+    edit leaf = leaves[rank.leaf]
+    if leaf.outcome is not :undecided { continue }
+    leaf.outcome = :kept
+    if leaf.trial.span.halves(Mark.of(integral, leaf.trial.median)) is some((left, right)) {
+      parents.push(rank.leaf)
       halves.extend([left, right])
     }
   }
 
-  trials.append(fit_spans(integral, halves, tolerance))
+  trials = fit_spans(integral, halves, tolerance)
+  for i, parent in parents {
+    leaves[parent].outcome =
+      :split(Box.of(Halves { left: trials[2 * i], right: trials[2 * i + 1] }))
+  }
 }
 
 fn first_spans(integral: Integral, cuts: [F64]) -> List<Span> {
@@ -179,7 +197,6 @@ fn fit_spans(integral: Integral, spans: [Span], tolerance: F64) -> List<Trial> {
     median: surveys[i].median,
     piece: Piece { ..pieces[i], error: integral.error + misfits[i] },
     misfit: misfits[i],
-    outcome: if misfits[i] > tolerance * aim { :undecided } else { :kept },
   })
 }
 
