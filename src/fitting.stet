@@ -4,6 +4,7 @@ import math { pi }
 import cpu/simd512
 import ./curve { Curve, knots, steps, straight }
 import ./integral { Integral }
+import ./inverse { is_row }
 import ./piece { Piece, batch_size, grain_of, ticks }
 import ./refusal { Refusal }
 
@@ -28,6 +29,7 @@ type Mark { at: F64, share: F64 }
 
 // The part of the range that one piece answers for.
 type Span { from: Mark, to: Mark }
+  claim @from.at < @to.at and @from.share < @to.share
 
 // The places in a span that its fit and its split depend on.
 type Survey {
@@ -47,9 +49,14 @@ type Trial {
   // The part of the piece's error that splitting can cure.
   misfit: F64,
 }
+  claim @span.holds(@piece)
 
 // A trial that's in the table so far, and what becomes of it when it's the worst.
 type Leaf { trial: Trial, outcome: Outcome }
+  claim if @outcome is :split(halves) {
+    @trial.span.is_made_of(halves.left.span, halves.right.span)
+  }
+
 type Outcome = undecided | kept | split(Box<Halves>)
 type Halves { left: Trial, right: Trial }
 
@@ -59,23 +66,78 @@ type Rank { misfit: F64, leaf: Size }
 // Starts with a piece between each two cuts, and splits the worst piece until all are good enough
 // or there's no room for another. Returns them in order.
 pub fn fit_pieces(integral: Integral, cuts: [F64], tolerance: F64, max_pieces: Int) -> List<Piece> {
+  proved require cuts.size > 0 and cuts[0] <= cuts[cuts.size - 1]
+
   claim if succeeds { result.size <= max_pieces } else { fails :needs_more_pieces(_) }
+  claim if succeeds { is_row(result, cuts[0], cuts[cuts.size - 1]) }
 
   spans = first_spans(integral, cuts)
+  if spans.is_empty() { panic("some stretch between the cuts has mass") }
   if spans.size > max_pieces { fail Refusal.needs_more_pieces(spans.size) }
 
   var leaves = fit_spans(integral, spans, tolerance).map(trial => Leaf.of(trial, tolerance))
+  prove are_apart(leaves) and are_within(leaves, cuts[0], cuts[cuts.size - 1])
   split_leaves(edit leaves, integral, tolerance, max_pieces)
+  prove are_within(leaves, cuts[0], cuts[cuts.size - 1])
+  pieces_in_order(leaves)
+}
+
+spec fn are_apart(leaves: [Leaf]) -> Bool {
+  every i in 0..leaves.size {
+    every j in 0..leaves.size {
+      i == j or leaves[i].trial.span.is_apart_from(leaves[j].trial.span)
+    }
+  }
+}
+
+spec fn are_within(leaves: [Leaf], low: F64, high: F64) -> Bool {
+  every leaf in leaves {
+    low <= leaf.trial.span.from.at and leaf.trial.span.to.at <= high
+  }
+}
+
+fn pieces_in_order(take leaves: List<Leaf>) -> List<Piece> {
+  proved require leaves.size > 0 and are_apart(leaves)
+
+  claim result.size == old leaves.size
+  claim every low: F64 {
+    every high: F64 {
+      if are_within(old leaves, low, high) { is_row(result, low, high) }
+    }
+  }
+
   leaves.sort_by(leaf => leaf.trial.span.from.share)
+  prove are_apart(leaves)
+  prove every i in 1..leaves.size { leaves[i - 1].trial.span.is_before(leaves[i].trial.span) }
+  prove every i in 1..leaves.size {
+    leaves[i - 1].trial.piece.start <= leaves[i].trial.piece.start
+  } by {
+    starts_rise(leaves[i - 1].trial, leaves[i].trial)
+  }
+
   leaves.map(leaf => leaf.trial.piece)
 }
 
 fn split_leaves(edit leaves: List<Leaf>, integral: Integral, tolerance: F64, max_pieces: Int) {
+  proved require are_apart(leaves)
+
   claim old leaves.size <= leaves.size <= max(old leaves.size, max_pieces)
+  claim are_apart(leaves)
+  claim every low: F64 {
+    every high: F64 {
+      if are_within(old leaves, low, high) { are_within(leaves, low, high) }
+    }
+  }
 
   var open = Heap.of(List.filled_by(leaves.size, i => rank_of(leaves, i)), is_worse)
   while leaves.size < max_pieces {
     decreases (max_pieces - leaves.size, open.size)
+    invariant are_apart(leaves)
+    invariant every low: F64 {
+      every high: F64 {
+        if are_within(old leaves, low, high) { are_within(leaves, low, high) }
+      }
+    }
 
     worst = open.pop(is_worse) else break
     if leaves[worst.leaf].outcome is :undecided {
@@ -93,6 +155,16 @@ fn split_leaves(edit leaves: List<Leaf>, integral: Integral, tolerance: F64, max
 
 // If a leaf has halves, puts the left one in its place and the right one at the end.
 fn split(edit leaves: List<Leaf>, index: Size, tolerance: F64) -> Bool {
+  proved require are_apart(leaves)
+
+  claim leaves.size == old leaves.size + Int(result)
+  claim are_apart(leaves)
+  claim every low: F64 {
+    every high: F64 {
+      if are_within(old leaves, low, high) { are_within(leaves, low, high) }
+    }
+  }
+
   :split(halves) = leaves[index].outcome else return false
   (left, right) = (Leaf.of(halves.left, tolerance), Leaf.of(halves.right, tolerance))
   leaves[index] = left
@@ -110,8 +182,17 @@ fn is_worse(a: Rank, b: Rank) -> Bool { a.misfit > b.misfit }
 
 // Fits the halves of these leaves ahead of their turns, since many fits at once are much cheaper.
 fn decide(edit leaves: [Leaf], ranks: [Rank], integral: Integral, tolerance: F64) {
+  claim every i, leaf in leaves { identical(leaf.trial, (old leaves)[i].trial) }
+
   var parents = List<Size>(), halves = List<Span>()
   for rank in ranks {
+    invariant every i, leaf in leaves { identical(leaf.trial, (old leaves)[i].trial) }
+    invariant halves.size == 2 * parents.size
+    invariant every i, parent in parents {
+      parent < leaves.size
+        and (old leaves)[parent].trial.span.is_made_of(halves[2 * i], halves[2 * i + 1])
+    }
+
     edit leaf = leaves[rank.leaf]
     if leaf.outcome is not :undecided { continue }
     leaf.outcome = :kept
@@ -123,28 +204,87 @@ fn decide(edit leaves: [Leaf], ranks: [Rank], integral: Integral, tolerance: F64
 
   trials = fit_spans(integral, halves, tolerance)
   for i, parent in parents {
+    invariant every k, leaf in leaves { identical(leaf.trial, (old leaves)[k].trial) }
+
     leaves[parent].outcome =
       :split(Box.of(Halves { left: trials[2 * i], right: trials[2 * i + 1] }))
   }
 }
 
 fn first_spans(integral: Integral, cuts: [F64]) -> List<Span> {
+  proved require cuts.size > 0 and cuts[0] <= cuts[cuts.size - 1]
+
+  claim every span in result {
+    cuts[0] <= span.from.at and span.to.at <= cuts[cuts.size - 1]
+  }
+
+  claim are_in_order(result)
+
   (low, high) = integral.extent()
-  var places = [low] + cuts.filter(cut => low < cut < high) + [high]
+  (least, most) = (cuts[0], cuts[cuts.size - 1])
+  (from, to) = (low.clamp(least, most), high.clamp(least, most))
+  var places = [from] + cuts.filter(cut => from < cut < to) + [to]
 
   // On each side of zero, a width can't overflow.
-  if not (high - low).is_finite() { places.insert(places.partition_point(at => at < 0.0), 0.0) }
+  if from < 0.0 < to and not (to - from).is_finite() {
+    places.insert(places.partition_point(at => at < 0.0), 0.0)
+  }
 
   marks = places.map(at => Mark.of(integral, at))
-  spans = List.filled_by(marks.size - 1, i => Span { from: marks[i], to: marks[i + 1] })
-  spans.filter(span => span.has_mass())
+  spans_along(marks)
+}
+
+// Returns the spans between neighboring marks that have mass.
+fn spans_along(marks: [Mark]) -> List<Span> {
+  require marks.size > 0
+
+  claim are_in_order(result)
+  claim every span in result { marks.has(span.from) and marks.has(span.to) }
+
+  var spans = List<Span>(), from = marks[0]
+  for to in marks[1..] {
+    invariant are_in_order(spans) and any mark in marks { identical(mark, from) }
+    invariant every span in spans { span.to.at <= from.at and span.to.share <= from.share }
+    invariant every span in spans { marks.has(span.from) and marks.has(span.to) }
+
+    if Span.between(from, to) is some(span) { spans.push(span) }
+
+    // Nothing proves that the integral never steps back. If it did, the next span would run past
+    // this mark, and the step would count in its piece's error.
+    if from.at <= to.at and from.share <= to.share { from = to }
+  }
+
+  spans
+}
+
+spec fn are_in_order(spans: [Span]) -> Bool {
+  every j in 0..spans.size {
+    every i in 0..j { spans[i].is_before(spans[j]) }
+  }
 }
 
 fn Mark.of(integral: Integral, at: F64) -> Mark { Mark { at, share: integral.share_below(at) } }
 
 fn Span.share(self) -> F64 { @to.share - @from.share }
 
-fn Span.has_mass(self) -> Bool { @share() >= min_share }
+// Returns none if there's no mass between the marks.
+fn Span.between(from: Mark, to: Mark) -> Span? {
+  if from.at < to.at and to.share - from.share >= min_share { Span { from, to } } else { none }
+}
+
+spec fn Span.is_before(self, other: Span) -> Bool {
+  @to.at <= other.from.at and @to.share <= other.from.share
+}
+
+spec fn Span.is_apart_from(self, other: Span) -> Bool { @is_before(other) or other.is_before(self) }
+
+spec fn Span.is_made_of(self, left: Span, right: Span) -> Bool {
+  left.from == @from and left.to == right.from and right.to == @to
+}
+
+spec fn Span.holds(self, piece: Piece) -> Bool {
+  piece.start == @from.share * ticks and @from.at <= piece.low and piece.high <= @to.at
+}
 
 // Returns the share that's a fraction of the way through the span's mass.
 fn Span.share_at(self, fraction: F64) -> F64 { min(@from.share + fraction * @share(), @to.share) }
@@ -160,21 +300,30 @@ fn Span.survey_shares(self, tolerance: F64) -> [F64; places_per_survey] {
 fn Span.survey(self, places: [F64]) -> Survey {
   require places.size == places_per_survey
 
+  claim @covers(result)
+
   // Where the density is 0, many places have the same share, and some may be outside the span.
   var at = [0.0; places_per_survey]
   for i, place in places { at[i] = place.clamp(@from.at, @to.at) }
   Survey { first: at[0], last: at[1], median: at[2], inner_knots: [at[3], at[4], at[5], at[6]] }
 }
 
+spec fn Span.covers(self, survey: Survey) -> Bool {
+  not (survey.first < @from.at or survey.last < @from.at or survey.last > @to.at)
+}
+
 // Splits at the median, or returns none if floats are too coarse to put mass on both sides.
 fn Span.halves(self, median: Mark) -> (Span, Span)? {
-  (left, right) = (Span { from: @from, to: median }, Span { from: median, to: @to })
-  if left.has_mass() and right.has_mass() { (left, right) } else { none }
+  claim if result is some((left, right)) { @is_made_of(left, right) }
+
+  (try Span.between(@from, median), try Span.between(median, @to))
 }
 
 // Returns the span's ends, without any long stretch that has next to no mass. The last piece of a
 // tail would meet the tolerance with it, but its rare draws would be wild enough to spoil a mean.
 fn Span.trimmed(self, survey: Survey) -> (F64, F64) {
+  claim if @covers(survey) { not result.0 > result.1 }
+
   long = (@to.at - @from.at) / 16.0
   low = if survey.first - @from.at > long { min(survey.first, survey.last) } else { @from.at }
   high = if @to.at - survey.last > long { survey.last } else { @to.at }
@@ -182,6 +331,8 @@ fn Span.trimmed(self, survey: Survey) -> (F64, F64) {
 }
 
 fn fit_spans(integral: Integral, spans: [Span], tolerance: F64) -> List<Trial> {
+  claim result.size == spans.size and every i, span in spans { identical(result[i].span, span) }
+
   var shares = List<F64>()
   shares.reserve(spans.size * places_per_survey)
   for span in spans { shares.extend(span.survey_shares(tolerance)) }
@@ -202,6 +353,8 @@ fn fit_spans(integral: Integral, spans: [Span], tolerance: F64) -> List<Trial> {
 
 // Returns the span's piece, whose error has yet to be measured.
 fn Span.fit(self, survey: Survey) -> Piece {
+  claim if @covers(survey) { @holds(result) }
+
   (low, high) = @trimmed(survey)
   width = high - low
   var heights = [0.0, 0.0, 0.0, 0.0, 0.0, 1.0]
@@ -259,4 +412,12 @@ inline fn Span.add_test_points(self, edit points: List<F64>, integral: Integral)
     if share >= @to.share { break }
     points.push(share)
   }
+}
+
+proof fn starts_rise(a: Trial, b: Trial) {
+  require a.span.is_before(b.span)
+
+  claim a.piece.start <= b.piece.start
+
+  prove a.span.from.share * ticks <= b.span.from.share * ticks
 }

@@ -28,14 +28,8 @@ pub type Inverse {
   shortcuts: List<u16>,
   // Where a search begins, for each equal run of ticks.
   guide: List<Size>,
-}
-  where guide.size > 0
-    and (every index in guide { index < pieces.size })
-    and low <= high
-    and (every piece in pieces { low <= piece.high and piece.low <= high })
-    and every i in 1..pieces.size {
-      pieces[i - 1].start <= pieces[i].start and pieces[i - 1].high <= pieces[i].low
-    }
+} where guide.size > 0 and every index in guide { index < pieces.size }
+  claim is_row(@pieces, @low, @high)
   claim every index in @shortcuts {
     index >= @pieces.size or @pieces[index].is_regular(end_of(@pieces, index))
   }
@@ -57,7 +51,7 @@ pub spec fn is_row(pieces: [Piece], low: F64, high: F64) -> Bool {
 }
 
 pub fn Inverse.new(take pieces: List<Piece>, low: F64, high: F64) -> Inverse {
-  require pieces.size > 0
+  proved require is_row(pieces, low, high)
 
   claim identical((result.pieces, result.low, result.high), (old pieces, low, high))
 

@@ -34,7 +34,6 @@ pub fn truncate(whole: Inverse, low: F64, high: F64) -> (Inverse, F64)? {
 
   proof some_piece_overlaps(whole, low, high, from, to)
   pieces = stretched(overlapping(whole, low, high), start, share, cut_error)
-  prove is_row(pieces, max(whole.low, low), min(whole.high, high))
   (Inverse.new(pieces, max(whole.low, low), min(whole.high, high)), share)
 }
 
