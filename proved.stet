@@ -22,6 +22,7 @@ pub fn fit_any(
 ) -> Table {
   claim if succeeds { result.piece_count() <= max_pieces }
   claim if succeeds { result.low() == model.low and result.high() == model.high }
+  claim terminates
 
   // One negative value is enough for a refusal, which has that value and its place.
   claim if negative is some(reading) {

@@ -3,6 +3,7 @@
 // A cell's series is one long chain of dependent steps, so a single cell leaves the processor idle.
 
 import ./cell { Cell, term_count }
+import ./progress { floats_apart }
 
 pub const lane_count = 32
 
@@ -75,15 +76,20 @@ pub inline fn Searches.begin(edit self, lane: Lane, cell: Cell, mass: F64) -> Bo
 
 // Narrows every search once. Returns a bit for each lane, which is set if its search is over.
 pub inline fn Searches.step(edit self) -> u32 {
+  claim @room() < (old self).room() or (@room() == (old self).room() and result == u32.max_value())
+
+  spec before = self
   var guess = zeros, is_stuck = [u64(0); lane_count]
   for k in 0..lane_count {
+    invariant every j in 0..k { is_stuck[j] != 0 or @low[j] < guess[j] < @high[j] }
+
     (low, high) = (@low[k], @high[k])
     straight = low + (high - low) * (@shortfall[k] / (@shortfall[k] + @excess[k]))
     middle = low + (high - low) * 0.5
 
     // A straight line is usually the better guess, but only halving is sure to make progress.
     // A guess that lands on an end would change nothing, so that turn is skipped.
-    halves = (@should_halve[k] != 0) | (straight == low) | (straight == high)
+    halves = (@should_halve[k] != 0) | (not ((low < straight) & (straight < high)))
     guess[k] = if halves { middle } else { straight }
     is_stuck[k] = if halves & (not ((low < middle) & (middle < high))) { 1 } else { 0 }
     @should_halve[k] = if halves { 0 } else { 1 }
@@ -91,6 +97,14 @@ pub inline fn Searches.step(edit self) -> u32 {
 
   masses = @cells.masses_below(guess)
   for k in 0..lane_count {
+    invariant every j in 0..lane_count {
+      if j < k and is_stuck[j] == 0 {
+        @is_narrower(before, j)
+      } else {
+        identical((@low[j], @high[j]), (before.low[j], before.high[j]))
+      }
+    }
+
     over = masses[k] - @goal[k]
     (is_short, is_past) = ((is_stuck[k] == 0) & (over < 0.0), (is_stuck[k] == 0) & (not over < 0.0))
     @low[k] = if is_short { guess[k] } else { @low[k] }
@@ -99,13 +113,48 @@ pub inline fn Searches.step(edit self) -> u32 {
     @excess[k] = if is_past { over } else { @excess[k] }
   }
 
+  prove every j in 0..lane_count {
+    if is_stuck[j] == 0 {
+      @room_in(j) < before.room_in(j)
+    } else {
+      @room_in(j) == before.room_in(j)
+    }
+  }
+
+  prove @room() < before.room() or every j in 0..lane_count { is_stuck[j] != 0 }
+  @ended_lanes(is_stuck)
+}
+
+inline fn Searches.ended_lanes(self, is_stuck: [u64; lane_count]) -> u32 {
+  spec are_all_stuck = every k in 0..lane_count { is_stuck[k] != 0 }
+  claim if are_all_stuck { result == u32.max_value() }
+
   var ended: u32 = 0
   for k in 0..lane_count {
+    invariant if are_all_stuck { ended == (1 << k) - 1 }
+
     goes_on = (is_stuck[k] == 0) & is_far(@shortfall[k], @excess[k], @cells.mass[k])
     ended |= if goes_on { 0 } else { u32(1) << k }
   }
 
   ended
+}
+
+// How many floats are left to search, in all the lanes.
+pub spec fn Searches.room(self) -> Int {
+  claim result >= 0
+
+  range_list(0, lane_count).sum(lane => @room_in(lane))
+}
+
+spec fn Searches.room_in(self, lane: Int) -> Int {
+  if 0 <= lane < lane_count { floats_apart(@low[lane], @high[lane]) } else { 0 }
+}
+
+spec fn Searches.is_narrower(self, before: Searches, lane: Lane) -> Bool {
+  (low, high) = (before.low[lane], before.high[lane])
+  (identical(@low[lane], low) and low < @high[lane] < high)
+    or (identical(@high[lane], high) and low < @low[lane] < high)
 }
 
 pub inline fn Searches.place(self, lane: Lane) -> F64 {

@@ -93,7 +93,12 @@ pub simd fn Integral.places_of(self, shares: [F64]) -> List<F64> {
   // idle.
   var jobs = [0; lane_count], idle = u32.max_value(), next = 0, index = 0
   loop {
+    decreases (shares.size - next, searches.room(), Int(idle != u32.max_value()))
+
+    spec before = (next, searches, idle)
     while idle != 0 and next < shares.size {
+      invariant next > before.0 or identical((next, searches, idle), before)
+
       (share, lane) = (shares[next], Lane(idle.trailing_zeros()))
       if not @shares[index] < share <= @shares[index + 1] {
         index = @shares[1..].partition_point(end => end < share)

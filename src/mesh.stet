@@ -5,6 +5,7 @@
 // of ever smaller cells closes in on it, and a ladder of ever larger ones runs toward infinity.
 
 import ./cell { Cell, read_density }
+import ./progress { floats_apart, is_progress }
 import ./refusal { Refusal }
 
 const parts_between_anchors = 32
@@ -84,7 +85,11 @@ fn Mesh.climb<E>(edit self, density: fn(F64) -> F64 fails E, anchor: F64, start:
   last = nearest_place(goal, start)
   var edge = Foothold.find(density, anchor, start), mass = 0.0, idle_rungs = 0, decay = 0.0
   while edge.at != last and idle_rungs < max_idle_rungs {
+    decreases (Int(edge.at != last), floats_apart(edge.at, last))
+
     at = (anchor + (edge.at - anchor) * ratio).clamp(min(start, last), max(start, last))
+    if not is_progress(edge.at, at, last) { panic("each rung moves toward the goal") }
+
     (rung, next) = @measure_rung(density, anchor, edge, at)
 
     // This goes by the ladder's own mass, so that a peak elsewhere can't cut its search short.
@@ -112,6 +117,8 @@ fn Mesh.measure_rung<E>(
   edge: Foothold,
   at: F64,
 ) -> (Cell, Foothold) fails Refusal | E {
+  claim if succeeds { identical(result.1.at, at) }
+
   (low, high) = (min(edge.at, at), max(edge.at, at))
   if @is_quiet(edge.weight()) {
     rung = Cell.measure(x => zero_if_broken(density(x)), low, high)

@@ -51,3 +51,23 @@ test "the mass that's closer to a pole than any float is in doubt" {
     and worst.near == 1.0
     and worst.mass.is_near(1e-8, 1e-9)
 }
+
+// The proof that a ladder ends rests on a check of each rung, which would panic.
+test "a ladder never stalls, between any two awkward anchors" {
+  sizes = [
+    0.0,
+    5e-324,
+    F64.smallest_normal(),
+    1.0,
+    1.0.nextafter(2.0),
+    1e308,
+    F64.max_value(),
+    infinity,
+  ]
+  (near, far, sign) = (each(sizes), each(sizes), each(1.0, -1.0))
+  if near >= far { return }
+
+  // With no mass, a ladder is never idle, so it runs to its last float.
+  (low, high) = (min(near * sign, far * sign), max(near * sign, far * sign))
+  expect Mesh.lay(_ => 0.0, [low, high]).cells.all(cell => low <= cell.low <= cell.high <= high)
+}
