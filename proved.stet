@@ -67,6 +67,8 @@ pub fn blame_is_fair(model: Model, tolerance: F64, max_pieces: Int, max_splits: 
 // A sorted stream gives exactly the number of draws that was asked for, in range and in order.
 pub fn whole_stream(fitted: Table, count: Size, edit rng: Rng) -> List<F64> {
   claim result.size == count
+  claim never panics
+  claim terminates
   claim every x in result { fitted.is_in_range(x) }
   claim every i in 1..result.size { result[i - 1] <= result[i] }
 
@@ -77,6 +79,7 @@ pub fn whole_stream(fitted: Table, count: Size, edit rng: Rng) -> List<F64> {
   var stream = fitted.sorted_draws(count, edit rng), draws = List<F64>()
   spec source = source_of(stream)
   loop {
+    decreases stream.remaining
     invariant draws.size + stream.remaining == count
     invariant draws.is_empty() or draws[draws.size - 1] == stream.least_next()
     invariant identical(sample_of(stream), sample) and identical(source_of(stream), source)

@@ -9,6 +9,8 @@
 
 pub module
 
+must only panic explicitly
+
 import random { Rng }
 import ./src/fitting { fit_pieces }
 import ./src/integral { Integral }
@@ -123,6 +125,7 @@ pub inline fn Table.quantile(self, u: F64) -> F64 {
 
   claim @is_in_range(result)
   claim result == @draw_at(u * ticks)
+  claim never panics
 
   @inverse.at(u)
 }
@@ -139,6 +142,7 @@ pub inline fn Table.draw(self, edit rng: Rng) -> F64 {
   claim @is_in_range(result)
   claim result == @draw_at(next_tick(old rng))
   claim identical(rng, advanced(old rng))
+  claim never panics
 
   @inverse.for_bits(rng.next())
 }
@@ -150,6 +154,7 @@ pub inline fn Table.draw_pair(self, edit rng: Rng) -> (F64, F64) {
   claim @is_in_range(result.0) and @is_in_range(result.1)
   claim result.0 == @draw_at(tick) and result.1 == @draw_at(ticks - tick)
   claim identical(rng, advanced(old rng))
+  claim never panics
 
   bits = rng.next()
   (@inverse.for_bits(bits), @inverse.opposite(bits))
@@ -161,6 +166,7 @@ pub inline fn Table.draw_with(self, other: Table, edit rng: Rng) -> (F64, F64) {
   claim @is_in_range(result.0) and other.is_in_range(result.1)
   claim result.0 == @draw_at(tick) and result.1 == other.draw_at(tick)
   claim identical(rng, advanced(old rng))
+  claim never panics
 
   bits = rng.next()
   (@inverse.for_bits(bits), other.inverse.for_bits(bits))

@@ -96,6 +96,21 @@ test "a subrange with no mass to speak of is refused" {
   expect gapped.restrict(high, low) fails :bad_range
 }
 
+// Each restriction stretches the ticks, and would panic if they overflowed.
+test "restricting again and again ends in a refusal" {
+  var part = fit(_ => 1.0, 0.0, each(1e-280, 1.0, F64.max_value()))
+  (fraction, low) = (each(0.9, 0.5, 1e-3, 1e-13), each(-infinity, 0.0))
+  whole_mass = part.mass
+  loop {
+    part = part.restrict(low, part.high() * fraction) catch refused {
+      expect refused == :subrange_too_rare and part.mass / whole_mass * fraction < 0.1
+      return
+    }
+
+    expect part.mass / whole_mass > F64.epsilon() and part.error() < 1.0
+  }
+}
+
 // The claims say this in ticks. The prover can't see that scaling by 2^53 is exact.
 test "each kind of draw is the quantile of the generator's next float" (seed: u64) {
   (normal, ramp) = (fit(bell, -5.0, 5.0, tolerance: 1e-6), fit(x => x, 0.0, 1.0, tolerance: 1e-6))

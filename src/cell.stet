@@ -86,6 +86,8 @@ pub fn Cell.finer_edges(self) -> List<F64>? {
 
 // Each point is measured from the nearer end, so that rounding can't put it outside.
 fn point(low: F64, high: F64, j: Int) -> F64 {
+  require 0 <= j < point_count
+
   z = chebyshev[1][j]
   inset = (high - low) * ((1.0 - z.abs()) / 2.0)
   if z > 0.0 { high - inset } else { low + inset }
@@ -122,6 +124,8 @@ fn integral_of(series: Series) -> [F64; term_count] {
 
 // Returns the index of the point where the fast half of the series is largest.
 fn oddest(series: Series) -> Int {
+  claim 0 <= result < point_count
+
   var ripples = [0.0; point_count]
   for k in degree / 2..point_count {
     for j in 0..point_count { ripples[j] += series[k] * chebyshev[k][j] }

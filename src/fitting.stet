@@ -5,7 +5,7 @@ import cpu/simd512
 import ./curve { Curve, knots, steps, straight }
 import ./integral { Integral }
 import ./inverse { is_row }
-import ./piece { Piece, batch_size, grain_of, ticks }
+import ./piece { Piece, batch_size, grain_of, is_sound, ticks }
 import ./refusal { Refusal }
 
 // A piece aims for this part of the tolerance. The rest is room for the integral's error, and for
@@ -132,6 +132,7 @@ fn split_leaves(edit leaves: List<Leaf>, integral: Integral, tolerance: F64, max
   var open = Heap.of(List.filled_by(leaves.size, i => rank_of(leaves, i)), is_worse)
   while leaves.size < max_pieces {
     decreases (max_pieces - leaves.size, open.size)
+    invariant every rank in open.items() { rank.leaf < leaves.size }
     invariant are_apart(leaves)
     invariant every low: F64 {
       every high: F64 {
@@ -155,6 +156,7 @@ fn split_leaves(edit leaves: List<Leaf>, integral: Integral, tolerance: F64, max
 
 // If a leaf has halves, puts the left one in its place and the right one at the end.
 fn split(edit leaves: List<Leaf>, index: Size, tolerance: F64) -> Bool {
+  require index < leaves.size
   proved require are_apart(leaves)
 
   claim leaves.size == old leaves.size + Int(result)
@@ -176,12 +178,18 @@ fn Leaf.of(trial: Trial, tolerance: F64) -> Leaf {
   Leaf { trial, outcome: if trial.misfit > tolerance * aim { :undecided } else { :kept } }
 }
 
-fn rank_of(leaves: [Leaf], leaf: Size) -> Rank { Rank { misfit: leaves[leaf].trial.misfit, leaf } }
+fn rank_of(leaves: [Leaf], leaf: Size) -> Rank {
+  require leaf < leaves.size
+
+  Rank { misfit: leaves[leaf].trial.misfit, leaf }
+}
 
 fn is_worse(a: Rank, b: Rank) -> Bool { a.misfit > b.misfit }
 
 // Fits the halves of these leaves ahead of their turns, since many fits at once are much cheaper.
 fn decide(edit leaves: [Leaf], ranks: [Rank], integral: Integral, tolerance: F64) {
+  proved require every rank in ranks { rank.leaf < leaves.size }
+
   claim every i, leaf in leaves { identical(leaf.trial, (old leaves)[i].trial) }
 
   var parents = List<Size>(), halves = List<Span>()
@@ -362,23 +370,23 @@ fn Span.fit(self, survey: Survey) -> Piece {
 
   // A straight line always rises, and if it fits badly then the piece is split.
   curve = Curve.through(heights) else straight
-  Piece {
-    start: @from.share * ticks,
-    rate: F64(steps) / ticks / @share(),
-    curve,
-    low,
-    high,
-    grain: grain_of(width),
-    error: 0.0,
-  }
+  (start, rate, grain) = (@from.share * ticks, F64(steps) / ticks / @share(), grain_of(width))
+  if not is_sound(start, rate, low, high, grain) { panic("a span's places and shares are finite") }
+  Piece { start, rate, curve, low, high, grain, error: 0.0 }
 }
 
 // Returns each piece's largest error at the test points of its span.
 simd fn misfits_of(pieces: [Piece], spans: [Span], integral: Integral) -> List<F64> {
+  require pieces.size == spans.size
+
+  claim result.size == pieces.size
+
   simd512.enable()
   var points = List<F64>(), bounds: List<Size> = [0]
   points.reserve(2 * spans.size * test_fractions.size)
-  for span in spans {
+  for i, span in spans {
+    invariant bounds.size == i + 1 and every bound in bounds { bound <= points.size }
+
     span.add_test_points(edit points, integral)
     bounds.push(points.size)
   }
@@ -406,6 +414,8 @@ simd fn misfits_of(pieces: [Piece], spans: [Span], integral: Integral) -> List<F
 // The integral's cells crowd around whatever is awkward in the density, so their edges are tested
 // too.
 inline fn Span.add_test_points(self, edit points: List<F64>, integral: Integral) {
+  claim points.size >= old points.size
+
   first = integral.shares.partition_point(share => share <= @from.share)
   for fraction in test_fractions { points.push(@share_at(fraction)) }
   for share in integral.shares[first..] {

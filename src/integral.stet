@@ -86,6 +86,8 @@ inline fn Integral.cell_for(self, x: F64, near: Int) -> Int {
 
 // Returns a place for each share, which has that share of the mass below it.
 pub simd fn Integral.places_of(self, shares: [F64]) -> List<F64> {
+  claim result.size == shares.size
+
   simd512.enable()
   var places = List.filled(shares.size, 0.0), searches = Searches.new()
 
@@ -94,14 +96,21 @@ pub simd fn Integral.places_of(self, shares: [F64]) -> List<F64> {
   var jobs = [0; lane_count], idle = u32.max_value(), next = 0, index = 0
   loop {
     decreases (shares.size - next, searches.room(), Int(idle != u32.max_value()))
+    invariant 0 <= index < @cells.size and 0 <= next <= shares.size and places.size == shares.size
+    invariant (next > 0 or idle == u32.max_value())
+      and every job in jobs { 0 <= job < max(next, 1) }
 
     spec before = (next, searches, idle)
     while idle != 0 and next < shares.size {
       invariant next > before.0 or identical((next, searches, idle), before)
+      invariant 0 <= index < @cells.size and 0 <= next <= shares.size and places.size == shares.size
+      invariant (next > 0 or idle == u32.max_value())
+        and every job in jobs { 0 <= job < max(next, 1) }
 
       (share, lane) = (shares[next], Lane(idle.trailing_zeros()))
       if not @shares[index] < share <= @shares[index + 1] {
-        index = @shares[1..].partition_point(end => end < share)
+        // The last cell ends at a share of 1, so it needs no test.
+        index = @shares[1..@cells.size].partition_point(end => end < share)
       }
 
       if share == @shares[index + 1] {
@@ -171,7 +180,11 @@ fn is_worse(a: Cell, b: Cell) -> Bool { a.error > b.error }
 
 // Returns the mass below each cell, and then the whole mass.
 fn running_totals(cells: [Cell]) -> List<F64> {
-  claim if succeeds { result.size == cells.size + 1 } else { fails :infinite_mass(_) }
+  claim if succeeds {
+    result.size == cells.size + 1 and result[0] == 0.0
+  } else {
+    fails :infinite_mass(_)
+  }
 
   var totals: List<F64> = [0.0], sum = ExactSum.new()
   for cell in cells {

@@ -51,6 +51,7 @@ pub spec fn is_row(pieces: [Piece], low: F64, high: F64) -> Bool {
 }
 
 pub fn Inverse.new(take pieces: List<Piece>, low: F64, high: F64) -> Inverse {
+  require pieces.size > 0
   proved require is_row(pieces, low, high)
 
   claim identical((result.pieces, result.low, result.high), (old pieces, low, high))
@@ -60,6 +61,8 @@ pub fn Inverse.new(take pieces: List<Piece>, low: F64, high: F64) -> Inverse {
 }
 
 fn shortcuts_to(pieces: [Piece], low: F64, high: F64) -> List<u16> {
+  require pieces.size > 0
+
   if pieces.size > no_shortcut { return [] }
   slots = max(1 << (pieces.size * slots_per_piece - 1).bit_width(), min_slots)
   if not cuts_only_edges(pieces, low, high) { return [] }
@@ -78,13 +81,17 @@ fn shortcuts_to(pieces: [Piece], low: F64, high: F64) -> List<u16> {
 
 // Whether the range leaves every draw alone, apart from those at the edges.
 fn cuts_only_edges(pieces: [Piece], low: F64, high: F64) -> Bool {
-  low <= pieces[0].at(edge) and pieces[pieces.size - 1].at(ticks - edge) <= high
+  pieces.size > 0 and low <= pieces[0].at(edge) and pieces[pieces.size - 1].at(ticks - edge) <= high
 }
 
 // Returns the first tick that's past a piece.
-fn end_of(pieces: [Piece], index: Int) -> F64 { pieces.get(index + 1)?.start else F64.infinity() }
+fn end_of(pieces: [Piece], index: Size) -> F64 { pieces.get(index + 1)?.start else F64.infinity() }
 
 fn guide_to(pieces: [Piece]) -> List<Size> {
+  require pieces.size > 0
+
+  claim result.size > 0 and every index in result { index < pieces.size }
+
   runs = pieces.size.ceil_div(pieces_per_guide)
   var index: Size = 0
   List.filled_by(runs, run => {

@@ -25,14 +25,18 @@ pub data Piece {
   grain: F64,
   // The largest error in probability at its test points, with the integral's own error added.
   error: F64,
-}
-  where start.is_finite()
+} where is_sound(start, rate, low, high, grain)
+
+// Whether a piece can be made of these numbers.
+pub fn is_sound(start: F64, rate: F64, low: F64, high: F64, grain: F64) -> Bool {
+  start.is_finite()
     and 0.0 < rate <= F64.max_value()
     and low.is_finite()
     and high.is_finite()
     and low <= high
     and 0.0 <= high - low <= F64.max_value()
     and 0.0 <= grain <= F64.max_value()
+}
 
 pub fn Piece.at(self, tick: F64) -> F64 { @within(tick, @low, @high) }
 

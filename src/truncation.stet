@@ -2,7 +2,7 @@
 
 import ./curve { steps }
 import ./inverse { Inverse, all_in_order, inverse_rises, is_row }
-import ./piece { Piece, ticks, worst_error }
+import ./piece { Piece, is_sound, ticks, worst_error }
 
 const last_tick = 1 << 53
 
@@ -115,14 +115,14 @@ fn stretch(piece: Piece, start: F64, share: F64, cut_error: F64) -> Piece {
   claim if F64.epsilon() <= cut_error and 4.0 * cut_error < share <= 1.0 { is_heir(result, piece) }
   claim identical(result.start, moved(piece.start, start, share))
 
+  (first, rate) = (moved(piece.start, start, share), piece.rate * share)
+  if not is_sound(first, rate, piece.low, piece.high, piece.grain) {
+    panic("a subrange is refused long before its ticks overflow")
+  }
+
   // An error at a cut shifts every draw, and both cuts may have overstated the share.
   least_share = share - 2.0 * cut_error
-  Piece {
-    ..piece,
-    start: moved(piece.start, start, share),
-    rate: piece.rate * share,
-    error: (piece.error + cut_error) / least_share,
-  }
+  Piece { ..piece, start: first, rate, error: (piece.error + cut_error) / least_share }
 }
 
 fn share_of(tick: Tick) -> F64 {
