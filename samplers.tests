@@ -1,4 +1,5 @@
-import ./src/helpers { refusal_of }
+import ./src/helpers { points_of, refusal_of }
+import ./tests/known { Known }
 
 const infinity = F64.infinity()
 
@@ -214,4 +215,67 @@ test "one negative value is enough for a refusal, whichever call returns it" {
     )
     expect refused == :negative_density(Reading { at, value: -1e-300 })
   }
+}
+
+fn true_error(fitted: Table, known: Known, u: F64, x: F64) -> F64 {
+  (from, to) = (known.share_below(fitted.low()), known.share_below(fitted.high()))
+  ((known.share_below(x) - from) / (to - from) - u).abs()
+}
+
+// A restricted piece was tested in the whole table. Its points are carried over as steps, since
+// across a gap, rounding a uniform number by one bit can give quite another draw.
+fn error_at_test_points(fitted: Table, whole: Table, piece: Piece, known: Known) -> F64 {
+  tested = whole.inverse.pieces.first_where(other => other.low == piece.low) else panic("it's lost")
+  var worst = 0.0
+  for point in points_of(tested, 20) {
+    x = tested.at(point * ticks)
+    u = (piece.start + F64(tested.step_at(point * ticks)) / piece.rate) / ticks
+    if fitted.low() <= x <= fitted.high() { worst = max(worst, true_error(fitted, known, u, x)) }
+  }
+
+  worst
+}
+
+fn expect_misses_listed(fitted: Table, whole: Table, known: Known) {
+  misses = fitted.misses()
+  for piece in fitted.inverse.pieces {
+    error = error_at_test_points(fitted, whole, piece, known)
+    expect error <= piece.error
+    expect error <= fitted.tolerance
+      or misses.any(
+        miss => piece.low <= miss.low and miss.high <= piece.high and error <= miss.error
+      )
+
+    // A piece aims for half of the tolerance, to leave this much room between its test points.
+    for point in points_of(piece, 101) {
+      u = point.clamp(0.0, 1.0)  // A restriction may have cut the piece short.
+      x = piece.within(u * ticks, fitted.low(), fitted.high())
+      expect true_error(fitted, known, u, x) <= 2.0 * piece.error
+    }
+  }
+}
+
+test "after fit, each piece that's truly over the tolerance is listed" {
+  (known, tolerance) = (each(Known.all), each(1e-3, 1e-7, 1e-11))
+  (max_pieces, max_splits) = (each(1, 5, 30, 100, 1000), each(0, 10, 1000))
+  fitted = fit(x => known.density(x), known.low, known.high, [], tolerance, max_pieces, max_splits)
+  expect_misses_listed(fitted, fitted, known)
+}
+
+test "after restrict, each piece that's truly over the tolerance is listed" {
+  (known, tolerance, max_pieces) = (each(Known.all), each(1e-5, 1e-10), each(30, 1000))
+  whole = fit(x => known.density(x), known.low, known.high, [], tolerance, max_pieces)
+  for (from, to) in [(0.0, 0.03), (0.1, 0.9), (0.25, 0.5), (0.55, 0.65), (0.9, 1.0)] {
+    part = whole.restrict(whole.quantile(from), whole.quantile(to))
+    expect_misses_listed(part, whole, known)
+    expect_misses_listed(part.restrict(part.quantile(0.1), part.quantile(0.8)), whole, known)
+
+    // The errors aren't inflated either, which would list every piece.
+    expect part.error() <= 2.01 * whole.error() / (to - from - 2.0 * whole.error())
+  }
+}
+
+test "no tolerance finer than rounding is ever met" {
+  level = fit(_ => 1.0, 0.0, 1.0, tolerance: 4.0 * F64.epsilon(), max_pieces: 8, max_splits: 0)
+  expect level.misses().size == level.piece_count()
 }

@@ -1,3 +1,6 @@
+import /tests/known { Known }
+import ./helpers { points_of }
+
 fn pieces_for(density: fn(F64) -> F64, cuts: [F64], max_pieces: Int = 1000) -> List<Piece> {
   fit_pieces(Integral.of(density, cuts, 1e-12, 1000), cuts, 1e-10, max_pieces)
 }
@@ -41,4 +44,41 @@ fn gapped(x: F64) -> F64 {
 
 test "a range may be wider than the largest float" {
   expect pieces_for(_ => 1e-300, [-F64.max_value(), F64.max_value()]).size == 2
+}
+
+test "a piece's error is its true one at its test points, with the integral's added" {
+  (known, max_pieces) = (each(Known.all), each(1, 2, 7, 40, 1000))
+  cuts = [known.low, known.high]
+  integral = Integral.of(x => known.density(x), cuts, 1e-13, 1000)
+  for piece in fit_pieces(integral, cuts, each(1e-2, 1e-8), max_pieces) {
+    own = points_of(piece, 20)
+    cell_edges = integral.shares.filter(u => own[0] < u < own[20])
+    errors = (own + cell_edges).map(u => (known.share_below(piece.at(u * ticks)) - u).abs())
+    expect errors.max() is some(worst) and worst <= piece.error <= worst + 2.0 * integral.error
+  }
+}
+
+test "the pieces serve every uniform number, with no gap or overlap" {
+  known = each(Known.all)
+  var end = 0.0
+  for piece in pieces_for(x => known.density(x), [known.low, known.high], each(3, 40, 1000)) {
+    expect (piece.start / ticks).is_near(end, 1e-15)
+    end = points_of(piece, 1)[1]
+  }
+
+  expect end.is_near(1.0, 1e-15)
+}
+
+test "room for one more piece goes to the worst" {
+  (limit, cuts) = (each(2..20), [0.0, 50.0])
+  (fewer, more) =
+    (pieces_for(x => (-x).exp(), cuts, limit), pieces_for(x => (-x).exp(), cuts, limit + 1))
+  expect fewer.filter(piece => not more.has(piece)) is [gone]
+    and fewer.all(piece => piece.error <= gone.error)
+}
+
+test "a mark that steps back is passed over" {
+  marks = [(0.0, 0.0), (1.0, 0.5), (2.0, each(0.4, F64.nan())), (3.0, 1.0)]
+  spans = spans_along(marks.map(((at, share)) => Mark { at, share }))
+  expect spans.map(span => (span.from.at, span.to.at)) == [(0.0, 1.0), (1.0, 3.0)]
 }

@@ -1,5 +1,7 @@
+import ./curve { straight }
 import ./fitting { fit_pieces }
 import ./integral { Integral }
+import ./piece { grain_of }
 
 fn level(low: F64, high: F64) -> Inverse {
   cuts = [low, high]
@@ -20,4 +22,40 @@ test "a cut outside the range is at the first tick or the last" {
   expect cuts_for(whole, 0.0, 3.0) == (0, last_tick)
   expect cuts_for(whole, 0.0, 1.0) == (0, 0)
   expect cuts_for(whole, 2.0, 3.0) == (last_tick, last_tick)
+}
+
+// A level table whose pieces are each 1 wide, and have these errors.
+fn level_with_errors(errors: [F64]) -> Inverse {
+  count = F64(errors.size)
+  pieces = List.filled_by(errors.size, i => Piece {
+    start: F64(i) / count * ticks,
+    rate: F64(steps) / ticks * count,
+    curve: straight,
+    low: F64(i),
+    high: F64(i + 1),
+    grain: grain_of(1.0),
+    error: errors[i],
+  })
+
+  Inverse.new(pieces, 0.0, count)
+}
+
+test "the new error allows for the worst that the old ones could hide" {
+  // The share may be overstated by 0.01 at each cut, and a draw may be off by 0.01 more.
+  expect truncate(level_with_errors([0.01]), 0.4, 0.5) is some((part, _))
+    and part.pieces[0].error.is_near(0.02 / 0.08, 1e-12)
+}
+
+test "a cut between two pieces takes the error of the worse" {
+  var errors = [0.0; 4]
+  errors[each(0..4)] = 0.01
+  expect truncate(level_with_errors(errors), 1.0, 3.0) is some((part, _))
+    and part.pieces.all(piece => piece.error > 0.02)
+}
+
+test "a subrange is refused just when its error could reach 1" {
+  whole = level_with_errors([0.01])
+  expect truncate(whole, 0.5, 0.539) is none
+  expect truncate(whole, 0.5, 0.541) is some((part, _)) and 0.9 < part.pieces[0].error < 1.0
+  expect truncate(level_with_errors([each(F64.nan(), F64.infinity())]), 0.1, 0.9) is none
 }
