@@ -23,6 +23,8 @@
   tail, or close to an end, a break or 0, where under 1e-12 of the mass seems to be left. There it
   counts as 0, since ordinary formulas overflow in such places.
 - A density with no mass is refused, and so is one whose integral diverges at an end, a break or 0.
+  That's judged by the two readings closest to the place. So on a range of only some thousands of
+  floats, a finite density that climbs like a pole there can be refused too.
 - Each stretch between breaks that has mass needs a piece. A `max_pieces` below that is refused.
 - If the integral itself misses the tolerance, every piece is listed, since each draw depends on it.
 - A thin tail is cut where a hundredth of the tolerance is left beyond it. So `quantile(0)` and
