@@ -58,6 +58,22 @@ test "a piece's error is its true one at its test points, with the integral's ad
   }
 }
 
+test "a piece is tested at both of its ends" {
+  integral = Integral.of(_ => 1.0, [0.0, 1.0], 1e-13, 10)
+  (low, high) = each((0.25, 1.0), (0.0, 0.75))
+  piece = Piece {
+    start: 0.0,
+    rate: F64(steps) / ticks,
+    curve: straight,
+    low,
+    high,
+    grain: grain_of(0.75),
+    error: 0.0,
+  }
+
+  expect misfits_of([piece], first_spans(integral, [0.0, 1.0]), integral)[0].is_near(0.25, 1e-14)
+}
+
 test "the pieces serve every uniform number, with no gap or overlap" {
   known = each(Known.all)
   var end = 0.0
