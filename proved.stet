@@ -84,7 +84,6 @@ pub fn whole_stream(fitted: Table, count: Size, edit rng: Rng) -> List<F64> {
     invariant draws.is_empty() or draws[draws.size - 1] == stream.least_next()
     invariant identical(sample_of(stream), sample) and identical(source_of(stream), source)
     invariant stream.least_next() == highest_draw(fitted, sample, draws.size)
-    invariant every i in 0..draws.size { draws[i] == highest_draw(fitted, sample, i + 1) }
 
     x = stream.next() else return draws
     draws.push(x)

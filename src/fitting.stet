@@ -78,10 +78,10 @@ pub fn fit_pieces(integral: Integral, cuts: [F64], tolerance: F64, max_pieces: I
   var leaves = fit_spans(integral, spans, tolerance).map(trial => Leaf.of(trial, tolerance))
   prove are_apart(leaves) and are_within(leaves, cuts[0], cuts[cuts.size - 1])
   split_leaves(edit leaves, integral, tolerance, max_pieces)
-  prove are_within(leaves, cuts[0], cuts[cuts.size - 1])
   pieces_in_order(leaves)
 }
 
+// The leaves are in no order, but no two overlap, so sorting them makes one rising curve.
 spec fn are_apart(leaves: [Leaf]) -> Bool {
   every i in 0..leaves.size {
     every j in 0..leaves.size {
@@ -133,12 +133,7 @@ fn split_leaves(edit leaves: List<Leaf>, integral: Integral, tolerance: F64, max
   while leaves.size < max_pieces {
     decreases (max_pieces - leaves.size, open.size)
     invariant every rank in open.items() { rank.leaf < leaves.size }
-    invariant are_apart(leaves)
-    invariant every low: F64 {
-      every high: F64 {
-        if are_within(old leaves, low, high) { are_within(leaves, low, high) }
-      }
-    }
+    invariant are_apart(leaves)  // Two halves take up just the room that their parent did.
 
     worst = open.pop(is_worse) else break
     if leaves[worst.leaf].outcome is :undecided {
@@ -194,7 +189,6 @@ fn decide(edit leaves: [Leaf], ranks: [Rank], integral: Integral, tolerance: F64
 
   var parents = List<Size>(), halves = List<Span>()
   for rank in ranks {
-    invariant every i, leaf in leaves { identical(leaf.trial, (old leaves)[i].trial) }
     invariant halves.size == 2 * parents.size
     invariant every i, parent in parents {
       parent < leaves.size
@@ -212,8 +206,6 @@ fn decide(edit leaves: [Leaf], ranks: [Rank], integral: Integral, tolerance: F64
 
   trials = fit_spans(integral, halves, tolerance)
   for i, parent in parents {
-    invariant every k, leaf in leaves { identical(leaf.trial, (old leaves)[k].trial) }
-
     leaves[parent].outcome =
       :split(Box.of(Halves { left: trials[2 * i], right: trials[2 * i + 1] }))
   }
@@ -228,6 +220,7 @@ fn first_spans(integral: Integral, cuts: [F64]) -> List<Span> {
 
   claim are_in_order(result)
 
+  // The cells are laid between the cuts, so these clamps only spare the proof from following that.
   (low, high) = integral.extent()
   (least, most) = (cuts[0], cuts[cuts.size - 1])
   (from, to) = (low.clamp(least, most), high.clamp(least, most))
@@ -253,7 +246,6 @@ fn spans_along(marks: [Mark]) -> List<Span> {
   for to in marks[1..] {
     invariant are_in_order(spans) and any mark in marks { identical(mark, from) }
     invariant every span in spans { span.to.at <= from.at and span.to.share <= from.share }
-    invariant every span in spans { marks.has(span.from) and marks.has(span.to) }
 
     if Span.between(from, to) is some(span) { spans.push(span) }
 
@@ -316,6 +308,7 @@ fn Span.survey(self, places: [F64]) -> Survey {
   Survey { first: at[0], last: at[1], median: at[2], inner_knots: [at[3], at[4], at[5], at[6]] }
 }
 
+// A NaN passes, and is left to the check in `Span.fit`.
 spec fn Span.covers(self, survey: Survey) -> Bool {
   not (survey.first < @from.at or survey.last < @from.at or survey.last > @to.at)
 }

@@ -140,7 +140,6 @@ pub simd fn Inverse.turn_into_draws(self, edit numbers: [F64]) {
   (piece, end) = (@pieces[index], end_of(@pieces, index))
   var strays = 0
   for i, u in numbers {
-    invariant 0 <= strays <= i
     invariant strays > 0 or every k in 0..i { piece.start <= numbers[k] * ticks < end }
 
     strays += Int(not ((piece.start <= u * ticks) & (u * ticks < end)))
@@ -243,6 +242,7 @@ proof fn serves(inverse: Inverse, index: Int, tick: F64) {
 
   claim inverse.piece_for(tick) == index
 
+  // An earlier piece ends by this one's start, and a later one starts at or after its end.
   found = inverse.piece_for(tick)
   if found + 1 < index { in_order(inverse, found + 1, index) }
   if index + 1 < found { in_order(inverse, index + 1, found) }
@@ -258,8 +258,6 @@ proof fn inner_slot_is_off_edges(u: F64, slots: Int) {
 pub proof fn all_in_order(inverse: Inverse) {
   claim every j in 0..inverse.pieces.size {
     every i in 0..j { inverse.pieces[i].high <= inverse.pieces[j].low }
-  } by {
-    in_order(inverse, i, j)
   }
 }
 

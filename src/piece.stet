@@ -167,12 +167,6 @@ pub fn worst_error(pieces: [Piece]) -> F64 {
   claim result == 0.0 or any piece in pieces { identical(piece.error, result) }
 
   var worst = 0.0
-  for i, piece in pieces {
-    invariant worst.is_nan() or (worst >= 0.0 and every k in 0..i { pieces[k].error <= worst })
-    invariant worst == 0.0 or any k in 0..i { identical(pieces[k].error, worst) }
-
-    worst = max(worst, piece.error)
-  }
-
+  for piece in pieces { worst = max(worst, piece.error) }
   worst
 }

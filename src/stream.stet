@@ -117,7 +117,6 @@ simd fn Uniforms.fill(edit self, edit numbers: [F64], remaining: Size) {
   for i, edit number in numbers {
     invariant identical(@log_above, sample.log_above(first + i))
     invariant every k in 0..i { identical(numbers[k], sample.log_above(first + k + 1)) }
-    invariant every k in i..numbers.size { identical(numbers[k], sample.log_step(first + k)) }
 
     @log_above += number
     number = @log_above

@@ -74,9 +74,6 @@ fn overlapping(whole: Inverse, low: F64, high: F64) -> [Piece] {
   first = whole.pieces.partition_point(piece => piece.high <= low)
   end = whole.pieces.partition_point(piece => piece.low < high)
   prove every i, piece in whole.pieces { overlaps(piece, low, high) == (first <= i < end) }
-  prove every i in first..end {
-    identical(whole.pieces[first..end][i - first], whole.pieces[i])
-  }
 
   whole.pieces[first..end]
 }
@@ -94,9 +91,7 @@ fn stretched(pieces: [Piece], start: F64, share: F64, cut_error: F64) -> List<Pi
     if pieces[i - 1].start <= pieces[i].start { result[i - 1].start <= result[i].start }
   }
 
-  prove not cut_error.is_nan() by {
-    prove if cut_error.is_nan() { (4.0 * cut_error).is_nan() }
-  }
+  prove not cut_error.is_nan()
 
   prove every i in 1..pieces.size {
     if pieces[i - 1].start <= pieces[i].start {
@@ -158,7 +153,6 @@ fn last_tick_where(inverse: Inverse, cut: F64, is_below: fn(F64) -> Bool) -> Tic
   var low = guess, high = guess + 1, reach = 2
   while low > 0 and not is_below(draw_for(inverse, low)) {
     invariant 0 <= low < high <= guess + 1 and 2 <= reach
-    invariant low == 0 or reach == 3 * (guess - low) + 2
     invariant if high > guess {
       low == guess and reach == 2
     } else {
@@ -171,7 +165,8 @@ fn last_tick_where(inverse: Inverse, cut: F64, is_below: fn(F64) -> Bool) -> Tic
   while high > guess and is_below(draw_for(inverse, high)) {
     decreases last_tick - high
     invariant 0 <= low < high <= last_tick and 2 <= reach
-    invariant not guess < high < last_tick or reach == 3 * (high - guess) - 1
+
+    // The two ends stay on opposite sides of the cut.
     invariant low == 0 or is_below(draw_for(inverse, low))
     invariant high > guess or not is_below(draw_for(inverse, high))
 
@@ -201,9 +196,7 @@ fn guess_tick(inverse: Inverse, x: F64) -> F64 {
 fn error_of_cuts(whole: Inverse, low: F64, high: F64) -> F64 {
   claim not result < F64.epsilon()
 
-  worse = max(error_near(whole, low), error_near(whole, high))
-  prove not worse < 0.0
-  worse + F64.epsilon()
+  max(error_near(whole, low), error_near(whole, high)) + F64.epsilon()
 }
 
 // Returns how far the table's share below x can be off. If x is between two pieces, both count.
@@ -257,8 +250,6 @@ proof fn tick_rises(inverse: Inverse, a: Tick, b: Tick) {
   require a <= b
 
   claim draw_for(inverse, a) <= draw_for(inverse, b)
-
-  prove share_of(a) <= share_of(b)
 
   inverse_rises(inverse, share_of(a) * ticks, share_of(b) * ticks)
 }
