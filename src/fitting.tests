@@ -60,18 +60,21 @@ test "a piece's error is its true one at its test points, with the integral's ad
 
 test "a piece is tested at both of its ends" {
   integral = Integral.of(_ => 1.0, [0.0, 1.0], 1e-13, 10)
-  (low, high) = each((0.25, 1.0), (0.0, 0.75))
+
+  // This is inside one cell, so no cell's edge can stand in for an end.
+  span = Span.between(Mark.of(integral, 0.26), Mark.of(integral, 0.28)) else panic("it has mass")
+  (low, high) = each((0.27, 0.28), (0.26, 0.27))
   piece = Piece {
-    start: 0.0,
-    rate: F64(steps) / ticks,
+    start: 0.26 * ticks,
+    rate: F64(steps) / ticks / 0.02,
     curve: straight,
     low,
     high,
-    grain: grain_of(0.75),
+    grain: grain_of(high - low),
     error: 0.0,
   }
 
-  expect misfits_of([piece], first_spans(integral, [0.0, 1.0]), integral)[0].is_near(0.25, 1e-14)
+  expect misfits_of([piece], [span], integral)[0].is_near(0.01, 1e-14)
 }
 
 test "the pieces serve every uniform number, with no gap or overlap" {
