@@ -48,21 +48,43 @@ A normal distribution takes 186 pieces and about 4,000 calls of its density. Its
 ## Getting an accurate table
 - **Look at `misses()`.** A table that couldn't reach the tolerance is still returned.
 - **List narrow peaks as breaks.** The density is only sampled, so a peak or a negative dip that falls between the samples goes unseen, and isn't listed. The search is closest around the ends, the breaks and zero.
-- **Restricting magnifies the error,** by up to about 200 times for a subrange with a hundredth of the mass. For a very rare tail, call `fit` on that range itself.
+- **Restricting magnifies the error,** by up to about 200 times for a subrange with a hundredth of the mass. Each restriction about doubles it even if it cuts little off, so restrict the first table, and not a part of it. For a very rare tail, call `fit` on that range itself.
 - **Put a pole at zero if you can.** Floats are too far apart elsewhere: `1 / sqrt(1 - x)` has 1e-8 of its mass between 1 and the float before it, so it misses any finer tolerance. No density gets much below 1e-14.
 
 ## What's proved
-These hold for every table, with floating-point rounding included:
+These hold for every table, with floating-point rounding included. What's said of `fit` is proved for any density that returns or fails, and has no side effects.
+
+**Draws**
 - A larger uniform number never gives a smaller draw.
 - Every draw is finite and in the range that was given to `fit`, and in any that was given to `restrict`.
-- A table never has more than `max_pieces` pieces, and restricting it adds none.
-- `misses()` lists every piece whose recorded error is over the tolerance, and each error that it lists is over it. Measuring the errors is only tested.
-- A sorted stream gives exactly the number of draws that was asked for, in order and in range.
+- `draw`, `draw_pair` and `draw_with` each take one number `u` from the generator. They give the draws for `u`, for `u` and `1 - u`, and for the same `u` in both tables. The proof counts `u` in units of 2^-53. That converting it loses nothing, so that `quantile(rng.float())` is the very same draw, is only tested.
+- No draw panics, apart from a `quantile` outside 0 to 1.
 
-The proofs of order and range rest on the pieces being finite, in order and overlapping the range. That's checked at run time, once, whenever a table is made. What's said of `fit` is proved for any density that has no side effects and doesn't fail.
+**Sorted streams**
+- A stream gives exactly the number of draws that was asked for, in order and in range.
+- Each is the table's draw for its own uniform number, as a plain recurrence defines those. The draw before is repeated only if rounding has put that number below 0 or an earlier one, or made it a NaN. That the recurrence gives a fair sample is only tested.
 
-The check on a density's value is proved to refuse each negative one, with its place. That `fit` puts every value through it is only tested.
+**Fitting**
+- If any call of the density returns a negative value, `fit` gives no table, and its refusal has that value and its place. It never reports a negative value that the density doesn't have.
+- A table never has more than `max_pieces` pieces. They're in order and don't overlap.
+- `fit` never runs forever. For one of its loops, that rests on the first check below.
 
-The rest is only tested: accuracy, against distributions that are known exactly; how paired and sorted draws are distributed; and that `fit` finishes, accepts good densities and doesn't panic. An error is an estimate from test points, and not a bound.
+**Misses**
+- `misses()` has one entry for each piece whose recorded error is over the tolerance, and no others. Each has that piece's range and error, and they run from left to right.
+- A draw that no miss covers comes from a piece whose recorded error meets the tolerance.
+- The list is empty exactly when `error()` meets the tolerance.
 
-tests/plain has a slow, plain version of the whole package. That the two give the same tables, draws and refusals, to the last bit, is only tested.
+**Restricting**
+- The search for the cuts ends, and finds exactly where the table's draws enter and leave the subrange, among the multiples of 2^-53.
+- Every piece that reaches into the subrange is kept, and its recorded error doesn't shrink. The count of pieces doesn't grow. How far the pieces are stretched, and how much their errors grow, is only tested.
+
+## What's checked at run time
+No index or integer can go out of range. But `fit` and `restrict` check three things, and panic if one fails. That none ever does is only tested.
+- Each step of the integration toward an end, a break or 0 gets closer to it.
+- A density that has mass gets at least one piece.
+- A new piece's own numbers are finite, and its ends are in order. The proofs of order and range use this.
+
+## What's only tested
+- **That a recorded error is right.** It's an estimate from test points, and not a bound. Tests compare each piece with distributions that are known exactly, after `fit` and after `restrict`.
+- That good densities and subranges are accepted, that the other refusals are given, and the other rules in NOTES.md.
+- That the package gives the same tables, draws and refusals, to the last bit, as its untuned version in tests/plain. That shows only that the tuning changed nothing.
