@@ -51,7 +51,6 @@ pub spec fn is_row(pieces: [Piece], low: F64, high: F64) -> Bool {
 }
 
 pub fn Inverse.new(take pieces: List<Piece>, low: F64, high: F64) -> Inverse {
-  require pieces.size > 0
   proved require is_row(pieces, low, high)
 
   claim identical((result.pieces, result.low, result.high), (old pieces, low, high))
