@@ -1,8 +1,21 @@
 // What `fit` makes of a density far out in a tail, and close to an end, a break or 0.
 
-import samplers { fit }
+import random { Rng }
+import samplers { Table, fit }
 
 const infinity = F64.infinity()
+
+fn power_of_ten(edit rng: Rng, least: F64, most: F64) -> F64 {
+  10.0.pow(least + (most - least) * rng.float())
+}
+
+// A piece aims for half of the tolerance, to leave this much room between its test points.
+fn expect_within_its_error(fitted: Table, share_below: fn(F64) -> F64) {
+  for step in 0..=200 {
+    u = F64(step) / 200.0
+    expect share_below(fitted.quantile(u)).is_near(u, 2.0 * fitted.error())
+  }
+}
 
 // x * x overflows at 1e154, and from there on these read as 0.
 test "a tail doesn't end where its formula overflows" {
@@ -11,4 +24,26 @@ test "a tail doesn't end where its formula overflows" {
   // This Student's t has 8e-4 of its mass out there.
   student = fit(x => (1.0 + x * x / 0.02).pow(-0.51), -infinity, infinity, tolerance: 1e-6)
   expect 7e-4 < student.error() < 1e-3
+}
+
+test "a power tail is refused if it diverges, and else counted, however it's written" (seed: u32) {
+  var rng = random.new(seed)
+  (scale, inner_power) = (power_of_ten(edit rng, -6.0, 6.0), 1.0 + 3.0 * rng.float())
+  decay = [-1.0, -0.1, 0.0, 0.01, 0.03, 0.1, 1.0][rng.below(7)]
+  fitted = fit(
+    x => (1.0 + x.abs() / scale).pow(inner_power).pow(-(1.0 + decay) / inner_power),
+    -infinity,
+    infinity,
+    tolerance: 1e-6,
+    max_splits: 500,
+  ) catch refusal {
+    expect decay <= 0.0 and refusal is :infinite_mass(_)
+    return
+  }
+
+  expect decay > 0.0 and (decay < 0.1 or fitted.misses() == [])
+  expect_within_its_error(
+    fitted,
+    x => 0.5 + (0.5 - (1.0 + x.abs() / scale).pow(-decay) / 2.0).copysign(x),
+  )
 }
