@@ -25,6 +25,9 @@
 - A density with no mass is refused, and so is one whose integral diverges at an end, a break or 0.
   That's judged by the two readings closest to the place. So on a range of only some thousands of
   floats, a finite density that climbs like a pole there can be refused too.
+- An infinite tail that follows a power of the distance, and then drops to 0 more than 1e70 out, is
+  taken to have overflowed, as `x / (1 + x * x)` does. The rest of it counts in the error, or is
+  refused if it diverges. If it really ends there, that place has to be a break.
 - Each stretch between breaks that has mass needs a piece. A `max_pieces` below that is refused.
 - If the integral itself misses the tolerance, every piece is listed, since each draw depends on it.
 - A thin tail is cut where a hundredth of the tolerance is left beyond it. So `quantile(0)` and

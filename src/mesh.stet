@@ -21,6 +21,13 @@ const max_idle_rungs = 40
 // A tail that shrinks more slowly than this power of its distance is taken not to shrink.
 const min_decay = 1e-4
 
+// A power tail that drops to 0 further out than this has overflowed, as x / (1 + x * x) does. It's
+// a little short of where a fourth power would. A tail that really ends there needs a break.
+const overflow_distance = 1e70
+
+// Two rungs follow the same power if their decays are this close.
+const same_power = 1e-3
+
 pub type Mesh {
   // These are in no order.
   pub readonly cells: List<Cell> = [],
@@ -83,7 +90,8 @@ fn Mesh.climb<E>(edit self, density: fn(F64) -> F64 fails E, anchor: F64, start:
 
   ratio = if goal.is_finite() { inward_ratio } else { outward_ratio }
   last = nearest_place(goal, start)
-  var edge = Foothold.find(density, anchor, start), mass = 0.0, idle_rungs = 0, decay = 0.0
+  var edge = Foothold.find(density, anchor, start), mass = 0.0, idle_rungs = 0
+  var decay = F64.nan(), decay_before = F64.nan()
   while edge.at != last and idle_rungs < max_idle_rungs {
     decreases (Int(edge.at != last), floats_apart(edge.at, last))
 
@@ -95,7 +103,13 @@ fn Mesh.climb<E>(edit self, density: fn(F64) -> F64 fails E, anchor: F64, start:
     // This goes by the ladder's own mass, so that a peak elsewhere can't cut its search short.
     mass += rung.mass
     idle_rungs = if rung.mass < mass * F64.epsilon() { idle_rungs + 1 } else { 0 }
-    decay = (edge.weight() / next.weight()).ln() / (edge.distance / next.distance).ln().abs()
+    if next.density == 0.0
+        and overflow_distance < edge.distance < next.distance
+        and decay.is_near(decay_before, same_power) {
+      @doubts.push(Doubt { near: goal, mass: edge.mass_beyond(decay) })
+    }
+
+    (decay_before, decay) = (decay, edge.decay_to(next))
     if 0.0 < next.density < F64.smallest_normal() <= edge.density {
       // The density is about to read as 0, however much of its tail is left.
       @doubts.push(Doubt { near: goal, mass: next.mass_beyond(decay) })
@@ -156,6 +170,11 @@ fn Foothold.find<E>(density: fn(F64) -> F64 fails E, anchor: F64, at: F64) -> Fo
 
 // The mass that a level density would have between here and the anchor.
 fn Foothold.weight(self) -> F64 { @density * @distance }
+
+// The power of the distance by which the weight shrinks from here to there.
+fn Foothold.decay_to(self, next: Foothold) -> F64 {
+  (@weight() / next.weight()).ln() / (@distance / next.distance).ln().abs()
+}
 
 // Supposes that the weight goes on shrinking by the same power of the distance, which is `decay`.
 fn Foothold.mass_beyond(self, decay: F64) -> F64 { @weight() / decay.max_ignoring_nan(min_decay) }

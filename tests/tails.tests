@@ -47,3 +47,9 @@ test "a power tail is refused if it diverges, and else counted, however it's wri
     x => 0.5 + (0.5 - (1.0 + x.abs() / scale).pow(-decay) / 2.0).copysign(x),
   )
 }
+
+test "a tail may really end: nearer in, at a break, or by falling ever faster" {
+  expect fit(x => if x < 1e60 { 1.0 } else { 0.0 }, 0.0, infinity).misses() == []
+  expect fit(x => if x < 1e99 { 1.0 } else { 0.0 }, 0.0, infinity, [1e99]).misses() == []
+  expect fit(x => (-(x / 1e99).powi(20)).exp(), 0.0, infinity).misses() == []
+}

@@ -13,6 +13,10 @@ const max_idle_rungs = 40
 
 const min_decay = 1e-4
 
+const overflow_distance = 1e70
+
+const same_power = 1e-3
+
 pub type Mesh {
   pub readonly cells: List<Cell> = [],
   pub readonly doubts: List<Doubt> = [],
@@ -64,14 +68,21 @@ fn Mesh.climb<E>(edit self, density: fn(F64) -> F64 fails E, anchor: F64, start:
     fails Refusal | E {
   ratio = if goal.is_finite() { inward_ratio } else { outward_ratio }
   last = nearest_place(goal, start)
-  var edge = Foothold.find(density, anchor, start), mass = 0.0, idle_rungs = 0, decay = 0.0
+  var edge = Foothold.find(density, anchor, start), mass = 0.0, idle_rungs = 0
+  var decay = F64.nan(), decay_before = F64.nan()
   while edge.at != last and idle_rungs < max_idle_rungs {
     at = (anchor + (edge.at - anchor) * ratio).clamp(min(start, last), max(start, last))
     (rung, next) = @measure_rung(density, anchor, edge, at)
 
     mass += rung.mass
     idle_rungs = if rung.mass < mass * F64.epsilon() { idle_rungs + 1 } else { 0 }
-    decay = (edge.weight() / next.weight()).ln() / (edge.distance / next.distance).ln().abs()
+    if next.density == 0.0
+        and overflow_distance < edge.distance < next.distance
+        and decay.is_near(decay_before, same_power) {
+      @doubts.push(Doubt { near: goal, mass: edge.mass_beyond(decay) })
+    }
+
+    (decay_before, decay) = (decay, edge.decay_to(next))
     if 0.0 < next.density < F64.smallest_normal() <= edge.density {
       @doubts.push(Doubt { near: goal, mass: next.mass_beyond(decay) })
     }
@@ -125,6 +136,10 @@ fn Foothold.find<E>(density: fn(F64) -> F64 fails E, anchor: F64, at: F64) -> Fo
 }
 
 fn Foothold.weight(self) -> F64 { @density * @distance }
+
+fn Foothold.decay_to(self, next: Foothold) -> F64 {
+  (@weight() / next.weight()).ln() / (@distance / next.distance).ln().abs()
+}
 
 fn Foothold.mass_beyond(self, decay: F64) -> F64 { @weight() / decay.max_ignoring_nan(min_decay) }
 
