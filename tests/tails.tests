@@ -53,3 +53,8 @@ test "a tail may really end: nearer in, at a break, or by falling ever faster" {
   expect fit(x => if x < 1e99 { 1.0 } else { 0.0 }, 0.0, infinity, [1e99]).misses() == []
   expect fit(x => (-(x / 1e99).powi(20)).exp(), 0.0, infinity).misses() == []
 }
+
+test "a faint tail that's still gaining mass is followed" {
+  mixture = fit(x => (-x).exp() + (-x / 1e30).exp() / 1e30, 0.0, infinity)
+  expect mixture.mass.is_near(2.0, 1e-9)
+}
