@@ -58,3 +58,18 @@ test "a faint tail that's still gaining mass is followed" {
   mixture = fit(x => (-x).exp() + (-x / 1e30).exp() / 1e30, 0.0, infinity)
   expect mixture.mass.is_near(2.0, 1e-9)
 }
+
+// A much narrower part would be 0 wherever it's read, and NOTES.md says that it goes unseen.
+test "both parts of a mixture are found, however far apart their scales are" (seed: u32) {
+  var rng = random.new(seed)
+  (a, b) = (power_of_ten(edit rng, -50.0, 250.0), power_of_ten(edit rng, -50.0, 250.0))
+  mixture = fit(x => (-x / a).exp() / a + (-x / b).exp() / b, 0.0, infinity, tolerance: 1e-6)
+  expect mixture.misses() == []
+  expect_within_its_error(mixture, x => 1.0 - ((-x / a).exp() + (-x / b).exp()) / 2.0)
+}
+
+test "a level floor under an infinite tail is refused, however faint" (seed: u32) {
+  var rng = random.new(seed)
+  floor = power_of_ten(edit rng, -300.0, 0.0)
+  expect fit(x => max((-x).exp(), floor), 0.0, infinity) fails :infinite_mass(_)
+}
