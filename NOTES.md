@@ -25,6 +25,9 @@
 - A density with no mass is refused, and so is one whose integral diverges at an end, a break or 0.
   That's judged by the two readings closest to the place. So on a range of only some thousands of
   floats, a finite density that climbs like a pole there can be refused too.
+- Once a tail adds no more mass, it's searched about 1e12 times further out, or 1e48 times closer to
+  an end, a break or 0, and then for as long as it's gaining mass again. What's beyond goes unseen.
+  So a floor under an infinite tail, as in `max(p, 1e-300)`, is refused as diverging.
 - An infinite tail that follows a power of the distance, and then drops to 0 more than 1e70 out, is
   taken to have overflowed, as `x / (1 + x * x)` does. The rest of it counts in the error, or is
   refused if it diverges. If it really ends there, that place has to be a break.

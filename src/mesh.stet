@@ -15,7 +15,8 @@ const outward_ratio = 2.0
 // A rung with less than this share of the mass found so far is quiet.
 const quiet_share = 1e-12
 
-// A ladder looks this much further for a second peak, once its rungs add nothing to its mass.
+// A ladder looks this much further for a second peak, once its rungs add nothing to its mass. It
+// goes on from there for as long as they grow.
 const max_idle_rungs = 40
 
 // A tail that shrinks more slowly than this power of its distance is taken not to shrink.
@@ -92,7 +93,7 @@ fn Mesh.climb<E>(edit self, density: fn(F64) -> F64 fails E, anchor: F64, start:
   last = nearest_place(goal, start)
   var edge = Foothold.find(density, anchor, start), mass = 0.0, idle_rungs = 0
   var decay = F64.nan(), decay_before = F64.nan()
-  while edge.at != last and idle_rungs < max_idle_rungs {
+  while edge.at != last and (idle_rungs < max_idle_rungs or decay < 0.0) {
     decreases (Int(edge.at != last), floats_apart(edge.at, last))
 
     at = (anchor + (edge.at - anchor) * ratio).clamp(min(start, last), max(start, last))

@@ -70,7 +70,7 @@ fn Mesh.climb<E>(edit self, density: fn(F64) -> F64 fails E, anchor: F64, start:
   last = nearest_place(goal, start)
   var edge = Foothold.find(density, anchor, start), mass = 0.0, idle_rungs = 0
   var decay = F64.nan(), decay_before = F64.nan()
-  while edge.at != last and idle_rungs < max_idle_rungs {
+  while edge.at != last and (idle_rungs < max_idle_rungs or decay < 0.0) {
     at = (anchor + (edge.at - anchor) * ratio).clamp(min(start, last), max(start, last))
     (rung, next) = @measure_rung(density, anchor, edge, at)
 
