@@ -73,3 +73,18 @@ test "a level floor under an infinite tail is refused, however faint" (seed: u32
   floor = power_of_ten(edit rng, -300.0, 0.0)
   expect fit(x => max((-x).exp(), floor), 0.0, infinity) fails :infinite_mass(_)
 }
+
+// Below 0.02 Hz the exponential rounds to 1, and so this reads as infinite.
+test "the sun's spectrum can be given in hertz" {
+  sunlight = fit(hertz => hertz.powi(3) / ((hertz / 1.2e14).exp() - 1.0), 0.0, infinity)
+  expect sunlight.misses() == [] and sunlight.quantile(0.5).is_near(4.2036225e14, 1e8)
+}
+
+test "a finer tolerance doesn't take back the forgiving of a NaN" {
+  waits = fit(x => if x > 33.0 { F64.nan() } else { (-x).exp() }, 0.0, infinity, tolerance: 1e-13)
+  expect waits.misses() == []
+}
+
+test "a density that's only ever 0 or infinite is refused as infinite" {
+  expect fit(x => if x < 5.0 { 0.0 } else { infinity }, 0.0, infinity) fails :density_not_finite(_)
+}
