@@ -88,3 +88,47 @@ test "a finer tolerance doesn't take back the forgiving of a NaN" {
 test "a density that's only ever 0 or infinite is refused as infinite" {
   expect fit(x => if x < 5.0 { 0.0 } else { infinity }, 0.0, infinity) fails :density_not_finite(_)
 }
+
+// Each of these is a NaN or infinite somewhere that it has next to no mass.
+table Textbook | low: F64  | mass: F64 {
+  planck       | 0.0       | 6.493939402266829
+  debye        | 0.0       | 1.6449340668482264
+  gamma        | 0.0       | 2.6525285981219107e32
+  logistic     | -infinity | 1.0
+  gumbel       | -infinity | 1.0
+  cut_short    | 0.0       | 1.0
+}
+
+fn Textbook.at(self, x: F64) -> F64 {
+  match self {
+    :planck => x.powi(3) / (x.exp() - 1.0)
+    :debye => x / (x.exp() - 1.0)
+    :gamma => x.powi(30) * (-x).exp()
+    :logistic => (-x).exp() / (1.0 + (-x).exp()).powi(2)
+    :gumbel => (-x).exp() * (-(-x).exp()).exp()
+    :cut_short => if x > 600.0 { F64.nan() } else { (-x).exp() }
+  }
+}
+
+test "a formula is accepted in any units, facing either way, at any tolerance" (
+  formula: Textbook,
+  seed: u32,
+) {
+  var rng = random.new(seed)
+  unit = power_of_ten(edit rng, -30.0, 30.0) * if rng.chance(0.5) { 1.0 } else { -1.0 }
+  (a, b) = (formula.low * unit, infinity * unit)
+  tolerance = power_of_ten(edit rng, -16.0, -9.0)
+  fitted = fit(x => formula.at(x / unit), min(a, b), max(a, b), [], tolerance, 1, 500)
+  expect (fitted.mass / unit.abs() / formula.mass).is_near(1.0, 1e-9)
+}
+
+test "a NaN that borders on mass, or fills half of the line, is refused in any units" (seed: u32) {
+  var rng = random.new(seed)
+  unit = power_of_ten(edit rng, -30.0, 30.0) * if rng.chance(0.5) { 1.0 } else { -1.0 }
+  from = [0.0, 1e-100, 0.1, 3.0, 20.0][rng.below(5)]
+  expect fit(
+    x => if x / unit > from { F64.nan() } else { (-(x / unit).abs()).exp() },
+    -infinity,
+    infinity,
+  ) fails :density_not_finite(_)
+}
