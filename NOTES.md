@@ -21,7 +21,8 @@
 - Breaks may be unsorted or repeated, and those outside the range are ignored. A NaN is refused.
 - A density that's NaN or infinite is refused, with the place. The exception is in an infinite
   tail, or close to an end, a break or 0, where under 1e-12 of the mass seems to be left. There it
-  counts as 0, since ordinary formulas overflow in such places.
+  counts as 0, since ordinary formulas overflow in such places. It's still refused in the middle of a
+  finite stretch, or if it fills an infinite one that has no mass of its own.
 - A density with no mass is refused, and so is one whose integral diverges at an end, a break or 0.
   That's judged by the two readings closest to the place. So on a range of only some thousands of
   floats, a finite density that climbs like a pole there can be refused too.

@@ -27,8 +27,11 @@ pub fn Integral.of<E>(
   goal: F64,
   max_splits: Int,
 ) -> Integral fails Refusal | E {
+  claim if fails :negative_density(found) { found.value < 0.0 and density(found.at) == found.value }
+
   mesh = Mesh.lay(density, cuts)
   var cells = refined(density, mesh.cells, max(goal, rounding_error), max_splits)
+  for lapse in mesh.lapses { cells.push(lapse.cell) }  // Splitting these would meet their NaNs.
   error = cells.sum(cell => cell.error) + mesh.doubts.sum(doubt => doubt.mass)
   cells.retain(cell => cell.mass > 0.0)
   cells.sort_by(cell => cell.low)

@@ -6,13 +6,13 @@
 
 import ./cell { Cell, read_density }
 import ./progress { floats_apart, is_progress }
-import ./refusal { Refusal }
+import ./refusal { Reading, Refusal }
 
 const parts_between_anchors = 32
 const inward_ratio = 1.0 / 16.0
 const outward_ratio = 2.0
 
-// A rung with less than this share of the mass found so far is quiet.
+// A rung with less than this share of the mass may have a NaN or an infinity.
 const quiet_share = 1e-12
 
 // A ladder looks this much further for a second peak, once its rungs add nothing to its mass. It
@@ -33,8 +33,13 @@ pub type Mesh {
   // These are in no order.
   pub readonly cells: List<Cell> = [],
   pub readonly doubts: List<Doubt> = [],
-  rough_mass: F64 = 0.0,
+  pub readonly lapses: List<Lapse> = [],
 }
+
+// Ordinary formulas break down where they have long since died away: x * x * exp(-x) is infinity
+// times 0 at 1e200. This is a rung with such a reading, which its cell counts as 0. `stake` is the
+// mass that seems to be there.
+pub data Lapse { reading: Reading, cell: Cell, stake: F64 }
 
 // Mass that may be at a place which no cell can measure.
 pub data Doubt { near: F64, mass: F64 }
@@ -50,38 +55,56 @@ pub fn Mesh.lay<E>(density: fn(F64) -> F64 fails E, cuts: [F64]) -> Mesh fails R
   for i in 1..cuts.size {
     (low, high) = (cuts[i - 1], cuts[i])
     if low < 0.0 < high {
-      mesh.cover(density, low, 0.0)
-      mesh.cover(density, 0.0, high)
+      mesh.append(Mesh.between(density, low, 0.0))
+      mesh.append(Mesh.between(density, 0.0, high))
     } else {
-      mesh.cover(density, low, high)
+      mesh.append(Mesh.between(density, low, high))
     }
   }
 
+  mesh.check_lapses()
   mesh
 }
 
 // Covers what lies between two neighboring anchors.
-fn Mesh.cover<E>(edit self, density: fn(F64) -> F64 fails E, low: F64, high: F64)
-    fails Refusal | E {
-  (first, last) = (nearest_place(low, high), nearest_place(high, low))
-  if first > last { return }
+fn Mesh.between<E>(density: fn(F64) -> F64 fails E, low: F64, high: F64) -> Mesh fails Refusal | E {
+  claim if fails :negative_density(found) { found.value < 0.0 and density(found.at) == found.value }
 
-  if low.is_finite() and high.is_finite() {
+  var mesh = Mesh {}
+  (first, last) = (nearest_place(low, high), nearest_place(high, low))
+  if first > last { return mesh }
+
+  inside = if low.is_finite() and high.is_finite() {
     part = (high - low) / F64(parts_between_anchors)
     var edges =
       List.filled_by(parts_between_anchors - 1, i => (low + part * F64(i + 1)).clamp(first, last))
     edges.dedup()
-    for i in 1..edges.size { @add(Cell.measure(density, edges[i - 1], edges[i])) }
-    @climb(density, low, edges[0], low)
-    @climb(density, high, edges[edges.size - 1], high)
+    for i in 1..edges.size {
+      mesh.cells.push(Cell.measure(density, edges[i - 1], edges[i]))
+    }
+
+    mesh.climb(density, low, edges[0], low)
+    mesh.climb(density, high, edges[edges.size - 1], high)
+    edges[0]
   } else {
     (anchor, far) = if low.is_finite() { (low, high) } else { (high, low) }
 
     // Beside a huge anchor, a step of 1 would be rounded away.
     start = (anchor + max(1.0, anchor.abs() * 1e-9).copysign(far)).clamp(first, last)
-    @climb(density, anchor, start, anchor)
-    @climb(density, anchor, start, far)
+    mesh.climb(density, anchor, start, anchor)
+    mesh.climb(density, anchor, start, far)
+    start
   }
+
+  // A formula that's broken where the ladders start may be so all along, as exp(-sqrt(x)) is below
+  // zero. Mass in another stretch doesn't excuse that.
+  reading = Reading { at: inside, value: density(inside) }
+  if reading.refusal() is some(refusal) {
+    if not is_broken(reading.value) or mesh.rough_mass() == 0.0 { fail refusal }
+    mesh.check_lapses()
+  }
+
+  mesh
 }
 
 // Adds a ladder of cells from `start` toward `goal`, which is the anchor or an infinity.
@@ -99,11 +122,13 @@ fn Mesh.climb<E>(edit self, density: fn(F64) -> F64 fails E, anchor: F64, start:
     at = (anchor + (edge.at - anchor) * ratio).clamp(min(start, last), max(start, last))
     if not is_progress(edge.at, at, last) { panic("each rung moves toward the goal") }
 
-    (rung, next) = @measure_rung(density, anchor, edge, at)
+    next = Foothold.find(density, anchor, at)
+    rung_mass = @add_rung(density, edge, next)
 
     // This goes by the ladder's own mass, so that a peak elsewhere can't cut its search short.
-    mass += rung.mass
-    idle_rungs = if rung.mass < mass * F64.epsilon() { idle_rungs + 1 } else { 0 }
+    mass += rung_mass
+    is_idle = rung_mass < mass * F64.epsilon()
+    idle_rungs = if is_idle { min(idle_rungs + 1, max_idle_rungs) } else { 0 }
     if next.density == 0.0
         and overflow_distance < edge.distance < next.distance
         and decay.is_near(decay_before, same_power) {
@@ -116,33 +141,45 @@ fn Mesh.climb<E>(edit self, density: fn(F64) -> F64 fails E, anchor: F64, start:
       @doubts.push(Doubt { near: goal, mass: next.mass_beyond(decay) })
     }
 
-    @add(rung)
     edge = next
   }
 
   @close_ladder(edge, goal, decay)
 }
 
-// Ordinary formulas break down where they have long since died away: x * x * exp(-x) is infinity
-// times 0 at 1e200. So a NaN or an infinity counts as 0 on a rung that's otherwise quiet.
-fn Mesh.measure_rung<E>(
-  self,
+// Adds the cell between two footholds, and returns its mass.
+fn Mesh.add_rung<E>(
+  edit self,
   density: fn(F64) -> F64 fails E,
-  anchor: F64,
   edge: Foothold,
-  at: F64,
-) -> (Cell, Foothold) fails Refusal | E {
-  claim if succeeds { identical(result.1.at, at) }
+  next: Foothold,
+) -> F64 fails Refusal | E {
+  claim if fails :negative_density(found) { found.value < 0.0 and density(found.at) == found.value }
 
-  (low, high) = (min(edge.at, at), max(edge.at, at))
-  if @is_quiet(edge.weight()) {
-    rung = Cell.measure(x => zero_if_broken(density(x)), low, high)
-    if @is_quiet(rung.mass) {
-      return (rung, Foothold.find(x => zero_if_broken(density(x)), anchor, at))
-    }
+  var broken: Reading? = none
+  cell = Cell.measure(
+    at => {
+      value = density(at)
+      if is_broken(value) { broken = Reading { at, value } }
+      zero_if_broken(value)
+    },
+    min(edge.at, next.at),
+    max(edge.at, next.at),
+  )
+
+  if broken is some(reading) {
+    @lapses.push(Lapse { reading, cell, stake: max(cell.mass, edge.weight()) })
+  } else {
+    @cells.push(cell)
   }
 
-  (Cell.measure(density, low, high), Foothold.find(density, anchor, at))
+  cell.mass
+}
+
+// Refuses a NaN or an infinity, unless next to none of this mesh's mass is beside it.
+fn Mesh.check_lapses(self) {
+  worst = @lapses.max_by(lapse => lapse.stake) else return
+  if worst.stake > @rough_mass() * quiet_share { fail Refusal.density_not_finite(worst.reading) }
 }
 
 // Accounts for what lies beyond a ladder's last edge.
@@ -150,23 +187,29 @@ fn Mesh.close_ladder(edit self, edge: Foothold, goal: F64, decay: F64) {
   beyond = edge.mass_beyond(decay)
   if goal.is_finite() {
     mass = if decay > min_decay { beyond } else { edge.weight() }
-    @add(Cell.flat(min(edge.at, goal), max(edge.at, goal), mass))
+    @cells.push(Cell.flat(min(edge.at, goal), max(edge.at, goal), mass))
     @doubts.push(Doubt { near: goal, mass: (beyond - edge.weight()).abs() })
   } else {
     @doubts.push(Doubt { near: goal, mass: beyond })
   }
 }
 
-fn Mesh.add(edit self, take cell: Cell) {
-  @rough_mass += cell.mass
-  @cells.push(cell)
+fn Mesh.append(edit self, take other: Mesh) {
+  @cells.append(other.cells)
+  @doubts.append(other.doubts)
+  @lapses.append(other.lapses)
 }
 
-fn Mesh.is_quiet(self, mass: F64) -> Bool { mass <= @rough_mass * quiet_share }
+fn Mesh.rough_mass(self) -> F64 { @cells.sum(cell => cell.mass) }
 
+// A broken reading is left for the rungs to judge.
 fn Foothold.find<E>(density: fn(F64) -> F64 fails E, anchor: F64, at: F64) -> Foothold
     fails Refusal | E {
-  Foothold { at, distance: (at - anchor).abs(), density: read_density(density, at) }
+  Foothold {
+    at,
+    distance: (at - anchor).abs(),
+    density: read_density(x => zero_if_broken(density(x)), at),
+  }
 }
 
 // The mass that a level density would have between here and the anchor.
@@ -187,6 +230,8 @@ fn nearest_place(anchor: F64, toward: F64) -> F64 {
 }
 
 // Minus infinity is left as it is, to be refused as negative.
+fn is_broken(value: F64) -> Bool { not value <= F64.max_value() }
+
 fn zero_if_broken(value: F64) -> F64 {
-  if value <= F64.max_value() { value } else { 0.0 }
+  if is_broken(value) { 0.0 } else { value }
 }

@@ -11,18 +11,18 @@ test "the cells cover a finite range with no gap or overlap" {
 test "the density isn't read at an end, at a break or at zero" {
   cuts = [-1.0, 0.3, 0.1 + 0.2, 2.0]
   mesh = Mesh.lay(x => if x == 0.0 or cuts.has(x) { -1.0 } else { 1.0 }, cuts)
-  expect mesh.rough_mass.is_near(3.0, 1e-13)
+  expect mesh.rough_mass().is_near(3.0, 1e-13)
 }
 
 test "a ladder finds the mass at any scale" {
   scale = each(1e-200, 1e-9, 1.0, 1e9, 1e200)
   mesh = Mesh.lay(x => (-x.abs() / scale).exp(), [-infinity, infinity])
-  expect (mesh.rough_mass / scale).is_near(2.0, 1e-4)
+  expect (mesh.rough_mass() / scale).is_near(2.0, 1e-4)
 }
 
 test "a formula may overflow where it has died away" {
   logistic = Mesh.lay(x => (-x).exp() / (1.0 + (-x).exp()).powi(2), [-infinity, infinity])
-  expect logistic.rough_mass.is_near(1.0, 1e-9)
+  expect logistic.rough_mass().is_near(1.0, 1e-9)
 }
 
 test "mass beyond a forgiven NaN is still found" {
@@ -30,7 +30,7 @@ test "mass beyond a forgiven NaN is still found" {
     x => if x == 64.0 { F64.nan() } else { (-x).exp() + (-(x - 512.0).abs()).exp() },
     [0.0, infinity],
   )
-  expect mesh.rough_mass > 2.5
+  expect mesh.rough_mass() > 2.5
 }
 
 test "a NaN beside real mass is refused" {

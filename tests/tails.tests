@@ -85,8 +85,8 @@ test "a finer tolerance doesn't take back the forgiving of a NaN" {
   expect waits.misses() == []
 }
 
-test "a density that's only ever 0 or infinite is refused as infinite" {
-  expect fit(x => if x < 5.0 { 0.0 } else { infinity }, 0.0, infinity) fails :density_not_finite(_)
+test "a NaN in a tail isn't blamed for a peak that went unseen" {
+  expect fit(x => x * x * (-(x - 1e5).powi(2)).exp(), 0.0, infinity) fails :no_mass
 }
 
 // Each of these is a NaN or infinite somewhere that it has next to no mass.

@@ -22,6 +22,7 @@ pub fn Integral.of<E>(
 ) -> Integral fails Refusal | E {
   mesh = Mesh.lay(density, cuts)
   var cells = refined(density, mesh.cells, max(goal, rounding_error), max_splits)
+  for lapse in mesh.lapses { cells.push(lapse.cell) }
   error = cells.sum(cell => cell.error) + mesh.doubts.sum(doubt => doubt.mass)
   cells.retain(cell => cell.mass > 0.0)
   cells.sort_by(cell => cell.low)

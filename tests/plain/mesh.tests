@@ -1,7 +1,7 @@
 // The plain version of src/mesh.stet, from before it was tuned.
 
 import ./cell { Cell, read_density }
-import /src/refusal { Refusal }
+import /src/refusal { Reading, Refusal }
 
 const parts_between_anchors = 32
 const inward_ratio = 1.0 / 16.0
@@ -20,8 +20,10 @@ const same_power = 1e-3
 pub type Mesh {
   pub readonly cells: List<Cell> = [],
   pub readonly doubts: List<Doubt> = [],
-  rough_mass: F64 = 0.0,
+  pub readonly lapses: List<Lapse> = [],
 }
+
+pub data Lapse { reading: Reading, cell: Cell, stake: F64 }
 
 pub data Doubt { near: F64, mass: F64 }
 
@@ -32,36 +34,50 @@ pub fn Mesh.lay<E>(density: fn(F64) -> F64 fails E, cuts: [F64]) -> Mesh fails R
   for i in 1..cuts.size {
     (low, high) = (cuts[i - 1], cuts[i])
     if low < 0.0 < high {
-      mesh.cover(density, low, 0.0)
-      mesh.cover(density, 0.0, high)
+      mesh.append(Mesh.between(density, low, 0.0))
+      mesh.append(Mesh.between(density, 0.0, high))
     } else {
-      mesh.cover(density, low, high)
+      mesh.append(Mesh.between(density, low, high))
     }
   }
 
+  mesh.check_lapses()
   mesh
 }
 
-fn Mesh.cover<E>(edit self, density: fn(F64) -> F64 fails E, low: F64, high: F64)
-    fails Refusal | E {
+fn Mesh.between<E>(density: fn(F64) -> F64 fails E, low: F64, high: F64) -> Mesh fails Refusal | E {
+  var mesh = Mesh {}
   (first, last) = (nearest_place(low, high), nearest_place(high, low))
-  if first > last { return }
+  if first > last { return mesh }
 
-  if low.is_finite() and high.is_finite() {
+  inside = if low.is_finite() and high.is_finite() {
     part = (high - low) / F64(parts_between_anchors)
     var edges =
       List.filled_by(parts_between_anchors - 1, i => (low + part * F64(i + 1)).clamp(first, last))
     edges.dedup()
-    for i in 1..edges.size { @add(Cell.measure(density, edges[i - 1], edges[i])) }
-    @climb(density, low, edges[0], low)
-    @climb(density, high, edges[edges.size - 1], high)
+    for i in 1..edges.size {
+      mesh.cells.push(Cell.measure(density, edges[i - 1], edges[i]))
+    }
+
+    mesh.climb(density, low, edges[0], low)
+    mesh.climb(density, high, edges[edges.size - 1], high)
+    edges[0]
   } else {
     (anchor, far) = if low.is_finite() { (low, high) } else { (high, low) }
 
     start = (anchor + max(1.0, anchor.abs() * 1e-9).copysign(far)).clamp(first, last)
-    @climb(density, anchor, start, anchor)
-    @climb(density, anchor, start, far)
+    mesh.climb(density, anchor, start, anchor)
+    mesh.climb(density, anchor, start, far)
+    start
   }
+
+  reading = Reading { at: inside, value: density(inside) }
+  if reading.refusal() is some(refusal) {
+    if not is_broken(reading.value) or mesh.rough_mass() == 0.0 { fail refusal }
+    mesh.check_lapses()
+  }
+
+  mesh
 }
 
 fn Mesh.climb<E>(edit self, density: fn(F64) -> F64 fails E, anchor: F64, start: F64, goal: F64)
@@ -72,10 +88,11 @@ fn Mesh.climb<E>(edit self, density: fn(F64) -> F64 fails E, anchor: F64, start:
   var decay = F64.nan(), decay_before = F64.nan()
   while edge.at != last and (idle_rungs < max_idle_rungs or decay < 0.0) {
     at = (anchor + (edge.at - anchor) * ratio).clamp(min(start, last), max(start, last))
-    (rung, next) = @measure_rung(density, anchor, edge, at)
+    next = Foothold.find(density, anchor, at)
+    rung_mass = @add_rung(density, edge, next)
 
-    mass += rung.mass
-    idle_rungs = if rung.mass < mass * F64.epsilon() { idle_rungs + 1 } else { 0 }
+    mass += rung_mass
+    idle_rungs = if rung_mass < mass * F64.epsilon() { idle_rungs + 1 } else { 0 }
     if next.density == 0.0
         and overflow_distance < edge.distance < next.distance
         and decay.is_near(decay_before, same_power) {
@@ -87,52 +104,69 @@ fn Mesh.climb<E>(edit self, density: fn(F64) -> F64 fails E, anchor: F64, start:
       @doubts.push(Doubt { near: goal, mass: next.mass_beyond(decay) })
     }
 
-    @add(rung)
     edge = next
   }
 
   @close_ladder(edge, goal, decay)
 }
 
-fn Mesh.measure_rung<E>(
-  self,
+fn Mesh.add_rung<E>(
+  edit self,
   density: fn(F64) -> F64 fails E,
-  anchor: F64,
   edge: Foothold,
-  at: F64,
-) -> (Cell, Foothold) fails Refusal | E {
-  (low, high) = (min(edge.at, at), max(edge.at, at))
-  if @is_quiet(edge.weight()) {
-    rung = Cell.measure(x => zero_if_broken(density(x)), low, high)
-    if @is_quiet(rung.mass) {
-      return (rung, Foothold.find(x => zero_if_broken(density(x)), anchor, at))
-    }
+  next: Foothold,
+) -> F64 fails Refusal | E {
+  var broken: Reading? = none
+  cell = Cell.measure(
+    at => {
+      value = density(at)
+      if is_broken(value) { broken = Reading { at, value } }
+      zero_if_broken(value)
+    },
+    min(edge.at, next.at),
+    max(edge.at, next.at),
+  )
+
+  if broken is some(reading) {
+    @lapses.push(Lapse { reading, cell, stake: max(cell.mass, edge.weight()) })
+  } else {
+    @cells.push(cell)
   }
 
-  (Cell.measure(density, low, high), Foothold.find(density, anchor, at))
+  cell.mass
+}
+
+fn Mesh.check_lapses(self) {
+  worst = @lapses.max_by(lapse => lapse.stake) else return
+  if worst.stake > @rough_mass() * quiet_share { fail Refusal.density_not_finite(worst.reading) }
 }
 
 fn Mesh.close_ladder(edit self, edge: Foothold, goal: F64, decay: F64) {
   beyond = edge.mass_beyond(decay)
   if goal.is_finite() {
     mass = if decay > min_decay { beyond } else { edge.weight() }
-    @add(Cell.flat(min(edge.at, goal), max(edge.at, goal), mass))
+    @cells.push(Cell.flat(min(edge.at, goal), max(edge.at, goal), mass))
     @doubts.push(Doubt { near: goal, mass: (beyond - edge.weight()).abs() })
   } else {
     @doubts.push(Doubt { near: goal, mass: beyond })
   }
 }
 
-fn Mesh.add(edit self, take cell: Cell) {
-  @rough_mass += cell.mass
-  @cells.push(cell)
+fn Mesh.append(edit self, take other: Mesh) {
+  @cells.append(other.cells)
+  @doubts.append(other.doubts)
+  @lapses.append(other.lapses)
 }
 
-fn Mesh.is_quiet(self, mass: F64) -> Bool { mass <= @rough_mass * quiet_share }
+fn Mesh.rough_mass(self) -> F64 { @cells.sum(cell => cell.mass) }
 
 fn Foothold.find<E>(density: fn(F64) -> F64 fails E, anchor: F64, at: F64) -> Foothold
     fails Refusal | E {
-  Foothold { at, distance: (at - anchor).abs(), density: read_density(density, at) }
+  Foothold {
+    at,
+    distance: (at - anchor).abs(),
+    density: read_density(x => zero_if_broken(density(x)), at),
+  }
 }
 
 fn Foothold.weight(self) -> F64 { @density * @distance }
@@ -147,6 +181,8 @@ fn nearest_place(anchor: F64, toward: F64) -> F64 {
   if anchor == 0.0 { F64.smallest_normal().copysign(toward) } else { anchor.nextafter(toward) }
 }
 
+fn is_broken(value: F64) -> Bool { not value <= F64.max_value() }
+
 fn zero_if_broken(value: F64) -> F64 {
-  if value <= F64.max_value() { value } else { 0.0 }
+  if is_broken(value) { 0.0 } else { value }
 }
