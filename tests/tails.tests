@@ -132,3 +132,18 @@ test "a NaN that borders on mass, or fills half of the line, is refused in any u
     infinity,
   ) fails :density_not_finite(_)
 }
+
+test "a level density on a range of 40 floats has a finite mass" {
+  expect fit(_ => 1.0, 1e15, 1e15 + 5.0).mass.is_near(5.0, 1e-12)
+}
+
+test "two breaks that differ only by rounding cause no misses" {
+  breaks = [1000.3, 1000.3 + 1e-12]
+  expect fit(x => (-(x - 1000.0).powi(2)).exp(), 990.0, 1010.0, breaks).misses() == []
+}
+
+// i * 0.1 is often one float away from where x * 10 reaches i.
+test "a histogram whose breaks were rounded has no misses" {
+  breaks = List.filled_by(1000, i => F64(i) * 0.1)
+  expect fit(x => (x * 10.0).floor().floor_mod(2.0), 0.0, 100.0, breaks).misses().size == 0
+}
