@@ -147,3 +147,27 @@ test "a histogram whose breaks were rounded has no misses" {
   breaks = List.filled_by(1000, i => F64(i) * 0.1)
   expect fit(x => (x * 10.0).floor().floor_mod(2.0), 0.0, 100.0, breaks).misses().size == 0
 }
+
+fn floats_above(x: F64, count: Int) -> F64 { F64.from_bits(u64(Int(x.bits()) + count)) }
+
+test "a jump costs only a float's worth of mass, however close it is to a break" (seed: u32) {
+  var rng = random.new(seed)
+  jump = power_of_ten(edit rng, -20.0, 20.0)
+  var heights = [1.0, if rng.chance(0.3) { 0.0 } else { power_of_ten(edit rng, -3.0, 0.0) }]
+  rng.shuffle(edit heights)
+  breaks = [floats_above(jump, rng.between(-3, 3) * [1, 10, 100][rng.below(3)])]
+  stairs = fit(x => heights[Int(x >= jump)], 0.0, 2.0 * jump, breaks, 1e-14, 500)
+  expect stairs.misses() == [] and (stairs.mass / jump).is_near(heights.sum(), 1e-14)
+}
+
+test "a range of few floats tells a level density from a pole" {
+  (low, count) = (each(1e-20, 1.0, 1e15), each(2, 3, 4, 5, 16, 47, 48, 300, 5000))
+  high = floats_above(low, count)
+  expect (fit(_ => 1.0, low, high, max_pieces: 1).mass / (high - low)).is_near(1.0, 1e-12)
+
+  // It takes three readings to see a pole.
+  if count > 3 {
+    expect fit(x => 1.0 / (x - low), low, high, max_splits: 100) fails :infinite_mass(_)
+    expect fit(x => 1.0 / (high - x), low, high, max_splits: 100) fails :infinite_mass(_)
+  }
+}
