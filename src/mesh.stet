@@ -83,16 +83,17 @@ fn Mesh.between<E>(density: fn(F64) -> F64 fails E, low: F64, high: F64) -> Mesh
       mesh.cells.push(Cell.measure(density, edges[i - 1], edges[i]))
     }
 
-    mesh.climb(density, low, edges[0], low)
-    mesh.climb(density, high, edges[edges.size - 1], high)
+    mesh.close_in(density, low, edges[0], last)
+    mesh.close_in(density, high, edges[edges.size - 1], first)
     edges[0]
   } else {
     (anchor, far) = if low.is_finite() { (low, high) } else { (high, low) }
 
     // Beside a huge anchor, a step of 1 would be rounded away.
     start = (anchor + max(1.0, anchor.abs() * 1e-9).copysign(far)).clamp(first, last)
-    mesh.climb(density, anchor, start, anchor)
-    mesh.climb(density, anchor, start, far)
+    mesh.close_in(density, anchor, start, nearest_place(far, anchor))
+    (edge, decay) = mesh.climb(density, anchor, start, far)
+    mesh.doubts.push(Doubt { near: far, mass: edge.mass_beyond(decay) })
     start
   }
 
@@ -107,9 +108,28 @@ fn Mesh.between<E>(density: fn(F64) -> F64 fails E, low: F64, high: F64) -> Mesh
   mesh
 }
 
-// Adds a ladder of cells from `start` toward `goal`, which is the anchor or an infinity.
-fn Mesh.climb<E>(edit self, density: fn(F64) -> F64 fails E, anchor: F64, start: F64, goal: F64)
+// Covers what's between `start` and an anchor. `limit` is the stretch's furthest float from there.
+fn Mesh.close_in<E>(edit self, density: fn(F64) -> F64 fails E, anchor: F64, start: F64, limit: F64)
     fails Refusal | E {
+  claim if fails :negative_density(found) { found.value < 0.0 and density(found.at) == found.value }
+
+  (edge, _) = @climb(density, anchor, start, anchor)
+  decay = edge.inward_decay(density, anchor, limit)
+  beyond = edge.mass_beyond(decay)
+  mass = if decay > min_decay { beyond } else { edge.weight() }
+  @cells.push(Cell.flat(min(edge.at, anchor), max(edge.at, anchor), mass))
+  @doubts.push(Doubt { near: anchor, mass: (beyond - edge.weight()).abs() })
+}
+
+// Adds a ladder of cells from `start` toward `goal`, which is the anchor or an infinity. Returns
+// its last edge, and the decay on its last rung.
+fn Mesh.climb<E>(
+  edit self,
+  density: fn(F64) -> F64 fails E,
+  anchor: F64,
+  start: F64,
+  goal: F64,
+) -> (Foothold, F64) fails Refusal | E {
   claim if fails :negative_density(found) { found.value < 0.0 and density(found.at) == found.value }
 
   ratio = if goal.is_finite() { inward_ratio } else { outward_ratio }
@@ -144,7 +164,7 @@ fn Mesh.climb<E>(edit self, density: fn(F64) -> F64 fails E, anchor: F64, start:
     edge = next
   }
 
-  @close_ladder(edge, goal, decay)
+  (edge, decay)
 }
 
 // Adds the cell between two footholds, and returns its mass.
@@ -182,18 +202,6 @@ fn Mesh.check_lapses(self) {
   if worst.stake > @rough_mass() * quiet_share { fail Refusal.density_not_finite(worst.reading) }
 }
 
-// Accounts for what lies beyond a ladder's last edge.
-fn Mesh.close_ladder(edit self, edge: Foothold, goal: F64, decay: F64) {
-  beyond = edge.mass_beyond(decay)
-  if goal.is_finite() {
-    mass = if decay > min_decay { beyond } else { edge.weight() }
-    @cells.push(Cell.flat(min(edge.at, goal), max(edge.at, goal), mass))
-    @doubts.push(Doubt { near: goal, mass: (beyond - edge.weight()).abs() })
-  } else {
-    @doubts.push(Doubt { near: goal, mass: beyond })
-  }
-}
-
 fn Mesh.append(edit self, take other: Mesh) {
   @cells.append(other.cells)
   @doubts.append(other.doubts)
@@ -218,6 +226,21 @@ fn Foothold.weight(self) -> F64 { @density * @distance }
 // The power of the distance by which the weight shrinks from here to there.
 fn Foothold.decay_to(self, next: Foothold) -> F64 {
   (@weight() / next.weight()).ln() / (@distance / next.distance).ln().abs()
+}
+
+// Returns the decay from here to the anchor, judged over the two steps that lead here. A pole
+// climbs on both. A jump that rounding has put a few floats from its break climbs on only one.
+fn Foothold.inward_decay<E>(self, density: fn(F64) -> F64 fails E, anchor: F64, limit: F64) -> F64
+    fails Refusal | E {
+  (least, most) = (min(@at, limit), max(@at, limit))
+  ratio = min(1.0 / inward_ratio, ((limit - anchor).abs() / @distance).sqrt())
+  offset = (@at - anchor) * ratio
+  middle = Foothold.find(density, anchor, (anchor + offset).clamp(least, most))
+  outer = Foothold.find(density, anchor, (anchor + offset * ratio).clamp(least, most))
+
+  // This is a level step's decay, even if it has no height or no length to work that out from.
+  if outer.density == middle.density or middle.density == @density { return 1.0 }
+  outer.decay_to(middle).max_ignoring_nan(middle.decay_to(self))
 }
 
 // Supposes that the weight goes on shrinking by the same power of the distance, which is `decay`.

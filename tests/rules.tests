@@ -95,8 +95,8 @@ test "a density that changes from one float to the next keeps all of its mass" {
 }
 
 // On the two floats beside the low end, this reads just as a pole with infinite mass would.
-test "divergence is judged by the two readings that are closest to an end" {
-  expect refusal_of(() => fit(jagged, 1e15, 1e15 + 100.0)) == :infinite_mass(1e15)
+test "divergence isn't judged by only the two readings that are closest to an end" {
+  expect fit(jagged, 1e15, 1e15 + 100.0).mass.is_near(150.0, 1.0)
 }
 
 test "quantile panics on a number outside 0 to 1" {

@@ -59,15 +59,16 @@ fn Mesh.between<E>(density: fn(F64) -> F64 fails E, low: F64, high: F64) -> Mesh
       mesh.cells.push(Cell.measure(density, edges[i - 1], edges[i]))
     }
 
-    mesh.climb(density, low, edges[0], low)
-    mesh.climb(density, high, edges[edges.size - 1], high)
+    mesh.close_in(density, low, edges[0], last)
+    mesh.close_in(density, high, edges[edges.size - 1], first)
     edges[0]
   } else {
     (anchor, far) = if low.is_finite() { (low, high) } else { (high, low) }
 
     start = (anchor + max(1.0, anchor.abs() * 1e-9).copysign(far)).clamp(first, last)
-    mesh.climb(density, anchor, start, anchor)
-    mesh.climb(density, anchor, start, far)
+    mesh.close_in(density, anchor, start, nearest_place(far, anchor))
+    (edge, decay) = mesh.climb(density, anchor, start, far)
+    mesh.doubts.push(Doubt { near: far, mass: edge.mass_beyond(decay) })
     start
   }
 
@@ -80,8 +81,23 @@ fn Mesh.between<E>(density: fn(F64) -> F64 fails E, low: F64, high: F64) -> Mesh
   mesh
 }
 
-fn Mesh.climb<E>(edit self, density: fn(F64) -> F64 fails E, anchor: F64, start: F64, goal: F64)
+fn Mesh.close_in<E>(edit self, density: fn(F64) -> F64 fails E, anchor: F64, start: F64, limit: F64)
     fails Refusal | E {
+  (edge, _) = @climb(density, anchor, start, anchor)
+  decay = edge.inward_decay(density, anchor, limit)
+  beyond = edge.mass_beyond(decay)
+  mass = if decay > min_decay { beyond } else { edge.weight() }
+  @cells.push(Cell.flat(min(edge.at, anchor), max(edge.at, anchor), mass))
+  @doubts.push(Doubt { near: anchor, mass: (beyond - edge.weight()).abs() })
+}
+
+fn Mesh.climb<E>(
+  edit self,
+  density: fn(F64) -> F64 fails E,
+  anchor: F64,
+  start: F64,
+  goal: F64,
+) -> (Foothold, F64) fails Refusal | E {
   ratio = if goal.is_finite() { inward_ratio } else { outward_ratio }
   last = nearest_place(goal, start)
   var edge = Foothold.find(density, anchor, start), mass = 0.0, idle_rungs = 0
@@ -107,7 +123,7 @@ fn Mesh.climb<E>(edit self, density: fn(F64) -> F64 fails E, anchor: F64, start:
     edge = next
   }
 
-  @close_ladder(edge, goal, decay)
+  (edge, decay)
 }
 
 fn Mesh.add_rung<E>(
@@ -141,17 +157,6 @@ fn Mesh.check_lapses(self) {
   if worst.stake > @rough_mass() * quiet_share { fail Refusal.density_not_finite(worst.reading) }
 }
 
-fn Mesh.close_ladder(edit self, edge: Foothold, goal: F64, decay: F64) {
-  beyond = edge.mass_beyond(decay)
-  if goal.is_finite() {
-    mass = if decay > min_decay { beyond } else { edge.weight() }
-    @cells.push(Cell.flat(min(edge.at, goal), max(edge.at, goal), mass))
-    @doubts.push(Doubt { near: goal, mass: (beyond - edge.weight()).abs() })
-  } else {
-    @doubts.push(Doubt { near: goal, mass: beyond })
-  }
-}
-
 fn Mesh.append(edit self, take other: Mesh) {
   @cells.append(other.cells)
   @doubts.append(other.doubts)
@@ -173,6 +178,18 @@ fn Foothold.weight(self) -> F64 { @density * @distance }
 
 fn Foothold.decay_to(self, next: Foothold) -> F64 {
   (@weight() / next.weight()).ln() / (@distance / next.distance).ln().abs()
+}
+
+fn Foothold.inward_decay<E>(self, density: fn(F64) -> F64 fails E, anchor: F64, limit: F64) -> F64
+    fails Refusal | E {
+  (least, most) = (min(@at, limit), max(@at, limit))
+  ratio = min(1.0 / inward_ratio, ((limit - anchor).abs() / @distance).sqrt())
+  offset = (@at - anchor) * ratio
+  middle = Foothold.find(density, anchor, (anchor + offset).clamp(least, most))
+  outer = Foothold.find(density, anchor, (anchor + offset * ratio).clamp(least, most))
+
+  if outer.density == middle.density or middle.density == @density { return 1.0 }
+  outer.decay_to(middle).max_ignoring_nan(middle.decay_to(self))
 }
 
 fn Foothold.mass_beyond(self, decay: F64) -> F64 { @weight() / decay.max_ignoring_nan(min_decay) }
