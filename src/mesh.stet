@@ -150,6 +150,7 @@ fn Mesh.climb<E>(
     is_idle = rung_mass < mass * F64.epsilon()
     idle_rungs = if is_idle { min(idle_rungs + 1, max_idle_rungs) } else { 0 }
     if next.density == 0.0
+        and F64.smallest_normal() <= edge.density
         and overflow_distance < edge.distance < next.distance
         and decay.is_near(decay_before, same_power) {
       @doubts.push(Doubt { near: goal, mass: edge.mass_beyond(decay) })

@@ -48,6 +48,12 @@ test "a power tail is refused if it diverges, and else counted, however it's wri
   )
 }
 
+// This turns subnormal just before it overflows, with 9e-4 of its mass left.
+test "a tail that both underflows and overflows is counted once" {
+  fitted = fit(x => 1.0 / x.pow(1.01), 1.0, infinity, tolerance: 1e-6, max_splits: 500)
+  expect fitted.error().is_near(9e-4, 1e-4)
+}
+
 test "a tail may really end: nearer in, at a break, or by falling ever faster" {
   expect fit(x => if x < 1e60 { 1.0 } else { 0.0 }, 0.0, infinity).misses() == []
   expect fit(x => if x < 1e99 { 1.0 } else { 0.0 }, 0.0, infinity, [1e99]).misses() == []

@@ -110,6 +110,7 @@ fn Mesh.climb<E>(
     mass += rung_mass
     idle_rungs = if rung_mass < mass * F64.epsilon() { idle_rungs + 1 } else { 0 }
     if next.density == 0.0
+        and F64.smallest_normal() <= edge.density
         and overflow_distance < edge.distance < next.distance
         and decay.is_near(decay_before, same_power) {
       @doubts.push(Doubt { near: goal, mass: edge.mass_beyond(decay) })
