@@ -97,6 +97,15 @@ test "a subrange with no mass to speak of is refused" {
   expect gapped.restrict(high, low) fails :bad_range
 }
 
+test "a table can be cut down a little at a time" {
+  var waits = fit(x => (-x).exp(), 0.0, infinity)
+  for step in 1..=100 {
+    waits = waits.restrict(F64(step) / 1000.0, infinity, tolerance: 1e-9)
+  }
+
+  expect waits.misses() == [] and waits.quantile(0.5).is_near(0.1 + 2.0.ln(), 1e-9)
+}
+
 // Each restriction stretches the ticks, and would panic if they overflowed.
 test "restricting again and again ends in a refusal" {
   var part = fit(_ => 1.0, 0.0, each(1e-280, 1.0, F64.max_value()))
