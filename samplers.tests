@@ -284,6 +284,24 @@ test "after restrict, each piece that's truly over the tolerance is listed" {
   }
 }
 
+test "a chain of restrictions is as accurate as a single one, and says so" (
+  known: Known,
+  seed: u32,
+) {
+  var rng = random.new(seed)
+  tolerance = [1e-5, 1e-10, 1e-13][rng.below(3)]
+  whole = fit(x => known.density(x), known.low, known.high, [], tolerance)
+  var part = copy whole
+  for _ in 0..rng.between(1, 80) {
+    low = [-infinity, part.low(), part.quantile(0.05 * rng.float())][rng.below(3)]
+    high = [infinity, part.high(), part.quantile(1.0 - 0.05 * rng.float())][rng.below(3)]
+    part = part.restrict(low, high)
+  }
+
+  expect part.error() <= 2.1 * (whole.error() + 1e-13) / (part.mass / whole.mass)
+  expect_misses_listed(part, whole, known)
+}
+
 test "no tolerance finer than rounding is ever met" {
   level = fit(_ => 1.0, 0.0, 1.0, tolerance: 4.0 * F64.epsilon(), max_pieces: 8, max_splits: 0)
   expect level.misses().size == level.piece_count()
