@@ -48,7 +48,7 @@ A normal distribution takes 186 pieces and about 4,000 calls of its density. Its
 ## Getting an accurate table
 - **Look at `misses()`.** A table that couldn't reach the tolerance is still returned.
 - **List narrow peaks as breaks.** The density is only sampled, so a peak or a negative dip that falls between the samples goes unseen, and isn't listed. The search is closest around the ends, the breaks and zero.
-- **Restricting magnifies the error,** by up to about 200 times for a subrange with a hundredth of the mass. Each restriction about doubles it even if it cuts little off, so restrict the first table, and not a part of it. For a very rare tail, call `fit` on that range itself.
+- **Restricting magnifies the error,** by up to about 200 times for a subrange with a hundredth of the mass. The first restriction can double it even if it cuts little off, but a chain of them costs about what a single one would. For a very rare tail, call `fit` on that range itself.
 - **Put a pole at zero if you can.** Floats are too far apart elsewhere: `1 / sqrt(1 - x)` has 1e-8 of its mass between 1 and the float before it, so it misses any finer tolerance. No density gets much below 1e-14.
 
 ## What's proved

@@ -302,6 +302,12 @@ test "a chain of restrictions is as accurate as a single one, and says so" (
   expect_misses_listed(part, whole, known)
 }
 
+test "the rounding in a long chain of restrictions is counted" {
+  var part = fit(_ => 1.0, 0.0, 1.0).restrict(0.9, 0.9001)
+  for step in 1..=20_000 { part = part.restrict(0.9 + F64(step) * 1e-9, 0.9001) }
+  expect ((part.quantile(0.5) - part.low()) / (part.high() - part.low())).is_near(0.5, part.error())
+}
+
 test "no tolerance finer than rounding is ever met" {
   level = fit(_ => 1.0, 0.0, 1.0, tolerance: 4.0 * F64.epsilon(), max_pieces: 8, max_splits: 0)
   expect level.misses().size == level.piece_count()

@@ -344,11 +344,10 @@ fn fit_spans(integral: Integral, spans: [Span], tolerance: F64) -> List<Trial> {
   )
   pieces = List.filled_by(spans.size, i => spans[i].fit(surveys[i]))
   misfits = misfits_of(pieces, spans, integral)
-  List.filled_by(spans.size, i => Trial {
-    span: spans[i],
-    median: surveys[i].median,
-    piece: Piece { ..pieces[i], error: integral.error + misfits[i] },
-    misfit: misfits[i],
+  List.filled_by(spans.size, i => {
+    error = integral.error + misfits[i]
+    piece = Piece { ..pieces[i], own_error: error, error }
+    Trial { span: spans[i], median: surveys[i].median, piece, misfit: misfits[i] }
   })
 }
 
@@ -365,7 +364,7 @@ fn Span.fit(self, survey: Survey) -> Piece {
   curve = Curve.through(heights) else straight
   (start, rate, grain) = (@from.share * ticks, F64(steps) / ticks / @share(), grain_of(width))
   if not is_sound(start, rate, low, high, grain) { panic("a span's places and shares are finite") }
-  Piece { start, rate, curve, low, high, grain, error: 0.0 }
+  Piece { start, rate, curve, low, high, grain, own_error: 0.0, error: 0.0 }
 }
 
 // Returns each piece's largest error at the test points of its span.

@@ -71,6 +71,7 @@ test "a piece is tested at both of its ends" {
     low,
     high,
     grain: grain_of(high - low),
+    own_error: 0.0,
     error: 0.0,
   }
 

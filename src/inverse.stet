@@ -25,6 +25,8 @@ pub type Inverse {
   pub readonly pieces: List<Piece>,
   pub readonly low: F64,
   pub readonly high: F64,
+  // How far the share at an end can be off, if a restriction made that end.
+  pub readonly cut_error: F64,
   shortcuts: List<u16>,
   // Where a search begins, for each equal run of ticks.
   guide: List<Size>,
@@ -50,13 +52,13 @@ pub spec fn is_row(pieces: [Piece], low: F64, high: F64) -> Bool {
     }
 }
 
-pub fn Inverse.new(take pieces: List<Piece>, low: F64, high: F64) -> Inverse {
+pub fn Inverse.new(take pieces: List<Piece>, low: F64, high: F64, cut_error: F64 = 0.0) -> Inverse {
   proved require is_row(pieces, low, high)
 
   claim identical((result.pieces, result.low, result.high), (old pieces, low, high))
 
   (shortcuts, guide) = (shortcuts_to(pieces, low, high), guide_to(pieces))
-  Inverse { pieces, low, high, shortcuts, guide }
+  Inverse { pieces, low, high, cut_error, shortcuts, guide }
 }
 
 fn shortcuts_to(pieces: [Piece], low: F64, high: F64) -> List<u16> {

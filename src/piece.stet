@@ -24,6 +24,8 @@ pub data Piece {
   // The width for each unit of the curve's height.
   grain: F64,
   // The largest error in probability at its test points, with the integral's own error added.
+  own_error: F64,
+  // That, and what the cuts of any restrictions add to it.
   error: F64,
 } where is_sound(start, rate, low, high, grain)
 

@@ -2,7 +2,7 @@
 
 import ./curve { steps }
 import ./inverse { Inverse, all_in_order, inverse_rises, is_row }
-import ./piece { Piece, is_sound, ticks, worst_error }
+import ./piece { Piece, is_sound, ticks }
 
 const last_tick = 1 << 53
 
@@ -34,7 +34,7 @@ pub fn truncate(whole: Inverse, low: F64, high: F64) -> (Inverse, F64)? {
 
   proof some_piece_overlaps(whole, low, high, from, to)
   pieces = stretched(overlapping(whole, low, high), start, share, cut_error)
-  (Inverse.new(pieces, max(whole.low, low), min(whole.high, high)), share)
+  (Inverse.new(pieces, max(whole.low, low), min(whole.high, high), cut_error / share), share)
 }
 
 // Whether the part has each of the whole's pieces that's in the subrange, with no less of an error.
@@ -117,7 +117,11 @@ fn stretch(piece: Piece, start: F64, share: F64, cut_error: F64) -> Piece {
 
   // An error at a cut shifts every draw, and both cuts may have overstated the share.
   least_share = share - 2.0 * cut_error
-  Piece { ..piece, start: first, rate, error: (piece.error + cut_error) / least_share }
+  error = max(piece.error, (piece.own_error + cut_error) / least_share)
+
+  // Each stretch rounds the start and the rate again, which adds up over a chain of them.
+  rounding = 2.0 * F64.epsilon() * first.abs() / ticks
+  Piece { ..piece, start: first, rate, own_error: piece.own_error / share + rounding, error }
 }
 
 fn share_of(tick: Tick) -> F64 {
@@ -193,19 +197,25 @@ fn guess_tick(inverse: Inverse, x: F64) -> F64 {
   tick
 }
 
+// An end is made by just one cut, so the errors of earlier cuts and new ones don't add up.
 fn error_of_cuts(whole: Inverse, low: F64, high: F64) -> F64 {
   claim not result < F64.epsilon()
 
-  max(error_near(whole, low), error_near(whole, high)) + F64.epsilon()
+  max(whole.cut_error, max(error_near(whole, low), error_near(whole, high))) + F64.epsilon()
 }
 
-// Returns how far the table's share below x can be off. If x is between two pieces, both count.
+// Returns how far the pieces put the share below x off. If x is between two pieces, both count.
 fn error_near(inverse: Inverse, x: F64) -> F64 {
   claim not result < 0.0
 
   if not (x.is_finite() and inverse.low <= x <= inverse.high) { return 0.0 }
   after = inverse.pieces.partition_point(piece => piece.low < x)
-  worst_error(inverse.pieces[max(after - 1, 0)..].first_items(2))
+  var worst = 0.0
+  for piece in inverse.pieces[max(after - 1, 0)..].first_items(2) {
+    worst = max(worst, piece.own_error)
+  }
+
+  worst
 }
 
 proof fn move_rises(a: F64, b: F64, start: F64, share: F64) {

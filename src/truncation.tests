@@ -34,6 +34,7 @@ fn level_with_errors(errors: [F64]) -> Inverse {
     low: F64(i),
     high: F64(i + 1),
     grain: grain_of(1.0),
+    own_error: errors[i],
     error: errors[i],
   })
 
@@ -51,6 +52,12 @@ test "a cut between two pieces takes the error of the worse" {
   errors[each(0..4)] = 0.01
   expect truncate(level_with_errors(errors), 1.0, 3.0) is some((part, _))
     and part.pieces.all(piece => piece.error > 0.02)
+}
+
+test "an earlier cut's error still counts, but only once" {
+  (part, _) = truncate(level_with_errors([0.01, 0.0, 0.0, 0.0]), 0.5, 9.0) else panic("it has mass")
+  expect truncate(part, -9.0, 3.5) is some((inner, _))
+    and inner.pieces[3].error.is_near(0.01 / 0.73, 1e-12)
 }
 
 test "a subrange is refused just when its error could reach 1" {

@@ -95,6 +95,7 @@ fn Span.fit(self, integral: Integral, tolerance: F64) -> Trial {
     width,
     low,
     high,
+    own_error: integral.error,
     error: integral.error,
   }
 
@@ -103,6 +104,7 @@ fn Span.fit(self, integral: Integral, tolerance: F64) -> Trial {
     misfit = max(misfit, (integral.share_below(piece.quantile(u)) - u).abs())
   }
 
+  piece.own_error += misfit
   piece.error += misfit
   Trial { span: self, piece, misfit }
 }

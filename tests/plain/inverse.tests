@@ -8,6 +8,7 @@ pub type Inverse {
   pub readonly pieces: List<Piece>,
   pub readonly low: F64,
   pub readonly high: F64,
+  pub readonly cut_error: F64,
   guide: List<Size>,
 }
   where guide.size > 0
@@ -17,7 +18,7 @@ pub type Inverse {
       pieces[i - 1].start <= pieces[i].start and pieces[i - 1].high <= pieces[i].low
     }
 
-pub fn Inverse.new(take pieces: List<Piece>, low: F64, high: F64) -> Inverse {
+pub fn Inverse.new(take pieces: List<Piece>, low: F64, high: F64, cut_error: F64 = 0.0) -> Inverse {
   require pieces.size > 0
 
   slots = pieces.size * slots_per_piece
@@ -25,7 +26,7 @@ pub fn Inverse.new(take pieces: List<Piece>, low: F64, high: F64) -> Inverse {
     slots,
     slot => Size(pieces[1..].partition_point(piece => piece.start <= F64(slot) / F64(slots))),
   )
-  Inverse { pieces, low, high, guide }
+  Inverse { pieces, low, high, cut_error, guide }
 }
 
 pub fn Inverse.at(self, u: F64) -> F64 { @pieces[@piece_for(u)].quantile(u) }

@@ -10,6 +10,7 @@ pub data Piece {
   width: F64,
   low: F64,
   high: F64,
+  own_error: F64,
   error: F64,
 }
   where start.is_finite()

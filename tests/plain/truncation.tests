@@ -1,14 +1,15 @@
 // The plain version of src/truncation.stet, from before it was tuned.
 
 import ./inverse { Inverse }
-import ./piece { Piece, worst_error }
+import ./piece { Piece }
 
 const halvings = 53
 
 pub fn truncate(whole: Inverse, low: F64, high: F64) -> (Inverse, F64)? {
   start = share_where(whole, x => x <= low)
   share = share_where(whole, x => x < high) - start
-  cut_error = max(error_near(whole, low), error_near(whole, high)) + F64.epsilon()
+  cut_error =
+    max(whole.cut_error, max(error_near(whole, low), error_near(whole, high))) + F64.epsilon()
   if share <= 4.0 * cut_error { return none }
 
   least_share = share - 2.0 * cut_error
@@ -18,10 +19,11 @@ pub fn truncate(whole: Inverse, low: F64, high: F64) -> (Inverse, F64)? {
     scale: piece.scale * share,
     low: max(piece.low, low),
     high: min(piece.high, high),
-    error: (piece.error + cut_error) / least_share,
+    own_error: piece.own_error / share + 2.0 * F64.epsilon() * (piece.start - start).abs() / share,
+    error: max(piece.error, (piece.own_error + cut_error) / least_share),
   })
 
-  (Inverse.new(pieces, max(whole.low, low), min(whole.high, high)), share)
+  (Inverse.new(pieces, max(whole.low, low), min(whole.high, high), cut_error / share), share)
 }
 
 fn share_where(inverse: Inverse, is_below: fn(F64) -> Bool) -> F64 {
@@ -38,5 +40,6 @@ fn share_where(inverse: Inverse, is_below: fn(F64) -> Bool) -> F64 {
 fn error_near(inverse: Inverse, x: F64) -> F64 {
   if not (x.is_finite() and inverse.low <= x <= inverse.high) { return 0.0 }
   after = inverse.pieces.partition_point(piece => piece.low < x)
-  worst_error(inverse.pieces[max(after - 1, 0)..].first_items(2))
+  neighbors = inverse.pieces[max(after - 1, 0)..].first_items(2)
+  neighbors.map(piece => piece.own_error).max() else panic("a table has pieces")
 }
