@@ -177,3 +177,14 @@ test "a range of few floats tells a level density from a pole" {
     expect fit(x => 1.0 / (high - x), low, high, max_splits: 100) fails :infinite_mass(_)
   }
 }
+
+test "rounding beside a pole doesn't hide that it diverges" {
+  end = each(0.3, 0.7, 1.1, 2.5)
+  expect fit(
+    x => 1.0 / (end * end - x * x),
+    0.0,
+    end,
+    max_pieces: 1,
+    max_splits: 50,
+  ) fails :infinite_mass(_)
+}
