@@ -188,3 +188,21 @@ test "rounding beside a pole doesn't hide that it diverges" {
     max_splits: 50,
   ) fails :infinite_mass(_)
 }
+
+test "a pole at an end is refused just when it diverges, however it's written" (seed: u32) {
+  var rng = random.new(seed)
+  (end, form) = (power_of_ten(edit rng, -9.0, 9.0), rng.below(4))
+  power = [0.5, 0.9, 1.0, 1.1, 2.0][rng.below(5)]
+  _ = fit(
+    x => [end - x, 1.0 - x / end, end * end - x * x, end / x - 1.0][form].pow(-power),
+    end / 2.0,
+    end,
+    max_pieces: 1,
+    max_splits: 50,
+  ) catch refusal {
+    expect power >= 1.0 and refusal == :infinite_mass(end)
+    return
+  }
+
+  expect power < 1.0
+}
