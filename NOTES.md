@@ -24,8 +24,9 @@
   counts as 0, since ordinary formulas overflow in such places. It's still refused in the middle of a
   finite stretch, or if it fills an infinite one that has no mass of its own.
 - A density with no mass is refused, and so is one whose integral diverges at an end, a break or 0.
-  That's judged by the closest reading to the place, and two that are up to 16 and 256 times as far.
-  So a finite density that climbs like a pole over its last 256 floats can be refused too.
+  That's judged by the few readings closest to the place. So a finite density that climbs like a
+  pole over its last 256 floats can be refused too. A divergence as faint as `1 + 1e-5 / x`, or as
+  slow as `1 / (x * ln(x))`, isn't refused, and only adds to the error.
 - Once a tail adds no more mass, it's searched about 1e12 times further out, or 1e48 times closer to
   an end, a break or 0, and then for as long as it's gaining mass again. What's beyond goes unseen.
   So a floor under an infinite tail, as in `max(p, 1e-300)`, is refused as diverging.

@@ -29,6 +29,11 @@ const overflow_distance = 1e70
 // Two rungs follow the same power if their decays are this close.
 const same_power = 1e-3
 
+// A formula's rounding can move its pole by a float. That changes the decay by up to this much on
+// the step from 16 floats away to 1, and on the step from 256 to 16.
+const inner_blur = 0.3
+const outer_blur = 0.03
+
 pub type Mesh {
   // These are in no order.
   pub readonly cells: List<Cell> = [],
@@ -233,15 +238,30 @@ fn Foothold.decay_to(self, next: Foothold) -> F64 {
 // climbs on both. A jump that rounding has put a few floats from its break climbs on only one.
 fn Foothold.inward_decay<E>(self, density: fn(F64) -> F64 fails E, anchor: F64, limit: F64) -> F64
     fails Refusal | E {
-  (least, most) = (min(@at, limit), max(@at, limit))
+  claim if fails :negative_density(found) { found.value < 0.0 and density(found.at) == found.value }
+
   ratio = min(1.0 / inward_ratio, ((limit - anchor).abs() / @distance).sqrt())
-  offset = (@at - anchor) * ratio
-  middle = Foothold.find(density, anchor, (anchor + offset).clamp(least, most))
-  outer = Foothold.find(density, anchor, (anchor + offset * ratio).clamp(least, most))
+  middle = Foothold.find(density, anchor, @further(anchor, ratio, limit))
+  outer = Foothold.find(density, anchor, @further(anchor, ratio * ratio, limit))
 
   // This is a level step's decay, even if it has no height or no length to work that out from.
   if outer.density == middle.density or middle.density == @density { return 1.0 }
-  outer.decay_to(middle).max_ignoring_nan(middle.decay_to(self))
+
+  (outer_decay, inner_decay) = (outer.decay_to(middle), middle.decay_to(self))
+  if inner_decay < inner_blur {
+    // Rounding could decide whether this diverges, so the same power is looked for further out.
+    near = Foothold.find(density, anchor, @further(anchor, ratio.powi(4), limit))
+    far = Foothold.find(density, anchor, @further(anchor, ratio.powi(5), limit))
+    sharp_decay = far.decay_to(near)
+    if sharp_decay.is_near(outer_decay, outer_blur) { return sharp_decay }
+  }
+
+  outer_decay.max_ignoring_nan(inner_decay)
+}
+
+// Returns the place that's this many times as far from the anchor, but not past the limit.
+fn Foothold.further(self, anchor: F64, times: F64, limit: F64) -> F64 {
+  (anchor + (@at - anchor) * times).clamp(min(@at, limit), max(@at, limit))
 }
 
 // Supposes that the weight goes on shrinking by the same power of the distance, which is `decay`.

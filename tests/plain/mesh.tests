@@ -17,6 +17,9 @@ const overflow_distance = 1e70
 
 const same_power = 1e-3
 
+const inner_blur = 0.3
+const outer_blur = 0.03
+
 pub type Mesh {
   pub readonly cells: List<Cell> = [],
   pub readonly doubts: List<Doubt> = [],
@@ -183,14 +186,25 @@ fn Foothold.decay_to(self, next: Foothold) -> F64 {
 
 fn Foothold.inward_decay<E>(self, density: fn(F64) -> F64 fails E, anchor: F64, limit: F64) -> F64
     fails Refusal | E {
-  (least, most) = (min(@at, limit), max(@at, limit))
   ratio = min(1.0 / inward_ratio, ((limit - anchor).abs() / @distance).sqrt())
-  offset = (@at - anchor) * ratio
-  middle = Foothold.find(density, anchor, (anchor + offset).clamp(least, most))
-  outer = Foothold.find(density, anchor, (anchor + offset * ratio).clamp(least, most))
+  middle = Foothold.find(density, anchor, @further(anchor, ratio, limit))
+  outer = Foothold.find(density, anchor, @further(anchor, ratio * ratio, limit))
 
   if outer.density == middle.density or middle.density == @density { return 1.0 }
-  outer.decay_to(middle).max_ignoring_nan(middle.decay_to(self))
+
+  (outer_decay, inner_decay) = (outer.decay_to(middle), middle.decay_to(self))
+  if inner_decay < inner_blur {
+    near = Foothold.find(density, anchor, @further(anchor, ratio.powi(4), limit))
+    far = Foothold.find(density, anchor, @further(anchor, ratio.powi(5), limit))
+    sharp_decay = far.decay_to(near)
+    if sharp_decay.is_near(outer_decay, outer_blur) { return sharp_decay }
+  }
+
+  outer_decay.max_ignoring_nan(inner_decay)
+}
+
+fn Foothold.further(self, anchor: F64, times: F64, limit: F64) -> F64 {
+  (anchor + (@at - anchor) * times).clamp(min(@at, limit), max(@at, limit))
 }
 
 fn Foothold.mass_beyond(self, decay: F64) -> F64 { @weight() / decay.max_ignoring_nan(min_decay) }
