@@ -91,6 +91,11 @@ test "a finer tolerance doesn't take back the forgiving of a NaN" {
   expect waits.misses() == []
 }
 
+test "the mass just before a forgiven NaN is kept" {
+  waits = fit(x => if x > 60.0 { F64.nan() } else { (-x).exp() }, 0.0, infinity)
+  expect waits.mass.is_near(1.0, 1e-15)
+}
+
 test "a NaN in a tail isn't blamed for a peak that went unseen" {
   expect fit(x => x * x * (-(x - 1e5).powi(2)).exp(), 0.0, infinity) fails :no_mass
 }
@@ -162,8 +167,16 @@ test "a jump costs only a float's worth of mass, however close it is to a break"
   var heights = [1.0, if rng.chance(0.3) { 0.0 } else { power_of_ten(edit rng, -3.0, 0.0) }]
   rng.shuffle(edit heights)
   breaks = [floats_above(jump, rng.between(-3, 3) * [1, 10, 100][rng.below(3)])]
-  stairs = fit(x => heights[Int(x >= jump)], 0.0, 2.0 * jump, breaks, 1e-14, 500)
-  expect stairs.misses() == [] and (stairs.mass / jump).is_near(heights.sum(), 1e-14)
+  slope = each(0.0, 1.0)
+  stairs = fit(
+    x => heights[Int(x >= jump)] * (1.0 + slope * (x / jump - 1.0).abs()),
+    0.0,
+    2.0 * jump,
+    breaks,
+    tolerance: 1e-14,
+  )
+  expect stairs.misses() == []
+    and (stairs.mass / jump).is_near(heights.sum() * (1.0 + slope / 2.0), 1e-14)
 }
 
 test "a range of few floats tells a level density from a pole" {
