@@ -7,6 +7,10 @@
 - **What are "paired draws"?** They could be antithetic draws from one table (`u` and `1 - u`), or
   draws from two tables with the same `u`. Both are offered.
 - **May the range be infinite?** It's taken that either end may be.
+- **Should an overflow in a tail be forgiven?** It is, or `x * x * exp(-x)` would be refused. But then
+  `exp(-x) + x^170 * exp(-x) / 170!` silently loses its second peak, which overflows before it shows.
+- **Should a pole that isn't listed as a break be refused?** It is only if a reading lands on it.
+  Otherwise its error is understated. Refusing it would take a guess at what's a pole and what's a jump.
 
 ## Rules that must always hold
 1. A larger uniform number never gives me a smaller draw.

@@ -43,11 +43,13 @@ demo/main.stet is a longer example, which `stet build demo/main.stet -o tmp/demo
 
 `fit` and `restrict` fail with a `Refusal`, which prints as a sentence. For a negative density it's `:negative_density(found)`, with `found.at` and `found.value`.
 
-A normal distribution takes 186 pieces and about 4,000 calls of its density. Its table takes 22 KB. When bench/load.stet was measured, a typical fit took 0.5 ms, a draw 5 ns, a sorted draw 8 ns and a restriction about 1 µs. To time it yourself, run `stet build bench/load.stet -o tmp/load && tmp/load`.
+A normal distribution takes 186 pieces and about 4,000 calls of its density. Its table takes 24 KB. Each break costs about 900 more calls, and 20 KB while `fit` runs. When bench/load.stet was measured, a typical fit took 0.5 ms, a draw 5 ns, a sorted draw 8 ns and a restriction about 1 µs. To time it yourself, run `stet build bench/load.stet -o tmp/load && tmp/load`.
 
 ## Getting an accurate table
 - **Look at `misses()`.** A table that couldn't reach the tolerance is still returned.
 - **List narrow peaks as breaks.** The density is only sampled, so a peak or a negative dip that falls between the samples goes unseen, and isn't listed. The search is closest around the ends, the breaks and zero.
+- **List each pole as a break, at its very float.** An unlisted one is often refused. If it isn't, the true error can be tens of times the recorded one, and a miss can go unlisted.
+- **Keep the formula from overflowing where it has mass,** by adding logarithms. A NaN or an infinity in a tail that seems empty counts as 0, so a second peak can hide behind it.
 - **Restricting magnifies the error,** by up to about 200 times for a subrange with a hundredth of the mass. The first restriction can double it even if it cuts little off, but a chain of them costs about what a single one would. For a very rare tail, call `fit` on that range itself.
 - **Put a pole at zero if you can.** Floats are too far apart elsewhere: `1 / sqrt(1 - x)` has 1e-8 of its mass between 1 and the float before it, so it misses any finer tolerance. No density gets much below 1e-14.
 
@@ -85,6 +87,7 @@ No index or integer can go out of range. But `fit` and `restrict` check three th
 - A new piece's own numbers are finite, and its ends are in order. The proofs of order and range use this.
 
 ## What's only tested
-- **That a recorded error is right.** It's an estimate from test points, and not a bound. Tests compare each piece with distributions that are known exactly, after `fit` and after `restrict`.
+- **That a recorded error is right.** It's an estimate from test points, and not a bound. Tests compare each piece with distributions that are known exactly, after `fit` and after `restrict`. Where the spacing of floats is the limit, it can be a few times too small.
+- That `mass` is the density's integral.
 - That good densities and subranges are accepted, that the other refusals are given, and the other rules in NOTES.md.
 - That the package gives the same tables, draws and refusals, to the last bit, as its untuned version in tests/plain. That shows only that the tuning changed nothing.
