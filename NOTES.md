@@ -1,16 +1,10 @@
 # Notes
 
 ## Open questions about the spec
-- **What does the tolerance measure?** It's taken as an error in probability: the share of the
-  density's mass below the draw for `u` may differ from `u` by that much. It says nothing about
-  distance along the axis, so a tail that's rarer than the tolerance isn't resolved.
-- **What are "paired draws"?** They could be antithetic draws from one table (`u` and `1 - u`), or
-  draws from two tables with the same `u`. Both are offered.
-- **May the range be infinite?** It's taken that either end may be.
-- **Should an overflow in a tail be forgiven?** It is, or `x * x * exp(-x)` would be refused. But then
-  `exp(-x) + x^170 * exp(-x) / 170!` silently loses its second peak, which overflows before it shows.
-- **Should a pole that isn't listed as a break be refused?** It is only if a reading lands on it.
-  Otherwise its error is understated. Refusing it would take a guess at what's a pole and what's a jump.
+- **How far should the search go for a log density that's minus infinity nearly everywhere?** A peak
+  needs no break even where its tails overflow, but if both do so close beside it, no slope leads
+  there, and only trying every float would be sure. The search stops at about half a million calls.
+  That finds `-cosh(x - 1e6)`, but `-cosh(x - 1e9)` is refused as having no mass until it gets a break.
 
 ## Rules that must always hold
 1. A larger uniform number never gives me a smaller draw.
@@ -19,14 +13,25 @@
 4. Every piece either meets my tolerance at its test points, or is listed as a miss.
 5. If my density is found to be negative, I get no table, and I'm told where.
 6. A sorted stream gives me exactly as many draws as I asked for, in order.
+7. A table from a log density keeps rules 1 to 4 and 6, like any other.
+8. My log density is never refused as negative.
+9. Every table's log mass is finite, and restricting a table never raises it.
 
 ## Other rules that a user would notice
+- The tolerance is in probability: the share of the mass below the draw for `u` may differ from `u`
+  by that much. It says nothing about distance along the axis, so a rarer tail isn't resolved.
+- There are two kinds of pair: `u` and `1 - u` in one table, and the same `u` in two.
+- Either end of the range may be infinite.
 - The density is never called at an end of the range, at a break, or at 0.
 - Breaks may be unsorted or repeated, and those outside the range are ignored. A NaN is refused.
 - A density that's NaN or infinite is refused, with the place. The exception is in an infinite
   tail, or close to an end, a break or 0, where under 1e-12 of the mass seems to be left. There it
   counts as 0, since ordinary formulas overflow in such places. It's still refused in the middle of a
   finite stretch, or if it fills an infinite one that has no mass of its own.
+- An overflow in a tail is forgiven even if it hides a second peak, as in
+  `exp(-x) + x^170 * exp(-x) / 170!`. The cure is to fit the log density.
+- A pole that isn't listed as a break is refused only if a reading lands on it. Otherwise its error
+  is understated.
 - A density with no mass is refused, and so is one whose integral diverges at an end, a break or 0.
   That's judged by the few readings closest to the place. So a finite density that climbs like a
   pole over its last 256 floats can be refused too. A divergence as faint as `1 + 1e-5 / x`, or as
@@ -46,3 +51,16 @@
 - `quantile` panics on a number outside 0 to 1, as a caller's mistake.
 - `restrict` uses the overlap of the subrange and the table's range. It refuses one with so little
   mass that the new table's error could reach 1.
+
+### For a log density
+- The rules above hold for the density that it stands for. Minus infinity is a density of 0, and so
+  is a part that's too faint beside the rest to show in a float, even if that part diverges.
+- A NaN or plus infinity is refused or forgiven as above, and is reported as the function returned
+  it. A finite value is never reported as infinite.
+- A constant of up to 10,000, of either sign, costs no accuracy at the default tolerance. Where the
+  rounding of larger values puts the tolerance out of reach, the table comes with its misses.
+- A single peak needs no break. Of several, the narrow ones do. A peak that the package finds isn't
+  a break, so it needs no piece of its own.
+- The log mass is that of the function as it was written. `mass` is 0 or infinity where a float
+  can't hold it.
+- A standard normal takes at most three times the calls of a plain fit.
