@@ -32,10 +32,13 @@ pub type SortedDraws = stream.SortedDraws
 pub type Table {
   inverse: Inverse,
   pub readonly tolerance: F64,
-  // The density's integral over the range.
+  // The density's integral over the range. It's 0 or infinity where a float can't hold it.
   pub readonly mass: F64,
+  // The natural logarithm of that integral.
+  pub readonly log_mass: F64,
 }
   claim 0.0 < @tolerance < 1.0
+  claim @log_mass.is_finite()
 
 // A piece that missed the tolerance: the draws that it gives, and its error.
 pub data Miss { low: F64, high: F64, error: F64 }
@@ -76,7 +79,8 @@ pub fn fit<E>(
   cuts.dedup()
   integral = Integral.of(density, cuts, tolerance * integration_aim, max_splits)
   pieces = fit_pieces(integral, cuts, tolerance, max_pieces)
-  Table { inverse: Inverse.new(pieces, low, high), tolerance, mass: integral.mass }
+  mass = integral.mass
+  Table { inverse: Inverse.new(pieces, low, high), tolerance, mass, log_mass: log_times(0.0, mass) }
 }
 
 // Returns a table for the part of this one's range that's between `low` and `high`.
@@ -91,6 +95,7 @@ pub fn Table.restrict(self, low: F64, high: F64, tolerance: F64? = none) -> Tabl
 
   claim if succeeds { result.piece_count() <= @piece_count() }
   claim if succeeds { result.tolerance == (tolerance else @tolerance) }
+  claim if succeeds { result.log_mass <= @log_mass }
   claim terminates
 
   // No piece in the subrange is lost, and none comes to look more accurate than it did.
@@ -99,12 +104,30 @@ pub fn Table.restrict(self, low: F64, high: F64, tolerance: F64? = none) -> Tabl
   new_tolerance = tolerance else @tolerance
   check_request(low, high, new_tolerance)
   (inverse, share) = truncate(@inverse, low, high) else fail Refusal.subrange_too_rare
-  Table { inverse, tolerance: new_tolerance, mass: @mass * share }
+  log_mass = log_times(@log_mass, share)
+
+  // A float may hold a part's mass, though it couldn't hold the whole's.
+  mass = if @mass.is_finite() { @mass * share } else { log_mass.exp() }
+  Table { inverse, tolerance: new_tolerance, mass, log_mass }
 }
 
 fn check_request(low: F64, high: F64, tolerance: F64) {
   if not low < high { fail Refusal.bad_range }
   if not 0.0 < tolerance < 1.0 { fail Refusal.bad_tolerance }
+}
+
+// Returns the logarithm of exp(log) * factor, for a factor that's positive and finite.
+fn log_times(log: F64, factor: F64) -> F64 {
+  claim result.is_finite()
+  claim if factor <= 1.0 { result <= log }
+
+  // The prover can't follow `ln`, so these are checked. It adds at most 745, which can't overflow.
+  sum = log + factor.ln()
+  if not (sum.is_finite() and (factor > 1.0 or sum <= log)) {
+    panic("a log mass is finite, and a share of it is no greater")
+  }
+
+  sum
 }
 
 // The draw for a uniform number that's counted in ticks, of which 2^53 make 1. Each way of drawing

@@ -77,6 +77,14 @@ test "a restricted table has its own range and mass" {
   expect half.quantile(0.95).is_near(1.959963984540054, 1e-8)
 }
 
+test "a table and its parts have the logarithms of their masses" {
+  height = each(1e-300, 1.0, 1e300)
+  normal = fit(x => height * bell(x), -infinity, infinity)
+  expect normal.log_mass.is_near(height.ln() + 0.9189385332046727, 1e-10)
+  expect normal.restrict(0.0, infinity).log_mass.is_near(normal.log_mass - 2.0.ln(), 1e-9)
+  expect normal.restrict(-infinity, infinity).log_mass == normal.log_mass
+}
+
 test "restricting to a rare tail lists what no longer meets the tolerance" {
   tail = fit(bell, -infinity, infinity).restrict(4.0, infinity)
   expect tail.tolerance == 1e-10 and tail.misses().size == tail.piece_count()

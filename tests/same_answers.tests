@@ -65,8 +65,8 @@ fn expect_same_fit(
 fn expect_same_table(fitted: Table, model: plain.Table, edit rng: Rng) {
   expect fitted.piece_count() == model.piece_count()
   expect_same(
-    [fitted.low(), fitted.high(), fitted.mass, fitted.error()],
-    [model.low(), model.high(), model.mass, model.error()],
+    [fitted.low(), fitted.high(), fitted.mass, fitted.log_mass, fitted.error()],
+    [model.low(), model.high(), model.mass, model.log_mass, model.error()],
   )
   expect_same(
     fitted.misses().flat_map(miss => [miss.low, miss.high, miss.error]),

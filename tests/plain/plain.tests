@@ -14,7 +14,12 @@ const integration_aim = 0.05
 pub type Refusal = refusal.Refusal
 pub type SortedDraws = stream.SortedDraws
 
-pub type Table { inverse: Inverse, pub readonly tolerance: F64, pub readonly mass: F64 }
+pub type Table {
+  inverse: Inverse,
+  pub readonly tolerance: F64,
+  pub readonly mass: F64,
+  pub readonly log_mass: F64,
+}
 
 pub data Miss { low: F64, high: F64, error: F64 }
 
@@ -34,14 +39,19 @@ pub fn fit<E>(
   cuts.dedup()
   integral = Integral.of(density, cuts, tolerance * integration_aim, max_splits)
   pieces = fit_pieces(integral, cuts, tolerance, max_pieces)
-  Table { inverse: Inverse.new(pieces, low, high), tolerance, mass: integral.mass }
+  Table {
+    inverse: Inverse.new(pieces, low, high),
+    tolerance,
+    mass: integral.mass,
+    log_mass: integral.mass.ln(),
+  }
 }
 
 pub fn Table.restrict(self, low: F64, high: F64, tolerance: F64? = none) -> Table fails Refusal {
   new_tolerance = tolerance else @tolerance
   check_request(low, high, new_tolerance)
   (inverse, share) = truncate(@inverse, low, high) else fail Refusal.subrange_too_rare
-  Table { inverse, tolerance: new_tolerance, mass: @mass * share }
+  Table { inverse, tolerance: new_tolerance, mass: @mass * share, log_mass: @log_mass + share.ln() }
 }
 
 fn check_request(low: F64, high: F64, tolerance: F64) {
