@@ -15,6 +15,7 @@ import random { Rng }
 import ./src/fitting { fit_pieces }
 import ./src/integral { Integral }
 import ./src/inverse { Inverse, all_in_order, inverse_rises }
+import ./src/log_integral { LogIntegral }
 import ./src/piece { Piece, ticks, worst_error }
 import ./src/refusal
 import ./src/stream
@@ -73,14 +74,35 @@ pub fn fit<E>(
   }
 
   check_request(low, high, tolerance)
-  if breaks.any(at => at.is_nan()) { fail Refusal.bad_break }
-
-  var cuts = [low] + breaks.filter(at => low < at < high).sorted_by(at => at) + [high]
-  cuts.dedup()
+  cuts = cuts_of(low, high, breaks)
   integral = Integral.of(density, cuts, tolerance * integration_aim, max_splits)
   pieces = fit_pieces(integral, cuts, tolerance, max_pieces)
   mass = integral.mass
   Table { inverse: Inverse.new(pieces, low, high), tolerance, mass, log_mass: log_times(0.0, mass) }
+}
+
+// Fits a table as `fit` does, but to the natural logarithm of a density, which may be of any
+// height. Minus infinity is a density of 0.
+pub fn fit_log<E>(
+  log_density: fn(F64) -> F64 fails E,
+  low: F64,
+  high: F64,
+  breaks: [F64] = [],
+  tolerance: F64 = 1e-10,
+  max_pieces: Int = 10_000,
+  max_splits: Size = 50_000,
+) -> Table fails Refusal | E {
+  claim if succeeds { result.low() == low and result.high() == high }
+  claim if succeeds {
+    1 <= result.piece_count() <= max_pieces and result.tolerance == tolerance
+  }
+
+  check_request(low, high, tolerance)
+  cuts = cuts_of(low, high, breaks)
+  scaled = LogIntegral.of(log_density, cuts, tolerance * integration_aim, max_splits)
+  pieces = fit_pieces(scaled.integral, cuts, tolerance, max_pieces)
+  log_mass = log_times(scaled.log_scale, scaled.integral.mass)
+  Table { inverse: Inverse.new(pieces, low, high), tolerance, mass: log_mass.exp(), log_mass }
 }
 
 // Returns a table for the part of this one's range that's between `low` and `high`.
@@ -114,6 +136,15 @@ pub fn Table.restrict(self, low: F64, high: F64, tolerance: F64? = none) -> Tabl
 fn check_request(low: F64, high: F64, tolerance: F64) {
   if not low < high { fail Refusal.bad_range }
   if not 0.0 < tolerance < 1.0 { fail Refusal.bad_tolerance }
+}
+
+// Returns the range's ends and the breaks between them, in rising order.
+fn cuts_of(low: F64, high: F64, breaks: [F64]) -> List<F64> {
+  if breaks.any(at => at.is_nan()) { fail Refusal.bad_break }
+
+  var cuts = [low] + breaks.filter(at => low < at < high).sorted_by(at => at) + [high]
+  cuts.dedup()
+  cuts
 }
 
 // Returns the logarithm of exp(log) * factor, for a factor that's positive and finite.

@@ -57,18 +57,20 @@ pub fn Mesh.lay<E>(density: fn(F64) -> F64 fails E, cuts: [F64]) -> Mesh fails R
   claim if fails :negative_density(found) { found.value < 0.0 and density(found.at) == found.value }
 
   var mesh = Mesh {}
-  for i in 1..cuts.size {
-    (low, high) = (cuts[i - 1], cuts[i])
-    if low < 0.0 < high {
-      mesh.append(Mesh.between(density, low, 0.0))
-      mesh.append(Mesh.between(density, 0.0, high))
-    } else {
-      mesh.append(Mesh.between(density, low, high))
-    }
-  }
-
+  for (low, high) in stretches(cuts) { mesh.append(Mesh.between(density, low, high)) }
   mesh.check_lapses()
   mesh
+}
+
+// Returns each two neighboring anchors.
+pub fn stretches(cuts: [F64]) -> List<(F64, F64)> {
+  var pairs = List<(F64, F64)>()
+  for i in 1..cuts.size {
+    (low, high) = (cuts[i - 1], cuts[i])
+    if low < 0.0 < high { pairs.extend([(low, 0.0), (0.0, high)]) } else { pairs.push((low, high)) }
+  }
+
+  pairs
 }
 
 // Covers what lies between two neighboring anchors.
@@ -269,7 +271,7 @@ fn Foothold.mass_beyond(self, decay: F64) -> F64 { @weight() / decay.max_ignorin
 
 // Returns the closest place to an anchor at which the density is read. The floats next to zero are
 // left out, since they have too few digits to integrate over.
-fn nearest_place(anchor: F64, toward: F64) -> F64 {
+pub fn nearest_place(anchor: F64, toward: F64) -> F64 {
   if anchor == 0.0 { F64.smallest_normal().copysign(toward) } else { anchor.nextafter(toward) }
 }
 

@@ -1,0 +1,72 @@
+// Integrates a density that's given by its logarithm, by scaling it until floats can hold it.
+
+import ./integral { Integral }
+import ./mesh { stretches }
+import ./profile { Profile }
+import ./progress { floats_apart }
+import ./refusal { Reading, Refusal }
+
+const infinity = F64.infinity()
+
+// A value may be this far above the highest one that was known, before the scale has to change.
+const headroom = 100.0
+
+// The integral is that of the density divided by exp(log_scale).
+pub data LogIntegral { integral: Integral, log_scale: F64 }
+
+// What's taken off each value. The parts are kept apart, since a huge height would absorb the
+// other.
+type Scale { height: F64, offset: F64 }
+
+// The integration has met a peak that's far above any that the search found.
+type TooHigh { reading: Reading }
+
+pub fn LogIntegral.of<E>(
+  log_density: fn(F64) -> F64 fails E,
+  cuts: [F64],
+  goal: F64,
+  max_splits: Int,
+) -> LogIntegral fails Refusal | E {
+  // This is the highest reading that has made the integration start again, if any has.
+  var clue = Reading { at: 0.0, value: -infinity }
+  loop {
+    decreases floats_apart(clue.value, infinity)
+
+    profiles = stretches(cuts).map(((low, high)) => Profile.of(log_density, low, high, clue))
+    scale = Scale.of(profiles, clue.value)
+    integral = Integral.of(
+      at => scale.density(Reading { at, value: log_density(at) }),
+      cuts,
+      goal,
+      max_splits,
+    ) catch TooHigh(found) {
+      clue = found.reading
+      continue
+    }
+
+    return LogIntegral { integral, log_scale: scale.height + scale.offset }
+  }
+}
+
+fn Scale.of(profiles: [Profile], least_height: F64) -> Scale {
+  var height = least_height
+  for profile in profiles {
+    if profile.peak.value > height { height = profile.peak.value }
+  }
+
+  if height == -infinity { return Scale { height, offset: 0.0 } }
+
+  // With a peak of 1, the mass could be anything from 1e-308 to 1e308. Meeting halfway leaves both
+  // of them room for faint tails.
+  var log_mass = -infinity
+  for profile in profiles { log_mass = max(log_mass, profile.rough_log_mass(height)) }
+  Scale { height, offset: log_mass / 2.0 }
+}
+
+// A NaN or plus infinity is passed on as it is, to be refused or forgiven like a plain density's.
+fn Scale.density(self, reading: Reading) -> F64 {
+  if reading.value == -infinity { return 0.0 }
+  if not reading.value.is_finite() { return reading.value }
+  if reading.value - @height > headroom { fail TooHigh { reading } }
+  (reading.value - @height - @offset).exp()
+}

@@ -1,0 +1,183 @@
+// Fits to log densities: their values, their heights and their masses.
+
+import math { pi }
+import random
+import samplers { Table, fit, fit_log }
+import /src/helpers { refusal_of }
+import ./known { Known }
+
+const infinity = F64.infinity()
+
+fn log_bell(x: F64) -> F64 { -x * x / 2.0 }
+
+// The numbers are given to six decimals.
+fn expect_table(fitted: Table, log_mass: F64, draws: [(F64, F64)]) {
+  expect fitted.misses() == [] and fitted.log_mass.is_near(log_mass, 6e-7)
+  for (u, x) in draws { expect fitted.quantile(u).is_near(x, 6e-7) }
+}
+
+test "the posterior after 2,000 coin flips" {
+  bias = fit_log(x => 599.0 * x.ln() + 1399.0 * (1.0 - x).ln(), 0.0, 1.0)
+  expect_table(bias, -1223.829636, [(0.025, 0.280114), (0.5, 0.299933), (0.975, 0.320265)])
+  expect bias.mass == 0.0
+}
+
+test "a normal's tail beyond 40" {
+  expect_table(fit_log(log_bell, 40.0, infinity), -803.689503, [(0.5, 40.017314)])
+}
+
+test "a gamma of shape 200" {
+  gamma = fit_log(x => 199.0 * x.ln() - x, 0.0, infinity)
+  expect_table(gamma, 857.933670, [(0.5, 199.666766)])
+  expect gamma.mass == infinity
+  expect_table(gamma.restrict(200.0, infinity, tolerance: 1e-8), 857.221537, [])
+
+  lowered = fit_log(x => 199.0 * x.ln() - x - 5000.0, 0.0, infinity)
+  expect_table(lowered, -4142.066330, [(0.5, 199.666766)])
+}
+
+test "a second peak that a plain formula loses to overflow" {
+  mixture = fit_log(
+    x => {
+      (a, b) = (-x, 170.0 * x.ln() - x - 171.0.ln_gamma())
+      max(a, b) + (-(a - b).abs()).exp().log1p()
+    },
+    0.0,
+    infinity,
+    breaks: [170.0],
+  )
+  expect_table(mixture, 0.693147, [(0.25, 0.693147), (0.75, 170.666782)])
+}
+
+test "a pole at 0" {
+  expect_table(fit_log(x => -0.9 * x.ln() - 2000.0, 0.0, 1.0), -1997.697415, [(0.5, 0.000977)])
+}
+
+test "minus infinity is a density of 0" {
+  gapped = fit_log(x => if 1.0 < x < 2.0 { -infinity } else { -1000.0 }, 0.0, 5.0, [1.0, 2.0])
+  expect_table(gapped, -998.613706, [(0.5, 3.0)])
+  for i in -100..=100 {
+    expect not 1.0 < gapped.quantile(0.25 + F64(i) * F64.epsilon() / 8.0) < 2.0
+  }
+}
+
+test "no mass is refused, and so is an integral that diverges" {
+  expect fit_log(_ => -infinity, 0.0, 1.0) fails :no_mass
+  expect fit_log(x => x, 0.0, infinity) fails :infinite_mass(_)
+  expect fit_log(x => -x.ln() - 2000.0, 0.0, 1.0) fails :infinite_mass(_)
+  expect fit_log(x => -x.ln() - 2000.0, 1.0, infinity) fails :infinite_mass(_)
+  expect fit_log(_ => -2000.0, -infinity, infinity) fails :infinite_mass(_)
+
+  // This overflows to minus infinity at 1e154.
+  expect fit_log(x => x.ln() - (x * x).log1p(), 0.0, infinity) fails :infinite_mass(_)
+}
+
+test "a NaN or plus infinity is refused, as the function returned it" {
+  value = each(F64.nan(), infinity)
+  refusal = refusal_of(() => fit_log(x => if 0.4 <= x <= 0.6 { value } else { -1000.0 }, 0.0, 1.0))
+  expect refusal is some(:density_not_finite(found))
+    and 0.4 <= found.at <= 0.6
+    and found.value.bits() == value.bits()
+}
+
+test "a NaN or plus infinity is forgiven where a plain density's would be" {
+  (value, from) = (each(F64.nan(), infinity), each(-1.0, 0.5, 3.0, 7.0, 17.0, 99.0))
+  (low, high) = each((-infinity, infinity), (-5.0, 100.0))
+  plain =
+    refusal_of(() => fit(x => if x > from { value } else { log_bell(x - 3.0).exp() }, low, high))
+  logged = refusal_of(
+    () => fit_log(x => if x > from { value } else { log_bell(x - 3.0) - 900.0 }, low, high)
+  )
+  expect if plain is none { logged is none } else { logged is some(:density_not_finite(_)) }
+}
+
+test "arguments that make no sense are refused" {
+  expect fit_log(log_bell, 1.0, each(1.0, 0.0, F64.nan())) fails :bad_range
+  expect fit_log(log_bell, 0.0, 1.0, breaks: [F64.nan()]) fails :bad_break
+  expect fit_log(log_bell, 0.0, 1.0, tolerance: 0.0) fails :bad_tolerance
+  expect fit_log(log_bell, 0.0, 1.0, [0.5], max_pieces: 1) fails :needs_more_pieces(2)
+}
+
+data OutOfData {}
+
+test "the function's own failure is passed on, whichever call it comes from" {
+  last_call = each(1, 200, 1500)
+  var calls = 0
+  expect fit_log(x => {
+    calls += 1
+    if calls == last_call { fail OutOfData {} }
+    log_bell(x - 3.0)
+  }, 0.0, infinity) fails OutOfData {}
+
+  expect calls == last_call
+}
+
+test "a constant of up to 10,000 costs no accuracy" (known: Known, seed: u32) {
+  var rng = random.new(seed)
+  constant = [-1e4, 1e4, 2e4 * rng.float() - 1e4][rng.below(3)]
+  fitted = fit_log(x => known.density(x).ln() + constant, known.low, known.high)
+  plain = fit(x => known.density(x), known.low, known.high)
+  expect fitted.misses() == [] and fitted.log_mass.is_near(plain.log_mass + constant, 1e-10)
+  for step in 0..=200 {
+    u = F64(step) / 200.0
+    expect known.share_below(fitted.quantile(u)).is_near(u, 1e-10)
+  }
+}
+
+test "every finite value is allowed, on a range of any width" {
+  value = each(0.0, 800.0, 1e19, F64.max_value()) * each(1.0, -1.0)
+  end = each(1e-290, 1.0, F64.max_value())
+  level = fit_log(_ => value, -end, end)
+  expect level.misses() == [] and (level.quantile(0.75) / end).is_near(0.5, 1e-10)
+  expect level.log_mass.is_near(value + (end.ln() + 2.0.ln()), 1e-10)
+}
+
+test "the plain mass is given wherever a float can hold it" {
+  expect fit_log(x => -(x * x).log1p(), -infinity, infinity).mass.is_near(pi, 1e-10)
+
+  whole = fit_log(_ => 712.0, 0.0, 1.0)
+  expect whole.mass == infinity
+  expect whole.restrict(0.0, 0.01).mass.ln().is_near(712.0 + 0.01.ln(), 1e-10)
+}
+
+test "a height that only the integration meets isn't taken for an infinity" {
+  floor = each(-infinity, -5000.0, 0.0)
+  shelf = fit_log(x => if 0.3 < x < 0.4 { 5000.0 } else { floor }, 0.0, 1.0)
+  expect_table(shelf, 5000.0 + 0.1.ln(), [(0.5, 0.35)])
+}
+
+test "a standard normal takes at most three times the calls of a plain fit" {
+  constant = each(0.0, -0.9189385332046727, 1e4, -1e4)
+  var plain_calls = 0, calls = 0
+  _ = fit(x => {
+    plain_calls += 1
+    log_bell(x).exp()
+  }, -infinity, infinity)
+
+  _ = fit_log(x => {
+    calls += 1
+    log_bell(x) + constant
+  }, -infinity, infinity)
+
+  expect calls <= 3 * plain_calls
+}
+
+test "the function is only called inside the range, and never at a break or at 0" (
+  ends: (F64, F64),
+  breaks: [F64; 2],
+  peak: F64,
+) {
+  (low, high) = (min(ends.0, ends.1), max(ends.0, ends.1))
+  center = each(peak, breaks[0], 0.0)
+  _ = fit_log(
+    x => {
+      expect low < x < high and x != 0.0 and not breaks.has(x)
+      -(x - center).abs()
+    },
+    low,
+    high,
+    breaks,
+    max_pieces: 4,
+    max_splits: 20,
+  ) catch _ {}
+}
