@@ -4,6 +4,7 @@ import math { ExactSum }
 import cpu/simd512
 import ./cell { Cell }
 import ./cell_lanes { CellLanes, Lane, Searches, lane_count, zeros }
+import ./hints { Hints }
 import ./mesh { Mesh }
 import ./refusal { Refusal }
 
@@ -26,10 +27,11 @@ pub fn Integral.of<E>(
   cuts: [F64],
   goal: F64,
   max_splits: Int,
+  hints: Hints = Hints {},
 ) -> Integral fails Refusal | E {
   claim if fails :negative_density(found) { found.value < 0.0 and density(found.at) == found.value }
 
-  mesh = Mesh.lay(density, cuts)
+  mesh = Mesh.lay(density, cuts, hints)
   var cells = refined(density, mesh.cells, max(goal, rounding_error), max_splits)
   for lapse in mesh.lapses { cells.push(lapse.cell) }  // Splitting these would meet their NaNs.
   error = cells.sum(cell => cell.error) + mesh.doubts.sum(doubt => doubt.mass)

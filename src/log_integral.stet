@@ -1,5 +1,6 @@
 // Integrates a density that's given by its logarithm, by scaling it until floats can hold it.
 
+import ./hints { Hints }
 import ./integral { Integral }
 import ./mesh { stretches }
 import ./profile { Profile }
@@ -39,12 +40,20 @@ pub fn LogIntegral.of<E>(
       cuts,
       goal,
       max_splits,
+      hints_from(profiles),
     ) catch TooHigh(found) {
       clue = found.reading
       continue
     }
 
     return LogIntegral { integral, log_scale: scale.height + scale.offset }
+  }
+}
+
+fn hints_from(profiles: [Profile]) -> Hints {
+  Hints {
+    edges: profiles.flat_map(profile => profile.edges()).sorted_by(at => at),
+    broken: profiles.flat_map(profile => profile.broken).sorted_by(reading => reading.at),
   }
 }
 
@@ -59,7 +68,10 @@ fn Scale.of(profiles: [Profile], least_height: F64) -> Scale {
   // With a peak of 1, the mass could be anything from 1e-308 to 1e308. Meeting halfway leaves both
   // of them room for faint tails.
   var log_mass = -infinity
-  for profile in profiles { log_mass = max(log_mass, profile.rough_log_mass(height)) }
+  for profile in profiles {
+    log_mass = log_mass.max_ignoring_nan(profile.rough_log_mass(height))
+  }
+
   Scale { height, offset: log_mass / 2.0 }
 }
 

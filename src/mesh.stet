@@ -5,6 +5,7 @@
 // of ever smaller cells closes in on it, and a ladder of ever larger ones runs toward infinity.
 
 import ./cell { Cell, read_density }
+import ./hints { Hints }
 import ./progress { floats_apart, is_progress }
 import ./refusal { Reading, Refusal }
 
@@ -53,11 +54,12 @@ pub data Doubt { near: F64, mass: F64 }
 type Foothold { at: F64, distance: F64, density: F64 }
 
 // The cuts are the range's ends and its breaks, in rising order.
-pub fn Mesh.lay<E>(density: fn(F64) -> F64 fails E, cuts: [F64]) -> Mesh fails Refusal | E {
+pub fn Mesh.lay<E>(density: fn(F64) -> F64 fails E, cuts: [F64], hints: Hints = Hints {}) -> Mesh
+    fails Refusal | E {
   claim if fails :negative_density(found) { found.value < 0.0 and density(found.at) == found.value }
 
   var mesh = Mesh {}
-  for (low, high) in stretches(cuts) { mesh.append(Mesh.between(density, low, high)) }
+  for (low, high) in stretches(cuts) { mesh.append(Mesh.between(density, low, high, hints)) }
   mesh.check_lapses()
   mesh
 }
@@ -74,7 +76,8 @@ pub fn stretches(cuts: [F64]) -> List<(F64, F64)> {
 }
 
 // Covers what lies between two neighboring anchors.
-fn Mesh.between<E>(density: fn(F64) -> F64 fails E, low: F64, high: F64) -> Mesh fails Refusal | E {
+fn Mesh.between<E>(density: fn(F64) -> F64 fails E, low: F64, high: F64, hints: Hints) -> Mesh
+    fails Refusal | E {
   claim if fails :negative_density(found) { found.value < 0.0 and density(found.at) == found.value }
 
   var mesh = Mesh {}
@@ -85,21 +88,27 @@ fn Mesh.between<E>(density: fn(F64) -> F64 fails E, low: F64, high: F64) -> Mesh
     part = (high - low) / F64(parts_between_anchors)
     var edges =
       List.filled_by(parts_between_anchors - 1, i => (low + part * F64(i + 1)).clamp(first, last))
+    (from, to) = (edges[0], edges[edges.size - 1])
+    if hints.broken_between(from, to) is some(reading) { fail Refusal.density_not_finite(reading) }
+    for at in hints.edges_between(from, to) {
+      edges.insert(edges.partition_point(edge => edge < at), at)
+    }
+
     edges.dedup()
     for i in 1..edges.size {
       mesh.cells.push(Cell.measure(density, edges[i - 1], edges[i]))
     }
 
-    mesh.close_in(density, low, edges[0], last)
-    mesh.close_in(density, high, edges[edges.size - 1], first)
-    edges[0]
+    mesh.close_in(density, low, from, last, hints)
+    mesh.close_in(density, high, to, first, hints)
+    from
   } else {
     (anchor, far) = if low.is_finite() { (low, high) } else { (high, low) }
 
     // Beside a huge anchor, a step of 1 would be rounded away.
     start = (anchor + max(1.0, anchor.abs() * 1e-9).copysign(far)).clamp(first, last)
-    mesh.close_in(density, anchor, start, nearest_place(far, anchor))
-    (edge, decay) = mesh.climb(density, anchor, start, far)
+    mesh.close_in(density, anchor, start, nearest_place(far, anchor), hints)
+    (edge, decay) = mesh.climb(density, anchor, start, far, hints)
     mesh.doubts.push(Doubt { near: far, mass: edge.mass_beyond(decay) })
     start
   }
@@ -116,11 +125,17 @@ fn Mesh.between<E>(density: fn(F64) -> F64 fails E, low: F64, high: F64) -> Mesh
 }
 
 // Covers what's between `start` and an anchor. `limit` is the stretch's furthest float from there.
-fn Mesh.close_in<E>(edit self, density: fn(F64) -> F64 fails E, anchor: F64, start: F64, limit: F64)
-    fails Refusal | E {
+fn Mesh.close_in<E>(
+  edit self,
+  density: fn(F64) -> F64 fails E,
+  anchor: F64,
+  start: F64,
+  limit: F64,
+  hints: Hints,
+) fails Refusal | E {
   claim if fails :negative_density(found) { found.value < 0.0 and density(found.at) == found.value }
 
-  (edge, _) = @climb(density, anchor, start, anchor)
+  (edge, _) = @climb(density, anchor, start, anchor, hints)
   decay = edge.inward_decay(density, anchor, limit)
   beyond = edge.mass_beyond(decay)
   mass = if decay > min_decay { beyond } else { edge.weight() }
@@ -129,33 +144,40 @@ fn Mesh.close_in<E>(edit self, density: fn(F64) -> F64 fails E, anchor: F64, sta
 }
 
 // Adds a ladder of cells from `start` toward `goal`, which is the anchor or an infinity. Returns
-// its last edge, and the decay on its last rung.
+// its last edge, and the decay on its last rung. It goes on past every hinted edge. Those split its
+// rungs, but don't move them, so it sees all that it would without them.
 fn Mesh.climb<E>(
   edit self,
   density: fn(F64) -> F64 fails E,
   anchor: F64,
   start: F64,
   goal: F64,
+  hints: Hints,
 ) -> (Foothold, F64) fails Refusal | E {
   claim if fails :negative_density(found) { found.value < 0.0 and density(found.at) == found.value }
 
   ratio = if goal.is_finite() { inward_ratio } else { outward_ratio }
   last = nearest_place(goal, start)
   var edge = Foothold.find(density, anchor, start), mass = 0.0, idle_rungs = 0
-  var decay = F64.nan(), decay_before = F64.nan()
-  while edge.at != last and (idle_rungs < max_idle_rungs or decay < 0.0) {
+  var decay = F64.nan(), decay_before = F64.nan(), rung_start = start
+  while edge.at != last
+      and (idle_rungs < max_idle_rungs
+        or decay < 0.0
+        or hints.next_edge(edge.at, last) is not none) {
     decreases (Int(edge.at != last), floats_apart(edge.at, last))
 
-    at = (anchor + (edge.at - anchor) * ratio).clamp(min(start, last), max(start, last))
+    rung_end = (anchor + (rung_start - anchor) * ratio).clamp(min(start, last), max(start, last))
+    at = hints.next_edge(edge.at, rung_end) else rung_end
+    if at == rung_end { rung_start = at }
     if not is_progress(edge.at, at, last) { panic("each rung moves toward the goal") }
 
     next = Foothold.find(density, anchor, at)
-    rung_mass = @add_rung(density, edge, next)
+    rung_mass = @add_rung(density, edge, next, hints)
 
     // This goes by the ladder's own mass, so that a peak elsewhere can't cut its search short.
     mass += rung_mass
     is_idle = rung_mass < mass * F64.epsilon()
-    idle_rungs = if is_idle { min(idle_rungs + 1, max_idle_rungs) } else { 0 }
+    idle_rungs = if is_idle { min(idle_rungs + Int(at == rung_end), max_idle_rungs) } else { 0 }
     if next.density == 0.0
         and F64.smallest_normal() <= edge.density
         and overflow_distance < edge.distance < next.distance
@@ -181,19 +203,17 @@ fn Mesh.add_rung<E>(
   density: fn(F64) -> F64 fails E,
   edge: Foothold,
   next: Foothold,
+  hints: Hints,
 ) -> F64 fails Refusal | E {
   claim if fails :negative_density(found) { found.value < 0.0 and density(found.at) == found.value }
 
-  var broken: Reading? = none
-  cell = Cell.measure(
-    at => {
-      value = density(at)
-      if is_broken(value) { broken = Reading { at, value } }
-      zero_if_broken(value)
-    },
-    min(edge.at, next.at),
-    max(edge.at, next.at),
-  )
+  (low, high) = (min(edge.at, next.at), max(edge.at, next.at))
+  var broken = hints.broken_between(low, high)
+  cell = Cell.measure(at => {
+    value = density(at)
+    if is_broken(value) { broken = Reading { at, value } }
+    zero_if_broken(value)
+  }, low, high)
 
   if broken is some(reading) {
     @lapses.push(Lapse { reading, cell, stake: max(cell.mass, edge.weight()) })

@@ -1,7 +1,8 @@
 // A first look at a log density between two neighboring anchors, before it's integrated.
 //
 // A logarithm still has a slope where the density itself has long since underflowed. So a few
-// readings at each scale show how high it gets, and where.
+// readings at each scale show roughly where it's highest, and the slope leads from there to the
+// peak.
 
 import ./mesh { nearest_place }
 import ./refusal { Reading }
@@ -14,12 +15,25 @@ const scan_ratio = 16.0
 // That many steps lead from the smallest float to beyond the largest.
 const max_scan_steps = 525
 
+// A golden section shrinks its bracket to neighboring floats in fewer steps than this.
+const golden_part = 0.381966
+const max_climb_steps = 200
+
+// A float's spacing can be doubled this often before it's as large as the float.
+const max_flank_steps = 54
+
+// A weight whose logarithm is this far below another's is lost in its rounding.
+const negligible = 36.0
+
 pub type Profile {
   low: F64,
   high: F64,
-  // The scan, from left to right. No reading here is a NaN or plus infinity.
+  // The scan, from left to right.
   readings: List<Reading> = [],
   pub readonly peak: Reading,
+  // Places on either side of the peak, at the scale of its width and then ever further out.
+  flanks: List<F64> = [],
+  pub readonly broken: List<Reading> = [],
 }
 
 // The clue is a reading that was made some other way, and may be outside this stretch.
@@ -37,13 +51,56 @@ pub fn Profile.of<E>(
     if reading.value > profile.peak.value { profile.peak = reading }
   }
 
+  // A peak that's beside an anchor needs no more, since the mesh closes in on those.
+  left =
+    profile.readings.last_where(reading => reading.at < profile.peak.at)?.at else return profile
+  right =
+    profile.readings.first_where(reading => reading.at > profile.peak.at)?.at else return profile
+  profile.climb(log_density, left, right)
+  profile.add_flank(log_density, low)
+  profile.add_flank(log_density, high)
   profile
+}
+
+// Moves the peak to the highest float between two lower ones, by golden sections.
+fn Profile.climb<E>(edit self, log_density: fn(F64) -> F64 fails E, left: F64, right: F64) fails E {
+  var near = left, far = right
+  for _ in 0..max_climb_steps {
+    if (near - @peak.at).abs() > (far - @peak.at).abs() { (near, far) = (far, near) }
+    at = @peak.at + (far - @peak.at) * golden_part
+    if at == @peak.at or at == far { break }
+
+    reading = @read(log_density, at)
+    if reading.value > @peak.value { (near, @peak) = (@peak.at, reading) } else { far = at }
+  }
+}
+
+// Doubles a step from the peak toward an anchor. The flank begins where the density has fallen by a
+// factor of e, and ends where the mesh's own cells are small enough.
+fn Profile.add_flank<E>(edit self, log_density: fn(F64) -> F64 fails E, anchor: F64) fails E {
+  var step = @peak.at.nextafter(anchor) - @peak.at, has_fallen = false
+  for _ in 0..max_flank_steps {
+    at = @peak.at + step
+    if not (step.abs() < @distance(@peak.at) and can_read(at, @low, @high)) { break }
+
+    has_fallen = has_fallen or @read(log_density, at).value < @peak.value - 1.0
+    if has_fallen { @flanks.push(at) }
+    step *= 2.0
+  }
+}
+
+// Returns the places that lead the mesh to all the mass that was seen here.
+pub fn Profile.edges(self) -> List<F64> {
+  least = @rough_log_mass(@peak.value) - negligible
+  weighty = @readings.filter(reading => @log_weight(reading, @peak.value) > least)
+  ends = (weighty.first_items(1) + weighty.last_items(1)).map(reading => reading.at)
+  if @log_weight(@peak, @peak.value) > least { ends + [@peak.at] + @flanks } else { ends }
 }
 
 // Returns roughly the logarithm of the stretch's mass, once `height` is taken off each value.
 pub fn Profile.rough_log_mass(self, height: F64) -> F64 {
   var most = @log_weight(@peak, height)
-  for reading in @readings { most = max(most, @log_weight(reading, height)) }
+  for reading in @readings { most = most.max_ignoring_nan(@log_weight(reading, height)) }
   most
 }
 
@@ -54,10 +111,13 @@ fn Profile.log_weight(self, reading: Reading, height: F64) -> F64 {
 
 fn Profile.distance(self, at: F64) -> F64 { (at - @low).min_ignoring_nan(@high - at) }
 
-// A NaN or plus infinity is left for the mesh to judge.
-fn Profile.read<E>(self, log_density: fn(F64) -> F64 fails E, at: F64) -> Reading fails E {
+// A NaN or plus infinity is noted for the mesh to judge. Here both read as a NaN, which is neither
+// above nor below any value.
+fn Profile.read<E>(edit self, log_density: fn(F64) -> F64 fails E, at: F64) -> Reading fails E {
   value = log_density(at)
-  Reading { at, value: if value.is_finite() { value } else { -infinity } }
+  if value < infinity { return Reading { at, value } }
+  @broken.push(Reading { at, value })
+  Reading { at, value: F64.nan() }
 }
 
 fn scan_places(low: F64, high: F64) -> List<F64> {
@@ -66,7 +126,11 @@ fn scan_places(low: F64, high: F64) -> List<F64> {
 
   middle = (low / 2.0 + high / 2.0).clamp(first, last)
   places = places_from(low, high) + [middle] + places_from(high, low).reversed()
-  places.filter(at => first <= at <= last)
+  places.filter(at => can_read(at, low, high))
+}
+
+fn can_read(at: F64, low: F64, high: F64) -> Bool {
+  nearest_place(low, high) <= at <= nearest_place(high, low)
 }
 
 // Returns places that lead away from an anchor, and stop well short of the stretch's middle.

@@ -1,0 +1,31 @@
+// What a search of a log density has learned, for the integration to use. A plain fit has none.
+
+import ./refusal { Reading }
+
+// Each list runs from left to right, and has no anchor in it.
+pub data Hints {
+  // Places where a cell has to end, so that the mass around them can't go unseen.
+  edges: List<F64> = [],
+  // The NaNs and infinities that the search met. They're judged as if the mesh had met them.
+  broken: List<Reading> = [],
+}
+
+// Returns the first edge that's passed on the way from one place to another, or that's at the
+// second.
+pub fn Hints.next_edge(self, from: F64, to: F64) -> F64? {
+  if from < to {
+    @edges_between(from, to).first_where(at => at != from)
+  } else {
+    @edges_between(to, from).last_where(at => at != from)
+  }
+}
+
+pub fn Hints.broken_between(self, low: F64, high: F64) -> Reading? {
+  first = try @broken.get(@broken.partition_point(reading => reading.at < low))
+  if first.at <= high { first } else { none }
+}
+
+pub fn Hints.edges_between(self, low: F64, high: F64) -> [F64] {
+  rest = @edges[@edges.partition_point(at => at < low)..]
+  rest[..rest.partition_point(at => at <= high)]
+}

@@ -1,0 +1,159 @@
+// How `fit_log` finds a peak that isn't listed as a break.
+
+import math { pi, tau }
+import random { Rng }
+import samplers { Table, fit, fit_log }
+import /src/helpers { refusal_of }
+
+const infinity = F64.infinity()
+
+fn log_bell(x: F64) -> F64 { -x * x / 2.0 }
+
+fn log_sum(a: F64, b: F64) -> F64 {
+  if a == b { a + 2.0.ln() } else { max(a, b) + (-(a - b).abs()).exp().log1p() }
+}
+
+fn power_of_ten(edit rng: Rng, least: F64, most: F64) -> F64 {
+  10.0.pow(least + (most - least) * rng.float())
+}
+
+fn expect_accurate(fitted: Table, share_below: fn(F64) -> F64) {
+  expect fitted.misses().is_empty()
+  for step in 0..=200 {
+    u = F64(step) / 200.0
+    expect share_below(fitted.quantile(u)).is_near(u, fitted.tolerance)
+  }
+}
+
+type Shape = normal | laplace | cauchy | gumbel | logistic | exponential
+
+// Each has a mass of 1.
+fn Shape.log_at(self, z: F64) -> F64 {
+  match self {
+    :normal => log_bell(z) - tau.ln() / 2.0
+    :laplace => -z.abs() - 2.0.ln()
+    :cauchy => -(z * z).log1p() - pi.ln()
+    :gumbel => if z == -infinity { z } else { -z - (-z).exp() }
+    :logistic => -z.abs() - 2.0 * (-z.abs()).exp().log1p()
+    :exponential => if z < 0.0 { -infinity } else { -z }
+  }
+}
+
+fn Shape.share_below(self, z: F64) -> F64 {
+  match self {
+    :normal => (-z / 2.0.sqrt()).erfc() / 2.0
+    :laplace => if z < 0.0 { z.exp() / 2.0 } else { 1.0 - (-z).exp() / 2.0 }
+    :cauchy => 0.5 + z.atan() / pi
+    :gumbel => (-(-z).exp()).exp()
+    :logistic => 1.0 / (1.0 + (-z).exp())
+    :exponential => -(-max(z, 0.0)).expm1()
+  }
+}
+
+test "a normal at a million" {
+  far = fit_log(x => log_bell(x - 1e6), -infinity, infinity, tolerance: 1e-8)
+  expect far.misses() == [] and far.quantile(0.975).is_near(1_000_001.959964, 6e-7)
+  expect far.log_mass.is_near(0.918939, 6e-7)
+  expect fit(x => log_bell(x).exp(), -infinity, infinity).log_mass.is_near(0.918939, 6e-7)
+}
+
+test "a peak that was found needs no piece of its own" {
+  rough = fit_log(x => log_bell(x - 1e6), -infinity, infinity, tolerance: 1e-8, max_pieces: 1)
+  expect rough.piece_count() == 1 and rough.misses().size == 1
+}
+
+test "one peak is found at any place, width and height" (shape: Shape, seed: u32) {
+  var rng = random.new(seed)
+  size = if rng.chance(0.5) {
+    power_of_ten(edit rng, -6.0, 12.0)
+  } else {
+    power_of_ten(edit rng, -270.0, 280.0)
+  }
+
+  center = if rng.chance(0.5) { size } else { -size }
+  (width, height) = (size * power_of_ten(edit rng, -8.0, 1.0), 2e4 * rng.float() - 1e4)
+  low = if rng.chance(0.5) { -infinity } else { center - width * power_of_ten(edit rng, 9.0, 20.0) }
+  high = if rng.chance(0.5) { infinity } else { center + width * power_of_ten(edit rng, 9.0, 20.0) }
+  breaks = List.filled_by(rng.below(3), _ => center * 3.0 * rng.float())
+
+  fitted = fit_log(x => shape.log_at((x - center) / width) + height, low, high, breaks, 1e-6)
+  expect_accurate(fitted, x => shape.share_below((x - center) / width))
+  expect fitted.log_mass.is_near(height + width.ln(), 1e-6)
+}
+
+test "a peak is found on or beside an edge of the mesh" {
+  center = each(0.25, 0.5, 0.03125, 0.96875) + each(0.0, -3e-8, 1e-16, 3e-8)
+  fitted = fit_log(x => log_bell((x - center) / 1e-8), 0.0, each(1.0, infinity), [], 1e-6)
+  expect_accurate(fitted, x => Shape.normal.share_below((x - center) / 1e-8))
+}
+
+test "a spike on top of a broad peak keeps its share" {
+  (center, width) = each((0.0, 1e-70), (0.0, 1e-200), (1000.0, 1e-5))
+  fitted = fit_log(
+    x => log_sum(log_bell(x - center), log_bell((x - center) / width) - (1000.0 * width).ln()),
+    -infinity,
+    infinity,
+    tolerance: 1e-8,
+  )
+  expect (fitted.mass / tau.sqrt()).is_near(1.001, 1e-8)
+}
+
+test "a peak that's too narrow for the floats gives a table with misses" {
+  center = each(1e14, 1e16, 1e20, -1e100)
+  fitted = fit_log(x => log_bell(x - center), -infinity, infinity, max_pieces: 50, max_splits: 500)
+  expect fitted.quantile(0.5).is_near(center, center.abs() * 1e-15)
+  expect fitted.misses().size == fitted.piece_count()
+}
+
+test "narrow peaks that are listed, and a broad one that isn't, get their true shares" (seed: u32) {
+  var rng = random.new(seed)
+  centers = List.filled_by(2, _ => power_of_ten(edit rng, 2.0, 6.0) * (rng.float() - 0.5)) + [7.0]
+  weights = List.filled_by(3, _ => power_of_ten(edit rng, -3.0, 0.0))
+  fitted = fit_log(
+    x => {
+      var total = -infinity
+      for i, center in centers {
+        total = log_sum(total, log_bell(x - center) + weights[i].ln())
+      }
+
+      total - 3000.0
+    },
+    -infinity,
+    infinity,
+    breaks: centers[..2].map(center => center.round()),
+    tolerance: 1e-7,
+  )
+  expect_accurate(
+    fitted,
+    x => [0, 1, 2].sum(i => weights[i] * Shape.normal.share_below(x - centers[i])) / weights.sum(),
+  )
+}
+
+test "a peak that's too faint to show in a float has no mass" {
+  fitted = fit_log(x => if x < 1.0 { 0.0 } else { -2000.0 }, 0.0, infinity, [1.0], max_pieces: 1)
+  expect_accurate(fitted, x => x)
+}
+
+test "a NaN beside a far peak is refused, and one in its empty tail is forgiven" {
+  (from, side) = (each(-1.0, 0.0, 3.0, 100.0), each(1.0, -1.0))
+  refusal = refusal_of(
+    () => fit_log(
+      x => if x * side - 1e6 > from { F64.nan() } else { log_bell(x * side - 1e6) },
+      -infinity,
+      infinity,
+      tolerance: 1e-6,
+    )
+  )
+  expect if from == 100.0 { refusal is none } else { refusal is some(:density_not_finite(_)) }
+}
+
+test "a NaN that only the search meets is refused too" {
+  refusal = refusal_of(
+    () => fit_log(
+      x => if x.is_near(0.3, 1e-6) { F64.nan() } else { log_bell(x - 0.3) },
+      0.0,
+      each(1.0, infinity),
+    )
+  )
+  expect refusal is some(:density_not_finite(found)) and found.at.is_near(0.3, 1e-6)
+}
