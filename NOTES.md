@@ -59,6 +59,9 @@
   it. A finite value is never reported as infinite.
 - A constant of up to 10,000, of either sign, costs no accuracy at the default tolerance. Where the
   rounding of larger values puts the tolerance out of reach, the table comes with its misses.
+- A function that falls steeply from an end or a break, as a normal's tail does from 1e9, isn't taken
+  for a pole. One that rises along an infinite tail, and stops being finite more than 1e70 out, is
+  taken to have overflowed, and is refused. If it really ends there, that place has to be a break.
 - A single peak needs no break. Of several, the narrow ones do. A peak that the package finds isn't
   a break, so it needs no piece of its own.
 - The log mass is that of the function as it was written. `mass` is 0 or infinity where a float

@@ -8,6 +8,9 @@ pub data Hints {
   edges: List<F64> = [],
   // The NaNs and infinities that the search met. They're judged as if the mesh had met them.
   broken: List<Reading> = [],
+  // The last floats of the ladders toward ends where the integral is known to converge, though the
+  // density changes so fast there that it could pass for a pole or an overflow.
+  cliffs: List<F64> = [],
 }
 
 // Returns the first edge that's passed on the way from one place to another, or that's at the
@@ -18,6 +21,10 @@ pub fn Hints.next_edge(self, from: F64, to: F64) -> F64? {
   } else {
     @edges_between(to, from).last_where(at => at != from)
   }
+}
+
+pub fn Hints.has_cliff(self, last: F64) -> Bool {
+  @cliffs.get(@cliffs.partition_point(at => at < last)) == last
 }
 
 pub fn Hints.broken_between(self, low: F64, high: F64) -> Reading? {

@@ -35,6 +35,9 @@ pub fn LogIntegral.of<E>(
 
     profiles = stretches(cuts).map(((low, high)) => Profile.of(log_density, low, high, clue))
     scale = Scale.of(profiles, clue.value)
+    heaviest = profiles.max_by(profile => profile.rough_log_mass(scale.height))
+    if heaviest is some(profile) and profile.divergence() is some(refusal) { fail refusal }
+
     integral = Integral.of(
       at => scale.density(Reading { at, value: log_density(at) }),
       cuts,
@@ -54,6 +57,7 @@ fn hints_from(profiles: [Profile]) -> Hints {
   Hints {
     edges: profiles.flat_map(profile => profile.edges()).sorted_by(at => at),
     broken: profiles.flat_map(profile => profile.broken).sorted_by(reading => reading.at),
+    cliffs: profiles.flat_map(profile => profile.cliffs()),
   }
 }
 

@@ -25,7 +25,7 @@ const min_decay = 1e-4
 
 // A power tail that drops to 0 further out than this has overflowed, as x / (1 + x * x) does. It's
 // a little short of where a fourth power would. A tail that really ends there needs a break.
-const overflow_distance = 1e70
+pub const overflow_distance = 1e70
 
 // Two rungs follow the same power if their decays are this close.
 const same_power = 1e-3
@@ -34,6 +34,10 @@ const same_power = 1e-3
 // the step from 16 floats away to 1, and on the step from 256 to 16.
 const inner_blur = 0.3
 const outer_blur = 0.03
+
+// A cliff can't be read between its last float and the anchor. This puts half of that mass in
+// doubt.
+const cliff_decay = 0.5
 
 pub type Mesh {
   // These are in no order.
@@ -136,7 +140,8 @@ fn Mesh.close_in<E>(
   claim if fails :negative_density(found) { found.value < 0.0 and density(found.at) == found.value }
 
   (edge, _) = @climb(density, anchor, start, anchor, hints)
-  decay = edge.inward_decay(density, anchor, limit)
+  is_cliff = hints.has_cliff(edge.at)
+  decay = if is_cliff { cliff_decay } else { edge.inward_decay(density, anchor, limit) }
   beyond = edge.mass_beyond(decay)
   mass = if decay > min_decay { beyond } else { edge.weight() }
   @cells.push(Cell.flat(min(edge.at, anchor), max(edge.at, anchor), mass))
@@ -181,7 +186,8 @@ fn Mesh.climb<E>(
     if next.density == 0.0
         and F64.smallest_normal() <= edge.density
         and overflow_distance < edge.distance < next.distance
-        and decay.is_near(decay_before, same_power) {
+        and decay.is_near(decay_before, same_power)
+        and not hints.has_cliff(last) {
       @doubts.push(Doubt { near: goal, mass: edge.mass_beyond(decay) })
     }
 

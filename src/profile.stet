@@ -4,8 +4,8 @@
 // readings at each scale show roughly where it's highest, and the slope leads from there to the
 // peak.
 
-import ./mesh { nearest_place }
-import ./refusal { Reading }
+import ./mesh { nearest_place, overflow_distance }
+import ./refusal { Reading, Refusal }
 
 const infinity = F64.infinity()
 
@@ -25,6 +25,20 @@ const max_flank_steps = 54
 // A weight whose logarithm is this far below another's is lost in its rounding.
 const negligible = 36.0
 
+// A value that's this far below the peak has a density of 0 on any scale.
+const underflow_depth = 1500.0
+
+// A scan toward infinity looks this close to the largest float, to see if it's still rising there.
+const nearly = 0.999999
+
+// Rounding can put a rising formula's highest value some floats before its overflow, but seldom by
+// this factor.
+const just_past = 1.0 + 1e-10
+
+// How a function that climbs steeply toward an anchor goes on. Over each step of the scan, a pole
+// gains as much as before. A cliff gains far less, so it has a top.
+type Approach = gentle | pole | cliff
+
 pub type Profile {
   low: F64,
   high: F64,
@@ -33,7 +47,10 @@ pub type Profile {
   pub readonly peak: Reading,
   // Places on either side of the peak, at the scale of its width and then ever further out.
   flanks: List<F64> = [],
+  // The NaNs and plus infinities that were met, in no order.
   pub readonly broken: List<Reading> = [],
+  // A reading just past the peak, if it shows that the peak is only where the formula gives out.
+  overflow: Reading? = none,
 }
 
 // The clue is a reading that was made some other way, and may be outside this stretch.
@@ -59,6 +76,7 @@ pub fn Profile.of<E>(
   profile.climb(log_density, left, right)
   profile.add_flank(log_density, low)
   profile.add_flank(log_density, high)
+  profile.look_past_peak(log_density)
   profile
 }
 
@@ -89,6 +107,15 @@ fn Profile.add_flank<E>(edit self, log_density: fn(F64) -> F64 fails E, anchor: 
   }
 }
 
+fn Profile.look_past_peak<E>(edit self, log_density: fn(F64) -> F64 fails E) fails E {
+  at = @peak.at * just_past
+  is_far_out = not (@high - @low).is_finite() and @distance(@peak.at) > overflow_distance
+  if not (is_far_out and can_read(at, @low, @high)) { return }
+
+  value = log_density(at)
+  if not value.is_finite() { @overflow = Reading { at, value } }
+}
+
 // Returns the places that lead the mesh to all the mass that was seen here.
 pub fn Profile.edges(self) -> List<F64> {
   least = @rough_log_mass(@peak.value) - negligible
@@ -102,6 +129,62 @@ pub fn Profile.rough_log_mass(self, height: F64) -> F64 {
   var most = @log_weight(@peak, height)
   for reading in @readings { most = most.max_ignoring_nan(@log_weight(reading, height)) }
   most
+}
+
+// Returns a refusal if the weight grows without limit toward an end. The mesh can't tell that if
+// it's so steep that every reading but the last underflows.
+pub fn Profile.divergence(self) -> Refusal? {
+  if @overflow is some(reading) {
+    if reading.value != -infinity { return :density_not_finite(reading) }
+    return :infinite_mass(infinity.copysign(reading.at))
+  }
+
+  for end in [@low, @high] {
+    last = try @readings_from(end).first()
+    is_heaviest = @log_weight(last, @peak.value) == @rough_log_mass(@peak.value)
+    if is_heaviest and (not end.is_finite() or @approach(end) is :pole) {
+      return :infinite_mass(end)
+    }
+  }
+
+  none
+}
+
+// Returns the last float toward each end that's steep, but where the integral converges.
+pub fn Profile.cliffs(self) -> List<F64> {
+  var places = List<F64>()
+  for (end, other) in [(@low, @high), (@high, @low)] {
+    is_cliff = if end.is_finite() { @approach(end) is :cliff } else { @dies_away(end) }
+    if is_cliff { places.push(nearest_place(end, other)) }
+  }
+
+  places
+}
+
+// Whether a tail has no density left by its last finite value.
+fn Profile.dies_away(self, end: F64) -> Bool {
+  @readings_from(end).first_where(reading => reading.value.is_finite()) is some(last)
+    and @peak.value - last.value > underflow_depth
+}
+
+// A pole whose power is under 2 counts as gentle, since the mesh judges those with more care.
+fn Profile.approach(self, anchor: F64) -> Approach {
+  [inner, middle, outer, ..] = @readings_from(anchor) else return :gentle
+
+  // A stretch of few floats has no room for two steps.
+  if (outer.at - anchor) / (inner.at - anchor) < scan_ratio * scan_ratio / 2.0 { return :gentle }
+
+  outer_power = (middle.value - outer.value) / scan_ratio.ln()
+  inner_power = (inner.value - middle.value) / scan_ratio.ln()
+  if inner_power < outer_power / 2.0 {
+    if outer_power > 1.0 { :cliff } else { :gentle }
+  } else {
+    if outer_power > 2.0 { :pole } else { :gentle }
+  }
+}
+
+fn Profile.readings_from(self, end: F64) -> List<Reading> {
+  if end == @low { @readings } else { @readings.reversed() }
 }
 
 // A weight is the mass that a level density would have between a reading and the nearer anchor.
@@ -124,9 +207,10 @@ fn scan_places(low: F64, high: F64) -> List<F64> {
   (first, last) = (nearest_place(low, high), nearest_place(high, low))
   if first > last { return [] }
 
-  middle = (low / 2.0 + high / 2.0).clamp(first, last)
+  furthest = nearly * F64.max_value()
+  middle = (low / 2.0 + high / 2.0).clamp(-furthest, furthest).clamp(first, last)
   places = places_from(low, high) + [middle] + places_from(high, low).reversed()
-  places.filter(at => can_read(at, low, high))
+  places.filter(at => can_read(at, low, high)).sorted_by(at => at)
 }
 
 fn can_read(at: F64, low: F64, high: F64) -> Bool {
@@ -135,6 +219,8 @@ fn can_read(at: F64, low: F64, high: F64) -> Bool {
 
 // Returns places that lead away from an anchor, and stop well short of the stretch's middle.
 fn places_from(anchor: F64, other: F64) -> List<F64> {
+  if not anchor.is_finite() { return [nearest_place(anchor, other)] }
+
   var places = List<F64>(), offset = nearest_place(anchor, other) - anchor
   for _ in 0..max_scan_steps {
     if not offset.abs() < (other - anchor).abs() / 4.0 { break }

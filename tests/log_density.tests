@@ -2,7 +2,7 @@
 
 import math { pi }
 import random
-import samplers { Table, fit, fit_log }
+import samplers { Refusal, Table, fit, fit_log }
 import /src/helpers { refusal_of }
 import ./known { Known }
 
@@ -180,4 +180,48 @@ test "the function is only called inside the range, and never at a break or at 0
     max_pieces: 4,
     max_splits: 20,
   ) catch _ {}
+}
+
+// Each is 0, once it's scaled, at all but a few floats beside the place where it diverges.
+test "a divergence is refused however steep it is" {
+  (power, end) = (each(2.0, 130.0, 1000.0, 1e20, 1e300), each(0.0, 1.0, -1e9))
+  refusal = Refusal.infinite_mass(end)
+  expect refusal_of(() => fit_log(x => -power * (x - end).ln(), end, end + 1.0)) == refusal
+  expect refusal_of(() => fit_log(x => -power * (end - x).ln(), -infinity, end)) == refusal
+  expect refusal_of(() => fit_log(x => 1.0 / (x - end).abs(), -2e9, 2.0, [end])) == refusal
+}
+
+test "rounding doesn't make a peak of a function that rises forever" (seed: u32) {
+  var rng = random.new(seed)
+  (a, side) = (0.5 * rng.float(), each(1.0, -1.0))
+  refusal =
+    refusal_of(() => fit_log(x => (a + 1e-4) * (x * side) - a * (x * side), -infinity, infinity))
+  expect refusal == :infinite_mass(side * infinity)
+}
+
+test "a finite peak at an end or a break isn't taken for a pole, however steep it is" {
+  slope = each(1e13, 3e14, 8e14, 1e15, 1e16, 1e17, 1e20, 1e300)
+  (low, high) = each((1.0, infinity), (0.0, 1.0), (0.0, 2.0))
+  steep = fit_log(x => -slope * (x - 1.0).abs(), low, high, [1.0], max_pieces: 20, max_splits: 200)
+  expect steep.quantile(0.5).is_near(1.0, 1e-12) and steep.misses().size == steep.piece_count()
+}
+
+// These round to a level stretch, and then fall so fast that the next reading has no mass.
+test "a tail that falls through finite values hasn't overflowed" {
+  height = each(1e200, 1e300, -1e300)
+  expect fit_log(x => height + log_bell(x), -infinity, infinity, max_pieces: 20).log_mass == height
+}
+
+test "a function that rises until its formula overflows is refused" (seed: u32) {
+  var rng = random.new(seed)
+  a = rng.float()
+  expect fit_log(x => a * x - (x * x).log1p(), 0.0, infinity) fails :infinite_mass(_)
+  expect fit_log(
+    x => 1e9.pow(a) * (-x).ln() - (x * x).log1p(),
+    -infinity,
+    0.0,
+  ) fails :infinite_mass(_)
+  expect fit_log(x => x * x - (1.0 - a / 100.0) * (x * x), 0.0, infinity) fails :density_not_finite(
+    _
+  )
 }
