@@ -11,6 +11,9 @@ pub data Hints {
   // The last floats of the ladders toward ends where the integral is known to converge, though the
   // density changes so fast there that it could pass for a pole or an overflow.
   cliffs: List<F64> = [],
+  // How far the rounding of the function's values can put a share off, however well it's
+  // integrated.
+  least_error: F64 = 0.0,
 }
 
 // Returns the first edge that's passed on the way from one place to another, or that's at the

@@ -32,7 +32,8 @@ pub fn Integral.of<E>(
   claim if fails :negative_density(found) { found.value < 0.0 and density(found.at) == found.value }
 
   mesh = Mesh.lay(density, cuts, hints)
-  var cells = refined(density, mesh.cells, max(goal, rounding_error), max_splits)
+  reachable_goal = max(goal, max(rounding_error, hints.least_error))
+  var cells = refined(density, mesh.cells, reachable_goal, max_splits)
   for lapse in mesh.lapses { cells.push(lapse.cell) }  // Splitting these would meet their NaNs.
   error = cells.sum(cell => cell.error) + mesh.doubts.sum(doubt => doubt.mass)
   cells.retain(cell => cell.mass > 0.0)
@@ -49,7 +50,7 @@ pub fn Integral.of<E>(
     cells,
     shares: totals.map(total => total / mass),
     mass,
-    error: error / mass + rounding_error,
+    error: max(error / mass, hints.least_error) + rounding_error,
   }
 }
 

@@ -43,21 +43,23 @@ pub fn LogIntegral.of<E>(
       cuts,
       goal,
       max_splits,
-      hints_from(profiles),
+      hints_from(profiles, scale),
     ) catch TooHigh(found) {
       clue = found.reading
       continue
     }
 
-    return LogIntegral { integral, log_scale: scale.height + scale.offset }
+    return LogIntegral { integral, log_scale: scale.total() }
   }
 }
 
-fn hints_from(profiles: [Profile]) -> Hints {
+fn hints_from(profiles: [Profile], scale: Scale) -> Hints {
+  is_level = profiles.all(profile => profile.is_level_at(scale.height))
   Hints {
     edges: profiles.flat_map(profile => profile.edges()).sorted_by(at => at),
     broken: profiles.flat_map(profile => profile.broken).sorted_by(reading => reading.at),
     cliffs: profiles.flat_map(profile => profile.cliffs()),
+    least_error: if is_level { 0.0 } else { scale.rounding_error() },
   }
 }
 
@@ -77,6 +79,15 @@ fn Scale.of(profiles: [Profile], least_height: F64) -> Scale {
   }
 
   Scale { height, offset: log_mass / 2.0 }
+}
+
+fn Scale.total(self) -> F64 { @height + @offset }
+
+// Each value is off by up to half the spacing of floats at this height. At worst they're too high
+// on one side of the median and too low on the other, which moves its share by half of that.
+fn Scale.rounding_error(self) -> F64 {
+  spacing = (@total() - @total().nextafter(0.0)).abs()
+  min(spacing / 4.0, 1.0)
 }
 
 // A NaN or plus infinity is passed on as it is, to be refused or forgiven like a plain density's.

@@ -187,6 +187,11 @@ fn Profile.readings_from(self, end: F64) -> List<Reading> {
   if end == @low { @readings } else { @readings.reversed() }
 }
 
+// Whether this is the only finite value that was seen.
+pub fn Profile.is_level_at(self, height: F64) -> Bool {
+  (@readings + [@peak]).all(reading => reading.value == height or not reading.value.is_finite())
+}
+
 // A weight is the mass that a level density would have between a reading and the nearer anchor.
 fn Profile.log_weight(self, reading: Reading, height: F64) -> F64 {
   (reading.value - height) + @distance(reading.at).ln()

@@ -225,3 +225,31 @@ test "a function that rises until its formula overflows is refused" (seed: u32) 
     _
   )
 }
+
+// From about 1e14 on, the rounded function has so few steps that they can all be fitted.
+test "a constant that rounds the function's shape away gives a table that says so" {
+  constant = each(1e8, 1e12, 1e15, 1e16, 1e18, 1e30, 1e300) * each(1.0, -1.0)
+  rough = fit_log(x => log_bell(x) + constant, -infinity, infinity, max_pieces: 500)
+  expect rough.misses().size == rough.piece_count()
+  for step in 0..=200 {
+    u = F64(step) / 200.0
+    expect Known.normal.share_below(rough.quantile(u)).is_near(u, rough.error())
+  }
+}
+
+test "no calls are spent on chasing the rounding of large values" {
+  var calls = 0
+  rough = fit_log(x => {
+    calls += 1
+    log_bell(x) - 1e9
+  }, -infinity, infinity, max_pieces: 500)
+
+  expect calls < 12_000 and rough.error() < 1e-7
+}
+
+test "a normal's tail gives a table, however far out it begins" {
+  low = each(1e4, 1e5, 4e7, 1e8, 1e9, 1e20, 1e150)
+  tail = fit_log(log_bell, low, infinity, max_pieces: 300, max_splits: 500)
+  expect tail.quantile(0.5).is_near(low + 2.0.ln() / low, low * 1e-11)
+  expect tail.misses().size == tail.piece_count()
+}
