@@ -1,5 +1,6 @@
 // Integrates a density that's given by its logarithm, by scaling it until floats can hold it.
 
+import ./comb { comb }
 import ./hints { Hints }
 import ./integral { Integral }
 import ./mesh { stretches }
@@ -22,6 +23,9 @@ type Scale { height: F64, offset: F64 }
 // The integration has met a peak that's far above any that the search found.
 type TooHigh { reading: Reading }
 
+// An attempt ends early if it comes upon a reading that its scale can't hold.
+type Outcome = done(LogIntegral) | higher(Reading)
+
 pub fn LogIntegral.of<E>(
   log_density: fn(F64) -> F64 fails E,
   cuts: [F64],
@@ -33,24 +37,43 @@ pub fn LogIntegral.of<E>(
   loop {
     decreases floats_apart(clue.value, infinity)
 
-    profiles = stretches(cuts).map(((low, high)) => Profile.of(log_density, low, high, clue))
-    scale = Scale.of(profiles, clue.value)
-    heaviest = profiles.max_by(profile => profile.rough_log_mass(scale.height))
-    if heaviest is some(profile) and profile.divergence() is some(refusal) { fail refusal }
-
-    integral = Integral.of(
-      at => scale.density(Reading { at, value: log_density(at) }),
-      cuts,
-      goal,
-      max_splits,
-      hints_from(profiles, scale),
-    ) catch TooHigh(found) {
-      clue = found.reading
-      continue
+    outcome = attempt(log_density, cuts, goal, max_splits, clue) catch :no_mass {
+      if clue.value > -infinity { fail Refusal.no_mass }
+      Outcome.higher(comb(log_density, cuts) else fail Refusal.no_mass)
     }
 
-    return LogIntegral { integral, log_scale: scale.total() }
+    clue = match outcome {
+      :done(scaled) => return scaled
+      :higher(reading) => reading
+    }
   }
+}
+
+fn attempt<E>(
+  log_density: fn(F64) -> F64 fails E,
+  cuts: [F64],
+  goal: F64,
+  max_splits: Int,
+  clue: Reading,
+) -> Outcome fails Refusal | E {
+  claim if succeeds and result is :higher(reading) { clue.value < reading.value < infinity }
+
+  profiles = stretches(cuts).map(((low, high)) => Profile.of(log_density, low, high, clue))
+  scale = Scale.of(profiles, clue.value)
+  heaviest = profiles.max_by(profile => profile.rough_log_mass(scale.height))
+  if heaviest is some(profile) and profile.divergence() is some(refusal) { fail refusal }
+
+  integral = Integral.of(
+    at => scale.density(Reading { at, value: log_density(at) }),
+    cuts,
+    goal,
+    max_splits,
+    hints_from(profiles, scale),
+  ) catch TooHigh(found) {
+    return :higher(found.reading)
+  }
+
+  :done(LogIntegral { integral, log_scale: scale.total() })
 }
 
 fn hints_from(profiles: [Profile], scale: Scale) -> Hints {

@@ -112,6 +112,19 @@ test "the function's own failure is passed on, whichever call it comes from" {
   expect calls == last_call
 }
 
+// A function that fits an inner model can fail with a refusal of its own.
+test "the function's own lack of mass isn't taken for the fit's" {
+  last_call = each(1, 500)
+  var calls = 0
+  expect fit_log(x => {
+    calls += 1
+    if calls == last_call { fail Refusal.no_mass }
+    -x
+  }, 0.0, 1.0) fails :no_mass
+
+  expect calls == last_call
+}
+
 test "a constant of up to 10,000 costs no accuracy" (known: Known, seed: u32) {
   var rng = random.new(seed)
   constant = [-1e4, 1e4, 2e4 * rng.float() - 1e4][rng.below(3)]

@@ -157,3 +157,15 @@ test "a NaN that only the search meets is refused too" {
   )
   expect refusal is some(:density_not_finite(found)) and found.at.is_near(0.3, 1e-6)
 }
+
+// This is finite only within 710 widths of its center.
+test "a peak is found though both of its tails overflow close beside it" {
+  (center, width) = each((1000.0, 1.0), (1e6, 1.0), (-1e6, 1.0), (0.3, 1e-6), (1e100, 1e96))
+  fitted = fit_log(x => -((x - center) / width).cosh().ln(), -infinity, infinity, [], 1e-8)
+  expect_accurate(fitted, x => ((x - center) / width).exp().atan() * 2.0 / pi)
+}
+
+test "a peak that's finite on too short a stretch to be found needs a break" {
+  expect fit_log(x => -(x - 1e9).cosh().ln(), 0.0, infinity, [], 1e-6) fails :no_mass
+  expect fit_log(x => -(x - 1e9).cosh().ln(), 0.0, infinity, [1e9], 1e-6).mass.is_near(pi, 1e-6)
+}
