@@ -2,7 +2,7 @@
 
 import math { pi, tau }
 import random
-import samplers { Table, fit }
+import samplers { Table, fit, fit_log }
 
 const infinity = F64.infinity()
 
@@ -189,11 +189,35 @@ fn expect_sound(density: fn(F64) -> F64, low: F64, high: F64, breaks: [F64], tol
     return
   }
 
+  expect_sound_table(fitted, low, high)
+}
+
+fn expect_sound_log(
+  log_density: fn(F64) -> F64,
+  low: F64,
+  high: F64,
+  breaks: [F64],
+  tolerance: F64,
+) {
+  fitted = fit_log(log_density, low, high, breaks, tolerance, 60, 60) catch refusal {
+    expect refusal is not :negative_density(_)
+    if refusal is :density_not_finite(found) {
+      expect not found.value < infinity and found.value.bits() == log_density(found.at).bits()
+    }
+
+    return
+  }
+
+  expect_sound_table(fitted, low, high)
+}
+
+fn expect_sound_table(fitted: Table, low: F64, high: F64) {
   expect_rules_hold(fitted, low, high)
 
   (from, to) = (fitted.quantile(0.2), fitted.quantile(0.9))
   part = fitted.restrict(from, to) catch _ { return }
   expect_rules_hold(part, from, to)
+  expect -infinity < part.log_mass <= fitted.log_mass < infinity
 }
 
 fn expect_rules_hold(fitted: Table, low: F64, high: F64) {
@@ -215,9 +239,23 @@ test "any arguments" (
   expect_sound(x => formula.at(x, a, b), low, high, breaks, 0.5.powi(Int(digits) + 1))
 }
 
+test "any arguments, for a log density" (
+  formula: Formula,
+  a: F64,
+  b: F64,
+  ends: (F64, F64),
+  breaks: [F64; 2],
+  digits: u8,
+) {
+  (low, high) = (min(ends.0, ends.1), max(ends.0, ends.1))
+  sign = each(1.0, -1.0)
+  expect_sound_log(x => sign * formula.at(x, a, b), low, high, breaks, 0.5.powi(Int(digits) + 1))
+}
+
 test "a range with only a few floats in it" {
   formula = each(Formula.all)
   low = each(-infinity, -1.0, 0.0, F64.smallest_normal(), 1e300)
   high = F64.from_ordered_bits(low.ordered_bits() + each(1, 2, 3, 40, 1000))
   expect_sound(x => formula.at(x, -1.0, 2.0), low, high, [], 1e-10)
+  expect_sound_log(x => 1000.0 * formula.at(x, -1.0, 2.0), low, high, [], 1e-10)
 }
