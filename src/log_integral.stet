@@ -37,7 +37,7 @@ pub fn LogIntegral.of<E>(
   loop {
     decreases floats_apart(clue.value, infinity)
 
-    outcome = attempt(log_density, cuts, goal, max_splits, clue) catch :no_mass {
+    outcome = attempt(log_density, cuts, goal, max_splits, clue) catch Refusal.no_mass {
       if clue.value > -infinity { fail Refusal.no_mass }
       Outcome.higher(comb(log_density, cuts) else fail Refusal.no_mass)
     }

@@ -15,6 +15,9 @@ const scan_ratio = 16.0
 // That many steps lead from the smallest float to beyond the largest.
 const max_scan_steps = 525
 
+// This many steps cover about as much as the mesh's idle rungs.
+const max_idle_steps = 10
+
 // A golden section shrinks its bracket to neighboring floats in fewer steps than this.
 const golden_part = 0.381966
 const max_climb_steps = 200
@@ -62,11 +65,7 @@ pub fn Profile.of<E>(
 ) -> Profile fails E {
   var profile = Profile { low, high, peak: Reading { at: low, value: -infinity } }
   if low < clue.at < high { profile.peak = clue }
-  for at in scan_places(low, high) {
-    reading = profile.read(log_density, at)
-    profile.readings.push(reading)
-    if reading.value > profile.peak.value { profile.peak = reading }
-  }
+  profile.scan(log_density)
 
   // A peak that's beside an anchor needs no more, since the mesh closes in on those.
   left =
@@ -78,6 +77,36 @@ pub fn Profile.of<E>(
   profile.add_flank(log_density, high)
   profile.look_past_peak(log_density)
   profile
+}
+
+fn Profile.scan<E>(edit self, log_density: fn(F64) -> F64 fails E) fails E {
+  var places = scan_places(@low, @high)
+  if @low == -infinity { places.reverse() }
+  for at in places {
+    reading = @read(log_density, at)
+    @readings.push(reading)
+    if reading.value > @peak.value { @peak = reading }
+    if @is_tail() and @is_spent() { break }
+  }
+
+  if @low == -infinity { @readings.reverse() }
+}
+
+fn Profile.is_tail(self) -> Bool { not (@high - @low).is_finite() }
+
+// Whether an outward scan has left its mass well behind, and isn't gaining any. It stops there, as
+// the mesh would, since large terms that cancel can give any value at all further out.
+fn Profile.is_spent(self) -> Bool {
+  recent = @readings.last_items(max_idle_steps)
+  [first, .., before, last] = recent else return false
+  if @peak.value == -infinity or @distance(first.at) < max(1.0, @distance(@peak.at)) {
+    return false
+  }
+
+  if @log_weight(last, @peak.value) > @log_weight(before, @peak.value) { return false }
+
+  least = @rough_log_mass(@peak.value) - negligible
+  not recent.any(reading => @log_weight(reading, @peak.value) > least)
 }
 
 // Moves the peak to the highest float between two lower ones, by golden sections.
@@ -109,7 +138,7 @@ fn Profile.add_flank<E>(edit self, log_density: fn(F64) -> F64 fails E, anchor: 
 
 fn Profile.look_past_peak<E>(edit self, log_density: fn(F64) -> F64 fails E) fails E {
   at = @peak.at * just_past
-  is_far_out = not (@high - @low).is_finite() and @distance(@peak.at) > overflow_distance
+  is_far_out = @is_tail() and @distance(@peak.at) > overflow_distance
   if not (is_far_out and can_read(at, @low, @high)) { return }
 
   value = log_density(at)

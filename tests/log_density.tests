@@ -266,3 +266,15 @@ test "a normal's tail gives a table, however far out it begins" {
   expect tail.quantile(0.5).is_near(low + 2.0.ln() / low, low * 1e-11)
   expect tail.misses().size == tail.piece_count()
 }
+
+// This is the posterior of a Dirichlet process's concentration. Beyond 1e19 its last two terms
+// cancel, so it seems to rise forever.
+test "an empty tail isn't searched further out than a plain density's" {
+  side = each(1.0, -1.0)
+  (low, high) = (min(0.0, side * infinity), max(0.0, side * infinity))
+  by_hand = fit(x => (concentration(x * side) - concentration(3.0)).exp(), low, high)
+  fitted = fit_log(x => concentration(x * side), low, high)
+  expect_table(fitted, by_hand.log_mass + concentration(3.0), [(0.5, by_hand.quantile(0.5))])
+}
+
+fn concentration(x: F64) -> F64 { 20.0 * x.ln() + (x.ln_gamma() - (x + 1000.0).ln_gamma()) }

@@ -1,7 +1,7 @@
 // What `fit` makes of a density far out in a tail, and close to an end, a break or 0.
 
 import random { Rng }
-import samplers { Table, fit }
+import samplers { Table, fit, fit_log }
 
 const infinity = F64.infinity()
 
@@ -72,12 +72,17 @@ test "both parts of a mixture are found, however far apart their scales are" (se
   mixture = fit(x => (-x / a).exp() / a + (-x / b).exp() / b, 0.0, infinity, tolerance: 1e-6)
   expect mixture.misses() == []
   expect_within_its_error(mixture, x => 1.0 - ((-x / a).exp() + (-x / b).exp()) / 2.0)
+
+  logged =
+    fit_log(x => ((-x / a).exp() / a + (-x / b).exp() / b).ln(), 0.0, infinity, tolerance: 1e-6)
+  expect logged.misses() == [] and logged.mass.is_near(2.0, 1e-6)
 }
 
 test "a level floor under an infinite tail is refused, however faint" (seed: u32) {
   var rng = random.new(seed)
   floor = power_of_ten(edit rng, -300.0, 0.0)
   expect fit(x => max((-x).exp(), floor), 0.0, infinity) fails :infinite_mass(_)
+  expect fit_log(x => max(-x, floor.ln()), 0.0, infinity) fails :infinite_mass(_)
 }
 
 // Below 0.02 Hz the exponential rounds to 1, and so this reads as infinite.
@@ -131,6 +136,9 @@ test "a formula is accepted in any units, facing either way, at any tolerance" (
   tolerance = power_of_ten(edit rng, -16.0, -9.0)
   fitted = fit(x => formula.at(x / unit), min(a, b), max(a, b), [], tolerance, 1, 500)
   expect (fitted.mass / unit.abs() / formula.mass).is_near(1.0, 1e-9)
+
+  logged = fit_log(x => formula.at(x / unit).ln(), min(a, b), max(a, b), [], tolerance, 1, 500)
+  expect logged.log_mass.is_near(fitted.log_mass, 1e-9)
 }
 
 test "a NaN that borders on mass, or fills half of the line, is refused in any units" (seed: u32) {
