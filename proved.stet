@@ -1,7 +1,7 @@
 // Laws about several calls. This file is only here for its proofs.
 
 import random { Rng }
-import ./samplers { Reading, Table, draw_rises, fit }
+import ./samplers { Reading, Table, draw_rises, fit, fit_log }
 import ./src/piece { ticks }
 import ./src/stream { sample_of, source_of }
 import ./src/uniform { Sample, next_sample }
@@ -54,6 +54,24 @@ pub fn blame_is_fair(model: Model, tolerance: F64, max_pieces: Int, max_splits: 
   }
 
   fit(
+    x => model.density(x) else fail DensityFailed {},
+    model.low,
+    model.high,
+    model.breaks,
+    tolerance,
+    max_pieces,
+    max_splits,
+  )
+}
+
+// This stands for any log density, as `fit_any` does for any plain one.
+pub fn fit_any_log(model: Model, tolerance: F64, max_pieces: Int, max_splits: Size) -> Table {
+  claim if succeeds { result.piece_count() <= max_pieces }
+  claim if succeeds { result.low() == model.low and result.high() == model.high }
+  claim terminates
+  claim never fails :negative_density(_)
+
+  fit_log(
     x => model.density(x) else fail DensityFailed {},
     model.low,
     model.high,

@@ -5,7 +5,7 @@ import ./hints { Hints }
 import ./integral { Integral }
 import ./mesh { stretches }
 import ./profile { Profile }
-import ./progress { floats_apart }
+import ./progress { floats_apart, is_progress }
 import ./refusal { Reading, Refusal }
 
 const infinity = F64.infinity()
@@ -32,20 +32,25 @@ pub fn LogIntegral.of<E>(
   goal: F64,
   max_splits: Int,
 ) -> LogIntegral fails Refusal | E {
+  claim never fails :negative_density(_)
+
   // This is the highest reading that has made the integration start again, if any has.
   var clue = Reading { at: 0.0, value: -infinity }
   loop {
-    decreases floats_apart(clue.value, infinity)
+    decreases (Int(clue.value != infinity), floats_apart(clue.value, infinity))
 
     outcome = attempt(log_density, cuts, goal, max_splits, clue) catch Refusal.no_mass {
       if clue.value > -infinity { fail Refusal.no_mass }
       Outcome.higher(comb(log_density, cuts) else fail Refusal.no_mass)
     }
 
-    clue = match outcome {
+    higher = match outcome {
       :done(scaled) => return scaled
       :higher(reading) => reading
     }
+
+    if not is_progress(clue.value, higher.value, infinity) { panic("each attempt starts higher") }
+    clue = higher
   }
 }
 
@@ -56,7 +61,7 @@ fn attempt<E>(
   max_splits: Int,
   clue: Reading,
 ) -> Outcome fails Refusal | E {
-  claim if succeeds and result is :higher(reading) { clue.value < reading.value < infinity }
+  claim never fails :negative_density(_)
 
   profiles = stretches(cuts).map(((low, high)) => Profile.of(log_density, low, high, clue))
   scale = Scale.of(profiles, clue.value)
@@ -115,8 +120,12 @@ fn Scale.rounding_error(self) -> F64 {
 
 // A NaN or plus infinity is passed on as it is, to be refused or forgiven like a plain density's.
 fn Scale.density(self, reading: Reading) -> F64 {
+  claim if succeeds { not result < 0.0 }
+
   if reading.value == -infinity { return 0.0 }
   if not reading.value.is_finite() { return reading.value }
   if reading.value - @height > headroom { fail TooHigh { reading } }
-  (reading.value - @height - @offset).exp()
+
+  // The `abs` changes nothing, but the prover can't see that `exp` is never negative.
+  (reading.value - @height - @offset).exp().abs()
 }

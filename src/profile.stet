@@ -163,6 +163,8 @@ pub fn Profile.rough_log_mass(self, height: F64) -> F64 {
 // Returns a refusal if the weight grows without limit toward an end. The mesh can't tell that if
 // it's so steep that every reading but the last underflows.
 pub fn Profile.divergence(self) -> Refusal? {
+  claim result is not some(:negative_density(_))
+
   if @overflow is some(reading) {
     if reading.value != -infinity { return :density_not_finite(reading) }
     return :infinite_mass(infinity.copysign(reading.at))
