@@ -25,6 +25,7 @@ demo/main.stet is a longer example, which `stet build demo/main.stet -o tmp/demo
 | Call | What it does |
 |-|-|
 | `fit(density, low, high)` | Makes a table. The density needn't integrate to 1, and either end may be infinite. |
+| `fit_log(log_density, low, high)` | Makes a table from the density's natural logarithm. |
 | `quantile(u)` | Turns your own uniform number, from 0 to 1, into a draw. |
 | `draw(edit rng)` | Makes one draw. |
 | `draw_pair(edit rng)` | Makes an antithetic pair, from `u` and `1 - u`. |
@@ -32,33 +33,57 @@ demo/main.stet is a longer example, which `stet build demo/main.stet -o tmp/demo
 | `sorted_draws(count, edit rng)` | Streams a sample from least to greatest, in constant memory. |
 | `restrict(low, high)` | Makes a table for a subrange. It can take a new `tolerance`. |
 | `misses()` | Lists the pieces that missed the tolerance, each with its range and error. |
-| `error()`, `piece_count()`, `low()`, `high()`, `mass`, `tolerance` | Describe the table. `mass` is the density's integral. |
+| `error()`, `piece_count()`, `low()`, `high()`, `tolerance` | Describe the table. |
+| `mass`, `log_mass` | The density's integral, and its natural logarithm. `mass` is 0 or infinity where a float can't hold it, but `log_mass` is always finite. |
 
-| Option of `fit` | Default | Meaning |
+| Option of `fit` and `fit_log` | Default | Meaning |
 |-|-|-|
 | `breaks` | none | Places where the density jumps, has a corner, is infinite or has a narrow peak. |
 | `tolerance` | 1e-10 | How far the probability below `quantile(u)` may be from `u`. |
 | `max_pieces` | 10,000 | The most pieces that the table may have. |
 | `max_splits` | 50,000 | How often the integration may subdivide. |
 
-`fit` and `restrict` fail with a `Refusal`, which prints as a sentence. For a negative density it's `:negative_density(found)`, with `found.at` and `found.value`.
+`fit`, `fit_log` and `restrict` fail with a `Refusal`, which prints as a sentence. For a negative density it's `:negative_density(found)`, with `found.at` and `found.value`.
 
 A normal distribution takes 186 pieces and about 4,000 calls of its density. Its table takes 24 KB. Each break costs about 900 more calls, and 20 KB while `fit` runs. When bench/load.stet was measured, a typical fit took 0.5 ms, a draw 5 ns, a sorted draw 8 ns and a restriction about 1 µs. To time it yourself, run `stet build bench/load.stet -o tmp/load && tmp/load`.
+
+## Fitting a log density
+A likelihood is often too large or too small for a float. `fit_log` takes its logarithm, and finds its height and its peak for you. This is the posterior of a coin's bias, after 599 heads and 1,399 tails:
+
+```stet
+import local/samplers
+
+fn main() {
+  bias = samplers.fit_log(p => 599.0 * p.ln() + 1399.0 * (1.0 - p).ln(), 0.0, 1.0)
+  for miss in bias.misses() { Console.print("warning: {miss}") }
+
+  // This prints 0.280114 to 0.320265, and then -1223.829636.
+  (low, high) = (bias.quantile(0.025), bias.quantile(0.975))
+  Console.print("95% of the mass is from {low.to_fixed(6)} to {high.to_fixed(6)}")
+  Console.print("the log of the evidence is {bias.log_mass.to_fixed(6)}")
+}
+```
+
+- **Values.** Any finite value is allowed, and minus infinity is a density of 0. A NaN or plus infinity is refused or forgiven as it is by `fit`.
+- **One peak needs no break,** even if it's narrow and far from 0, so long as the function rises to it and then falls. Its far tails may overflow to minus infinity. But if that leaves it finite only over less than a thousandth of its distance from 0, it may be refused as having no mass until you list it. Beyond 1e9 or under 1e-9, that grows slowly to a fortieth.
+- **With several peaks, list the narrow ones as breaks.** The search climbs only one peak between each two breaks. Another narrow one can go unseen, and no miss will say so.
+- **Height.** A constant of up to 10,000 costs no accuracy at the default tolerance. From about a million on, the rounding of the values puts that tolerance out of reach, and the table lists its misses. A function that rounds to the same value everywhere is taken to be level.
+- **Cost.** A standard normal takes about 4,300 calls, and the posterior above 6,000. An infinite stretch with no mass, such as the half of the line that the peak isn't in, takes about 23,000 more, so leave it out of the range if you can. A function that's minus infinity wherever it's read is tried at up to half a million more places before it's refused.
 
 ## Getting an accurate table
 - **Look at `misses()`.** A table that couldn't reach the tolerance is still returned.
 - **List narrow peaks as breaks.** The density is only sampled, so a peak or a negative dip that falls between the samples goes unseen, and isn't listed. The search is closest around the ends, the breaks and zero.
 - **List each pole as a break, at its very float.** An unlisted one is often refused. If it isn't, the true error can be tens of times the recorded one, and a miss can go unlisted.
-- **Keep the formula from overflowing where it has mass,** by adding logarithms. A NaN or an infinity in a tail that seems empty counts as 0, so a second peak can hide behind it.
-- **Restricting magnifies the error,** by up to about 200 times for a subrange with a hundredth of the mass. The first restriction can double it even if it cuts little off, but a chain of them costs about what a single one would. For a very rare tail, call `fit` on that range itself.
+- **If the formula can overflow where it has mass, give its logarithm to `fit_log`.** A NaN or an infinity in a tail that seems empty counts as 0, so a second peak can hide behind it.
+- **Restricting magnifies the error,** by up to about 200 times for a subrange with a hundredth of the mass. The first restriction can double it even if it cuts little off, but a chain of them costs about what a single one would. For a very rare tail, call `fit` or `fit_log` on that range itself.
 - **Put a pole at zero if you can.** Floats are too far apart elsewhere: `1 / sqrt(1 - x)` has 1e-8 of its mass between 1 and the float before it, so it misses any finer tolerance. No density gets much below 1e-14.
 
 ## What's proved
-These hold for every table, with floating-point rounding included. What's said of `fit` is proved for any density that returns or fails, and has no side effects.
+These hold for every table, from `fit` or from `fit_log`, with floating-point rounding included. What's said of those two is proved for any function that returns or fails, and has no side effects.
 
 **Draws**
 - A larger uniform number never gives a smaller draw.
-- Every draw is finite and in the range that was given to `fit`, and in any that was given to `restrict`.
+- Every draw is finite and in the range that was given to `fit` or `fit_log`, and in any that was given to `restrict`.
 - `draw`, `draw_pair` and `draw_with` each take one number `u` from the generator. They give the draws for `u`, for `u` and `1 - u`, and for the same `u` in both tables. The proof counts `u` in units of 2^-53. That converting it loses nothing, so that `quantile(rng.float())` is the very same draw, is only tested.
 - No draw panics, apart from a `quantile` outside 0 to 1.
 
@@ -69,7 +94,8 @@ These hold for every table, with floating-point rounding included. What's said o
 **Fitting**
 - If any call of the density returns a negative value, `fit` gives no table, and its refusal has that value and its place. It never reports a negative value that the density doesn't have.
 - A table never has more than `max_pieces` pieces. They're in order and don't overlap.
-- `fit` never runs forever. For one of its loops, that rests on the first check below.
+- `fit_log` never refuses a function as negative.
+- Neither `fit` nor `fit_log` runs forever. For two of their loops, that rests on the first two checks below.
 
 **Misses**
 - `misses()` has one entry for each piece whose recorded error is over the tolerance, and no others. Each has that piece's range and error, and they run from left to right.
@@ -81,13 +107,16 @@ These hold for every table, with floating-point rounding included. What's said o
 - Every piece that reaches into the subrange is kept, and its recorded error doesn't shrink. The count of pieces doesn't grow. How far the pieces are stretched, and how much their errors grow, is only tested.
 
 ## What's checked at run time
-No index or integer can go out of range. But `fit` and `restrict` check three things, and panic if one fails. That none ever does is only tested.
+No index or integer can go out of range. But `fit`, `fit_log` and `restrict` check five things, and panic if one fails. That none ever does is only tested.
 - Each step of the integration toward an end, a break or 0 gets closer to it.
+- If `fit_log` starts its integration again, it's from a higher value than the time before.
+- A table's `log_mass` is finite, and restricting it doesn't raise that. It's proved that every table goes through this check.
 - A density that has mass gets at least one piece.
 - A new piece's own numbers are finite, and its ends are in order. The proofs of order and range use this.
 
 ## What's only tested
 - **That a recorded error is right.** It's an estimate from test points, and not a bound. Tests compare each piece with distributions that are known exactly, after `fit` and after `restrict`. Where the spacing of floats is the limit, it can be a few times too small.
-- That `mass` is the density's integral.
+- That `mass` is the density's integral, and `log_mass` its logarithm.
+- That `fit_log` finds the height and the peak, is as accurate as `fit`, never reports a finite value as infinite, and never calls the function outside the range, at an end, at a break or at 0. Tests compare it with known distributions at generated places, widths and heights.
 - That good densities and subranges are accepted, that the other refusals are given, and the other rules in NOTES.md.
-- That the package gives the same tables, draws and refusals, to the last bit, as its untuned version in tests/plain. That shows only that the tuning changed nothing.
+- That `fit` gives the same tables, draws and refusals, to the last bit, as its untuned version in tests/plain. That shows only that the tuning changed nothing.

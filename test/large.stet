@@ -1,7 +1,7 @@
 // Runs the package at sizes that are too large for an ordinary test.
 
 import random
-import samplers { Table, fit }
+import samplers { Table, fit, fit_log }
 
 const infinity = F64.infinity()
 
@@ -13,6 +13,14 @@ fn check_many_breaks() {
     fit(x => 1.0 + x.floor().floor_mod(4.0), 0.0, 10_000.0, List.filled_by(10_000, i => F64(i)))
   if bars.piece_count() != 10_000 or not bars.misses().is_empty() { panic("a bar isn't one piece") }
   if not bars.quantile(0.5).is_near(5000.0, 1e-6) { panic("the bars have the wrong median") }
+}
+
+// Each stretch between two breaks has a narrow peak of its own to climb.
+fn check_many_log_peaks() {
+  edges = List.filled_by(5000, i => F64(i))
+  teeth = fit_log(x => -1e5 * (x.floor_mod(1.0) - 0.3).abs() - 5000.0, 0.0, 5000.0, edges, 1e-3)
+  if not teeth.misses().is_empty() { panic("a tooth was missed") }
+  if not teeth.log_mass.is_near(0.1.ln() - 5000.0, 1e-5) { panic("a tooth's mass was lost") }
 }
 
 fn check_many_pieces() {
@@ -52,6 +60,7 @@ fn check_long_stream(normal: Table) {
 
 fn main() {
   check_many_breaks()
+  check_many_log_peaks()
   check_many_pieces()
   check_draws_from_huge_tables()
   check_long_stream(fit(bell, -infinity, infinity))
