@@ -66,6 +66,7 @@
   taken to have overflowed, and is refused. If it really ends there, that place has to be a break.
 - A single peak needs no break. Of several, the narrow ones do. A peak that the package finds isn't
   a break, so it needs no piece of its own.
+- The search climbs an unlisted pole like any peak, so a reading usually does land on it.
 - The log mass is that of the function as it was written. `mass` is 0 or infinity where a float
   can't hold it.
 - A standard normal takes at most three times the calls of a plain fit.
