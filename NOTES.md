@@ -62,8 +62,9 @@
   the default, that's from about a million on. But a function that has the same finite value all
   through the search is taken to be exactly level, however large that is.
 - A function that falls steeply from an end or a break, as a normal's tail does from 1e9, isn't taken
-  for a pole. One that rises along an infinite tail, and stops being finite more than 1e70 out, is
-  taken to have overflowed, and is refused. If it really ends there, that place has to be a break.
+  for a pole. One that rises along an infinite tail, as a power's logarithm or to above a million,
+  and then stops being finite more than 1e70 out, is refused as having overflowed. If it really ends
+  there, that place has to be a break.
 - A single peak needs no break. Of several, the narrow ones do. A peak that the package finds isn't
   a break, so it needs no piece of its own.
 - The search climbs an unlisted pole like any peak, so a reading usually does land on it.

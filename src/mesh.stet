@@ -28,7 +28,7 @@ const min_decay = 1e-4
 pub const overflow_distance = 1e70
 
 // Two rungs follow the same power if their decays are this close.
-const same_power = 1e-3
+pub const same_power = 1e-3
 
 // A formula's rounding can move its pole by a float. That changes the decay by up to this much on
 // the step from 16 floats away to 1, and on the step from 256 to 16.
@@ -164,16 +164,15 @@ fn Mesh.climb<E>(
   ratio = if goal.is_finite() { inward_ratio } else { outward_ratio }
   last = nearest_place(goal, start)
   var edge = Foothold.find(density, anchor, start), mass = 0.0, idle_rungs = 0
-  var decay = F64.nan(), decay_before = F64.nan(), rung_start = start
+  var decay = F64.nan(), decay_before = F64.nan(), rung_start = edge
   while edge.at != last
       and (idle_rungs < max_idle_rungs
         or decay < 0.0
         or hints.next_edge(edge.at, last) is not none) {
     decreases (Int(edge.at != last), floats_apart(edge.at, last))
 
-    rung_end = (anchor + (rung_start - anchor) * ratio).clamp(min(start, last), max(start, last))
+    rung_end = (anchor + (rung_start.at - anchor) * ratio).clamp(min(start, last), max(start, last))
     at = hints.next_edge(edge.at, rung_end) else rung_end
-    if at == rung_end { rung_start = at }
     if not is_progress(edge.at, at, last) { panic("each rung moves toward the goal") }
 
     next = Foothold.find(density, anchor, at)
@@ -191,7 +190,11 @@ fn Mesh.climb<E>(
       @doubts.push(Doubt { near: goal, mass: edge.mass_beyond(decay) })
     }
 
-    (decay_before, decay) = (decay, edge.decay_to(next))
+    // A part of a rung can be too short to measure a decay on.
+    if at == rung_end {
+      (decay_before, decay, rung_start) = (decay, rung_start.decay_to(next), next)
+    }
+
     if 0.0 < next.density < F64.smallest_normal() <= edge.density {
       // The density is about to read as 0, however much of its tail is left.
       @doubts.push(Doubt { near: goal, mass: next.mass_beyond(decay) })

@@ -4,7 +4,7 @@
 // readings at each scale show roughly where it's highest, and the slope leads from there to the
 // peak.
 
-import ./mesh { nearest_place, overflow_distance }
+import ./mesh { nearest_place, overflow_distance, same_power }
 import ./refusal { Reading, Refusal }
 
 const infinity = F64.infinity()
@@ -37,6 +37,9 @@ const nearly = 0.999999
 // Rounding can put a rising formula's highest value some floats before its overflow, but seldom by
 // this factor.
 const just_past = 1.0 + 1e-10
+
+// A density that rises faster than any power has a larger logarithm than this before it overflows.
+const runaway_height = 1e6
 
 // How a function that climbs steeply toward an anchor goes on. Over each step of the scan, a pole
 // gains as much as before. A cliff gains far less, so it has a top.
@@ -139,10 +142,19 @@ fn Profile.add_flank<E>(edit self, log_density: fn(F64) -> F64 fails E, anchor: 
 fn Profile.look_past_peak<E>(edit self, log_density: fn(F64) -> F64 fails E) fails E {
   at = @peak.at * just_past
   is_far_out = @is_tail() and @distance(@peak.at) > overflow_distance
-  if not (is_far_out and can_read(at, @low, @high)) { return }
+  is_runaway = is_far_out and (@peak.value > runaway_height or @rises_as_a_power())
+  if not (is_runaway and can_read(at, @low, @high)) { return }
 
   value = log_density(at)
   if not value.is_finite() { @overflow = Reading { at, value } }
+}
+
+// Whether the scan gains the same on its last two steps before the peak.
+fn Profile.rises_as_a_power(self) -> Bool {
+  outward = @readings_from(if @low.is_finite() { @low } else { @high })
+  before = outward.filter(reading => @distance(reading.at) <= @distance(@peak.at))
+  [.., a, b, c] = before else return false
+  ((c.value - b.value) / (b.value - a.value)).is_near(1.0, same_power)
 }
 
 // Returns the places that lead the mesh to all the mass that was seen here.
@@ -192,9 +204,10 @@ pub fn Profile.cliffs(self) -> List<F64> {
   places
 }
 
-// Whether a tail has no density left by its last finite value.
+// Whether a tail has passed its peak, and has no density left, by its last finite value.
 fn Profile.dies_away(self, end: F64) -> Bool {
   @readings_from(end).first_where(reading => reading.value.is_finite()) is some(last)
+    and @distance(last.at) > @distance(@peak.at)
     and @peak.value - last.value > underflow_depth
 }
 

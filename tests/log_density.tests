@@ -68,8 +68,10 @@ test "no mass is refused, and so is an integral that diverges" {
   expect fit_log(x => -x.ln() - 2000.0, 1.0, infinity) fails :infinite_mass(_)
   expect fit_log(_ => -2000.0, -infinity, infinity) fails :infinite_mass(_)
 
-  // This overflows to minus infinity at 1e154.
-  expect fit_log(x => x.ln() - (x * x).log1p(), 0.0, infinity) fails :infinite_mass(_)
+  // These overflow to minus infinity at 1e154.
+  for power in [1.0, 4.5, 2000.0] {
+    expect fit_log(x => power * x.ln() - (x * x).log1p(), 0.0, infinity) fails :infinite_mass(_)
+  }
 }
 
 test "a NaN or plus infinity is refused, as the function returned it" {

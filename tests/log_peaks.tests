@@ -81,6 +81,13 @@ test "one peak is found at any place, width and height" (shape: Shape, seed: u32
   expect fitted.log_mass.is_near(height + width.ln(), 1e-6)
 }
 
+test "a far peak with nothing beyond it isn't taken for an overflow" {
+  width = each(1e92, 1e99)
+  fitted =
+    fit_log(x => Shape.exponential.log_at((x + 1e100) / width), -infinity, infinity, [], 1e-6)
+  expect_accurate(fitted, x => Shape.exponential.share_below((x + 1e100) / width))
+}
+
 test "a peak is found on or beside an edge of the mesh" {
   center = each(0.25, 0.5, 0.03125, 0.96875) + each(0.0, -3e-8, 1e-16, 3e-8)
   fitted = fit_log(x => log_bell((x - center) / 1e-8), 0.0, each(1.0, infinity), [], 1e-6)
