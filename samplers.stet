@@ -143,6 +143,11 @@ fn check_request(low: F64, high: F64, tolerance: F64) {
 
 // Returns the range's ends and the breaks between them, in rising order.
 fn cuts_of(low: F64, high: F64, breaks: [F64]) -> List<F64> {
+  claim if fails { fails :bad_break }
+  claim if succeeds and low < high {
+    result.size > 0 and result[0] == low and result[result.size - 1] == high
+  }
+
   if breaks.any(at => at.is_nan()) { fail Refusal.bad_break }
 
   var cuts = [low] + breaks.filter(at => low < at < high).sorted_by(at => at) + [high]
