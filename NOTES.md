@@ -1,10 +1,10 @@
 # Notes
 
 ## Open questions about the spec
-- **How far should the search go for a log density that's minus infinity nearly everywhere?** A peak
-  needs no break even where its tails overflow, but if both do so close beside it, no slope leads
-  there, and only trying every float would be sure. The search stops at about half a million calls.
-  That finds `-cosh(x - 1e6)`, but `-cosh(x - 1e9)` is refused as having no mass until it gets a break.
+- **What should a conversion do if it overflows?** Any table can be converted, but every draw is
+  finite, and a factor of 1e308 can't keep both. It's refused if an end or the width of any piece
+  would overflow. So two kinds are refused although their draws would fit: one piece that would run
+  from -1e308 to 1e308, and one that overflows only in the part that a restriction cut off.
 
 ## Rules that must always hold
 1. A larger uniform number never gives me a smaller draw.
@@ -16,6 +16,10 @@
 7. A table from a log density keeps rules 1 to 4 and 6, like any other.
 8. My log density is never refused as negative.
 9. Every table's log mass is finite, and restricting a table never raises it.
+10. A converted table keeps rules 1 to 4 and 6 in its new units, even if the factor is negative.
+11. Converting never calls my density, and leaves my old table as it was.
+12. A converted table has the same mass and log mass as the old one, and no more pieces.
+13. A factor of 1 with an offset of 0 changes no draw.
 
 ## Other rules that a user would notice
 - The tolerance is in probability: the share of the mass below the draw for `u` may differ from `u`
@@ -67,7 +71,18 @@
   there, that place has to be a break.
 - A single peak needs no break. Of several, the narrow ones do. A peak that the package finds isn't
   a break, so it needs no piece of its own.
+- If the function is minus infinity nearly everywhere, the search may give up after about half a
+  million calls, and the peak then has to be a break. It finds `-cosh(x - 1e6)`, but refuses
+  `-cosh(x - 1e9)` as having no mass.
 - The search climbs an unlisted pole like any peak, so a reading usually does land on it.
 - The log mass is that of the function as it was written. `mass` is 0 or infinity where a float
   can't hold it.
 - A standard normal takes at most three times the calls of a plain fit.
+
+### For a converted table
+- The ends of the range, of each miss and of each gap are what `factor * x + offset` gives in
+  floats. An end of the range that overflows, where no piece does, becomes infinite.
+- A conversion isn't refused for its rounding, even if the whole range becomes one float. The table
+  comes with its misses.
+- Converting never lowers an error, so converting back doesn't clear a miss. A factor of 1 with an
+  offset of 0 raises none.
