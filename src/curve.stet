@@ -56,6 +56,9 @@ pub fn Curve.through(heights: [F64]) -> Curve? {
   }
 }
 
+// Returns the curve turned half a turn about its middle, so that it begins as this one ends.
+pub fn Curve.mirrored(self) -> Curve { Curve { ..self, c0: unit - @c0, c2: -@c2, c4: -@c4 } }
+
 pub fn Curve.height(self, step: Step) -> Int {
   claim -4 * unit <= result <= 4 * unit
 

@@ -21,3 +21,12 @@ test "heights that dip, bend sharply or aren't numbers give no curve" {
 test "each step gains height" (curve: Curve, step: Step) {
   if step > 0 { expect curve.height(step - 1) < curve.height(step) }
 }
+
+test "a mirrored curve is as far from the top as the old one is from the bottom" (
+  curve: Curve,
+  step: Step,
+) {
+  if step > 0 {
+    expect curve.mirrored().at(steps - step).is_near(1.0 - curve.at(step), F64.epsilon())
+  }
+}

@@ -40,6 +40,9 @@ pub fn is_sound(start: F64, rate: F64, low: F64, high: F64, grain: F64) -> Bool 
     and 0.0 <= grain <= F64.max_value()
 }
 
+// How many ticks its whole curve takes.
+pub fn Piece.run(self) -> F64 { F64(steps) / @rate }
+
 pub fn Piece.at(self, tick: F64) -> F64 { @within(tick, @low, @high) }
 
 // Returns the draw for a tick, in a table that has this range.
