@@ -12,6 +12,7 @@ pub module
 must only panic explicitly
 
 import random { Rng }
+import ./src/conversion { converted }
 import ./src/fitting { fit_pieces }
 import ./src/integral { Integral }
 import ./src/inverse { Inverse, all_in_order, inverse_rises }
@@ -134,6 +135,20 @@ pub fn Table.restrict(self, low: F64, high: F64, tolerance: F64? = none) -> Tabl
   // A float may hold a part's mass, though it couldn't hold the whole's.
   mass = if @mass.is_finite() { @mass * share } else { log_mass.exp() }
   Table { inverse, tolerance: new_tolerance, mass, log_mass }
+}
+
+// Returns a table for `factor * X + offset`, where this one is for X. Its range and its misses are
+// in the new units.
+//
+// Its draws still rise with the uniform number. So if the factor is negative, the draw for u is
+// the one that this table gives for 1 - u, converted.
+pub fn Table.convert(self, factor: F64, offset: F64 = 0.0) -> Table fails Refusal {
+  if factor == 0.0 or not factor.is_finite() { fail Refusal.bad_factor }
+  if not offset.is_finite() { fail Refusal.bad_offset }
+  if factor == 1.0 and offset == 0.0 { return self }
+
+  inverse = converted(@inverse, factor, offset) else fail Refusal.conversion_overflows
+  Table { ..self, inverse }
 }
 
 fn check_request(low: F64, high: F64, tolerance: F64) {

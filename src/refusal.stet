@@ -13,6 +13,9 @@ pub type Refusal =
   | bad_break
   | bad_tolerance
   | subrange_too_rare
+  | bad_factor
+  | bad_offset
+  | conversion_overflows
 
 pub Refusal is Shown {
   fn text(self) -> Text {
@@ -28,6 +31,9 @@ pub Refusal is Shown {
       :bad_break => "a break is NaN"
       :bad_tolerance => "the tolerance has to be above 0 and below 1"
       :subrange_too_rare => "the subrange's mass is lost in the table's error; fit a table to it"
+      :bad_factor => "the factor has to be a finite number other than 0"
+      :bad_offset => "the offset has to be a finite number"
+      :conversion_overflows => "in the new units, a piece of the table is too large for a float"
     }
   }
 }
