@@ -142,6 +142,9 @@ pub fn Table.restrict(self, low: F64, high: F64, tolerance: F64? = none) -> Tabl
 //
 // Its draws still rise with the uniform number. So if the factor is negative, the draw for u is
 // the one that this table gives for 1 - u, converted.
+//
+// If floats are too far apart in the new units, as they are after a huge offset, draws lose
+// accuracy. The new table's misses allow for that.
 pub fn Table.convert(self, factor: F64, offset: F64 = 0.0) -> Table fails Refusal {
   if factor == 0.0 or not factor.is_finite() { fail Refusal.bad_factor }
   if not offset.is_finite() { fail Refusal.bad_offset }
