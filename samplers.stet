@@ -12,7 +12,7 @@ pub module
 must only panic explicitly
 
 import random { Rng }
-import ./src/conversion { converted }
+import ./src/conversion { converted, has_moved_pieces, new_ends, overflows }
 import ./src/fitting { fit_pieces }
 import ./src/integral { Integral }
 import ./src/inverse { Inverse, all_in_order, inverse_rises }
@@ -146,6 +146,32 @@ pub fn Table.restrict(self, low: F64, high: F64, tolerance: F64? = none) -> Tabl
 // If floats are too far apart in the new units, as they are after a huge offset, draws lose
 // accuracy. The new table's misses allow for that.
 pub fn Table.convert(self, factor: F64, offset: F64 = 0.0) -> Table fails Refusal {
+  spec has_good_factor = factor.is_finite() and factor != 0.0
+  claim if not has_good_factor { fails :bad_factor }
+  claim if has_good_factor and not offset.is_finite() { fails :bad_offset }
+  claim if has_good_factor and offset.is_finite() and fails {
+    fails :conversion_overflows
+      and any piece in @inverse.pieces { overflows(piece, factor, offset) }
+  }
+
+  claim if succeeds {
+    (result.low(), result.high()) == new_ends(@low(), @high(), factor, offset)
+  }
+
+  claim if succeeds {
+    identical(result.mass, @mass) and result.log_mass == @log_mass
+  }
+
+  claim if succeeds {
+    result.piece_count() == @piece_count() and result.tolerance == @tolerance
+  }
+
+  claim if factor == 1.0 and offset == 0.0 { succeeds and identical(result, self) }
+  claim terminates
+
+  // No piece is lost or misplaced, and none comes to look more accurate than it did.
+  claim if succeeds { has_moved_pieces(result.inverse, @inverse, factor, offset) }
+
   if factor == 0.0 or not factor.is_finite() { fail Refusal.bad_factor }
   if not offset.is_finite() { fail Refusal.bad_offset }
   if factor == 1.0 and offset == 0.0 { return self }

@@ -14,22 +14,101 @@ fn Scale.apply(self, x: F64) -> F64 { @factor * x + @offset }
 pub fn converted(inverse: Inverse, factor: F64, offset: F64) -> Inverse? {
   require factor.is_finite(), factor != 0.0, offset.is_finite()
 
-  scale = Scale { factor: factor.abs(), offset }
-  if factor > 0.0 { rescaled(inverse, scale) } else { rescaled(mirror(inverse), scale) }
+  claim if result is some(moved) { has_moved_pieces(moved, inverse, factor, offset) }
+  claim if result is some(moved) {
+    (moved.low, moved.high) == new_ends(inverse.low, inverse.high, factor, offset)
+  }
+
+  claim if result is none {
+    any piece in inverse.pieces { overflows(piece, factor, offset) }
+  }
+
+  if factor > 0.0 { return rescaled(inverse, Scale { factor, offset }) }
+
+  prove every x: F64 { identical(-factor * -x, factor * x) }
+  rescaled(mirror(inverse), Scale { factor: -factor, offset })
+}
+
+// The ends of a stretch in the new units, with the lower one first.
+pub spec fn new_ends(low: F64, high: F64, factor: F64, offset: F64) -> (F64, F64) {
+  (a, b) = (factor * low + offset, factor * high + offset)
+  if factor > 0.0 { (a, b) } else { (b, a) }
+}
+
+// Whether each new piece has an old one's ends in the new units, and no less of an error. A
+// negative factor reverses their order.
+pub spec fn has_moved_pieces(moved: Inverse, source: Inverse, factor: F64, offset: F64) -> Bool {
+  count = source.pieces.size
+  moved.pieces.size == count and every i in 0..count {
+    is_moved(
+      moved.pieces[i],
+      source.pieces[if factor > 0.0 { i } else { count - 1 - i }],
+      factor,
+      offset,
+    )
+  }
+}
+
+spec fn is_moved(moved: Piece, piece: Piece, factor: F64, offset: F64) -> Bool {
+  (moved.low, moved.high) == new_ends(piece.low, piece.high, factor, offset)
+    and (moved.error.is_nan() or piece.error <= moved.error)
+}
+
+// Whether a piece's width isn't finite in the new units, as it isn't if an end overflows.
+pub spec fn overflows(piece: Piece, factor: F64, offset: F64) -> Bool {
+  (low, high) = new_ends(piece.low, piece.high, factor, offset)
+  not (high - low).is_finite()
 }
 
 fn rescaled(inverse: Inverse, scale: Scale) -> Inverse? {
+  claim if result is some(moved) {
+    has_moved_pieces(moved, inverse, scale.factor, scale.offset)
+      and moved.low == scale.apply(inverse.low)
+      and moved.high == scale.apply(inverse.high)
+  }
+
+  claim if result is none {
+    any piece in inverse.pieces { overflows(piece, scale.factor, scale.offset) }
+  }
+
   var pieces = List<Piece>()
   pieces.reserve(inverse.pieces.size)
-  for piece in inverse.pieces {
+  for i, piece in inverse.pieces {
+    invariant pieces.size == i
+    invariant every k in 0..i {
+      is_moved(pieces[k], inverse.pieces[k], scale.factor, scale.offset)
+        and pieces[k].start == inverse.pieces[k].start
+    }
+
     pieces.push(try rescale(piece, scale, rounding_error(inverse.pieces, piece, scale)))
+  }
+
+  proof keeps_order(scale, inverse.low, inverse.high)
+  prove every i, piece in pieces {
+    scale.apply(inverse.low) <= piece.high and piece.low <= scale.apply(inverse.high)
+  } by {
+    keeps_order(scale, inverse.low, inverse.pieces[i].high)
+    keeps_order(scale, inverse.pieces[i].low, inverse.high)
+  }
+
+  prove every i in 1..pieces.size { pieces[i - 1].high <= pieces[i].low } by {
+    keeps_order(scale, inverse.pieces[i - 1].high, inverse.pieces[i].low)
   }
 
   Inverse.new(pieces, scale.apply(inverse.low), scale.apply(inverse.high), inverse.cut_error)
 }
 
 fn rescale(piece: Piece, scale: Scale, rounding: F64) -> Piece? {
+  proved require not rounding < 0.0
+
+  claim (result is none) == overflows(piece, scale.factor, scale.offset)
+  claim if result is some(moved) {
+    is_moved(moved, piece, scale.factor, scale.offset) and moved.start == piece.start
+  }
+
+  proof keeps_order(scale, piece.low, piece.high)
   (low, high) = (scale.apply(piece.low), scale.apply(piece.high))
+  proof if (high - low).is_finite() { width_is_sound(low, high) }
   grain = grain_of(high - low)
   if not is_sound(piece.start, piece.rate, low, high, grain) { return none }
   (own_error, error) = (piece.own_error + rounding, piece.error + rounding)
@@ -39,6 +118,10 @@ fn rescale(piece: Piece, scale: Scale, rounding: F64) -> Piece? {
 // Returns what converting adds to a piece's error: the mass that rounding can carry a draw past.
 // At an end, that includes the mass of its neighbors, which may be far denser than it is.
 fn rounding_error(pieces: [Piece], piece: Piece, scale: Scale) -> F64 {
+  require pieces.size > 0
+
+  claim not result < 0.0
+
   var worst = 0.0
   for x in [piece.low, piece.low + (piece.high - piece.low) / 2.0, piece.high] {
     reach = scale.rounding_at(x)
@@ -78,4 +161,19 @@ fn tick_near(pieces: [Piece], x: F64, shift: F64) -> F64 {
   piece = pieces[passed - 1]
   if piece.high - x <= shift { return piece.start + piece.run() }
   piece.start + (x - piece.low + shift) / (piece.high - piece.low) * piece.run()
+}
+
+proof fn keeps_order(scale: Scale, a: F64, b: F64) {
+  require a <= b
+
+  claim scale.apply(a) <= scale.apply(b)
+
+  prove scale.factor * a <= scale.factor * b
+}
+
+proof fn width_is_sound(low: F64, high: F64) {
+  require low <= high, (high - low).is_finite()
+
+  claim low.is_finite() and high.is_finite() and 0.0 <= high - low <= F64.max_value()
+  claim 0.0 <= grain_of(high - low) <= F64.max_value()
 }
