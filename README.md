@@ -32,6 +32,7 @@ demo/main.stet is a longer example, which `stet build demo/main.stet -o tmp/demo
 | `draw_with(other, edit rng)` | Makes a draw from each of two tables, with the same `u`. |
 | `sorted_draws(count, edit rng)` | Streams a sample from least to greatest, in constant memory. |
 | `restrict(low, high)` | Makes a table for a subrange. It can take a new `tolerance`. |
+| `convert(factor, offset)` | Makes a table for `factor * X + offset`, in other units. The offset is 0 unless you give one. |
 | `misses()` | Lists the pieces that missed the tolerance, each with its range and error. |
 | `error()`, `piece_count()`, `low()`, `high()`, `tolerance` | Describe the table. |
 | `mass`, `log_mass` | The density's integral, and its natural logarithm. `mass` is 0 or infinity where a float can't hold it, but `log_mass` is always finite. |
@@ -43,7 +44,7 @@ demo/main.stet is a longer example, which `stet build demo/main.stet -o tmp/demo
 | `max_pieces` | 10,000 | The most pieces that the table may have. |
 | `max_splits` | 50,000 | How often the integration may subdivide. |
 
-`fit`, `fit_log` and `restrict` fail with a `Refusal`, which prints as a sentence. For a negative density it's `:negative_density(found)`, with `found.at` and `found.value`.
+`fit`, `fit_log`, `restrict` and `convert` fail with a `Refusal`, which prints as a sentence. For a negative density it's `:negative_density(found)`, with `found.at` and `found.value`.
 
 A normal distribution takes 186 pieces and about 4,000 calls of its density. Its table takes 24 KB. Each break costs about 900 more calls, and 20 KB while `fit` runs. When bench/load.stet was measured, a typical fit took 0.5 ms, a draw 5 ns, a sorted draw 8 ns and a restriction about 1 µs. To time it yourself, run `stet build bench/load.stet -o tmp/load && tmp/load`.
 
@@ -70,6 +71,31 @@ fn main() {
 - **Height.** A constant of up to 10,000 costs no accuracy at the default tolerance. From about a million on, the rounding of the values puts that tolerance out of reach, and the table lists its misses. A function that rounds to the same value everywhere is taken to be level.
 - **Cost.** A standard normal takes about 4,300 calls, and the posterior above 6,000. An infinite stretch with no mass, such as the half of the line that the peak isn't in, takes about 23,000 more, so leave it out of the range if you can. A function that's minus infinity wherever it's read is tried at up to half a million more places before it's refused.
 
+## Converting to other units
+`convert` turns a table for X into one for `factor * X + offset`, without another fit. The result is an ordinary table, with the same mass, log mass and tolerance. Its range, its misses and any subrange that you give it are in the new units.
+
+```stet
+import local/samplers
+
+fn main() {
+  hours = samplers.fit(x => (-x).exp(), 0.0, F64.infinity())
+
+  // This is the same job in minutes, with 5 more to set it up. It prints 46.588831.
+  minutes = hours.convert(60.0, offset: 5.0)
+  for miss in minutes.misses() { Console.print("warning: {miss}") }
+  Console.print("the median job takes {minutes.quantile(0.5).to_fixed(6)} minutes")
+
+  // This is what's left of a shift of 480 minutes. It prints 336.844894.
+  left = minutes.convert(-1.0, offset: 480.0)
+  for miss in left.misses() { Console.print("warning: {miss}") }
+  Console.print("one job in ten leaves under {left.quantile(0.1).to_fixed(6)} minutes")
+}
+```
+
+- **A negative factor turns the table around,** so that its draws still rise. Its draw for `u` is the old one for `1 - u`, converted. So `minutes.draw_with(left, edit rng)` pairs a long job with a lot of time left, and the two don't add up to 480.
+- **Look at `misses()` again.** Floats may be too far apart in the new units, as they are if you add 1e9 to a standard normal, or move a pole off zero. Each piece's error allows for the worst of that rounding, so it can be overstated. At the default tolerance, a standard normal lists misses from an offset of about a million.
+- **Refusals.** A factor of 0 is refused, and so is a factor or an offset that's infinite or NaN. So is a conversion in which an end or the width of a piece would overflow.
+
 ## Getting an accurate table
 - **Look at `misses()`.** A table that couldn't reach the tolerance is still returned.
 - **List narrow peaks as breaks.** The density is only sampled, so a peak or a negative dip that falls between the samples goes unseen, and isn't listed. The search is closest around the ends, the breaks and zero.
@@ -79,11 +105,11 @@ fn main() {
 - **Put a pole at zero if you can.** Floats are too far apart elsewhere: `1 / sqrt(1 - x)` has 1e-8 of its mass between 1 and the float before it, so it misses any finer tolerance. No density gets much below 1e-14.
 
 ## What's proved
-These hold for every table, from `fit` or from `fit_log`, with floating-point rounding included. What's said of those two is proved for any function that returns or fails, and has no side effects.
+These hold for every table, from `fit` or from `fit_log`, however it's been restricted or converted, with floating-point rounding included. What's said of the two fits is proved for any function that returns or fails, and has no side effects.
 
 **Draws**
 - A larger uniform number never gives a smaller draw.
-- Every draw is finite and in the range that was given to `fit` or `fit_log`, and in any that was given to `restrict`.
+- Every draw is finite and in the range that was given to `fit` or `fit_log`, and in any that was given to `restrict`. After `convert`, it's in the converted range.
 - `draw`, `draw_pair` and `draw_with` each take one number `u` from the generator. They give the draws for `u`, for `u` and `1 - u`, and for the same `u` in both tables. The proof counts `u` in units of 2^-53. That converting it loses nothing, so that `quantile(rng.float())` is the very same draw, is only tested.
 - No draw panics, apart from a `quantile` outside 0 to 1.
 
@@ -106,8 +132,15 @@ These hold for every table, from `fit` or from `fit_log`, with floating-point ro
 - The search for the cuts ends, and finds exactly where the table's draws enter and leave the subrange, among the multiples of 2^-53.
 - Every piece that reaches into the subrange is kept, and its recorded error doesn't shrink. The count of pieces doesn't grow. How far the pieces are stretched, and how much their errors grow, is only tested.
 
+**Converting**
+- The mass, the log mass, the tolerance and the count of pieces stay the same.
+- The ends of the range and of every piece become `factor * x + offset`, in reverse order if the factor is negative. No piece's recorded error shrinks, so no miss is lost. Which draw each uniform number then gets, and how much the errors grow, is only tested.
+- A factor of 1 with an offset of 0 gives the very same table.
+- A factor of 0, and a factor or an offset that isn't finite, are refused as such. Anything else is refused only if a piece overflows.
+- It can't call the density, which a table doesn't keep, or change the old table, which it only reads. The compiler sees to both.
+
 ## What's checked at run time
-No index or integer can go out of range. But `fit`, `fit_log` and `restrict` check five things, and panic if one fails. That none ever does is only tested.
+No index or integer can go out of range. But `fit`, `fit_log`, `restrict` and `convert` check five things, and panic if one fails. That none ever does is only tested.
 - Each step of the integration toward an end, a break or 0 gets closer to it.
 - If `fit_log` starts its integration again, it's from a higher value than the time before.
 - A table's `log_mass` is finite, and restricting it doesn't raise that. It's proved that every table goes through this check.
@@ -115,7 +148,8 @@ No index or integer can go out of range. But `fit`, `fit_log` and `restrict` che
 - A new piece's own numbers are finite, and its ends are in order. The proofs of order and range use this.
 
 ## What's only tested
-- **That a recorded error is right.** It's an estimate from test points, and not a bound. Tests compare each piece with distributions that are known exactly, after `fit` and after `restrict`. Where the spacing of floats is the limit, it can be a few times too small.
+- **That a recorded error is right.** It's an estimate from test points, and not a bound. Tests compare each piece with distributions that are known exactly, after `fit` and after `restrict`, and do the same for draws after `convert`. Where the spacing of floats is the limit, it can be a few times too small.
+- That a converted table's draws are the old ones in the new units, to within rounding. Tests compare them with draws that were converted by hand, at generated factors and offsets.
 - That `mass` is the density's integral, and `log_mass` its logarithm.
 - That `fit_log` finds the height and the peak, is as accurate as `fit`, never reports a finite value as infinite, and never calls the function outside the range, at an end, at a break or at 0. Tests compare it with known distributions at generated places, widths and heights.
 - That good densities and subranges are accepted, that the other refusals are given, and the other rules in NOTES.md.

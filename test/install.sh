@@ -23,3 +23,7 @@ grep '^the median is 2.6740603' printed.txt
 run_example 2
 grep 'from 0.280114 to 0.320265$' printed.txt
 grep 'evidence is -1223.829636$' printed.txt
+
+run_example 3
+grep 'takes 46.588831 minutes$' printed.txt
+grep 'under 336.844894 minutes$' printed.txt

@@ -42,6 +42,20 @@ fn check_draws_from_huge_tables() {
   }
 }
 
+fn check_huge_conversions() {
+  huge = fit(bell, -infinity, infinity, tolerance: 1e-20, max_pieces: 200_000)
+  scores = huge.convert(-15.0, 100.0)
+  var rng = random.new(3), twin = random.new(3)
+  for _ in 0..1_000_000 {
+    z = (scores.draw(edit rng) - 100.0) / 15.0
+    if not bell_cdf(z).is_near(twin.float(), 1e-13) { panic("a converted draw is off") }
+  }
+
+  // Every piece lands on the same float, so each one's error depends on all the others.
+  point = huge.convert(1.0, 1e30)
+  if point.misses().count(miss => miss.error > 0.99) != 200_000 { panic("a miss is understated") }
+}
+
 fn check_long_stream(normal: Table) {
   count = 10_000_000
   var rng = random.new(1), rank = 0, previous = -infinity
@@ -63,5 +77,6 @@ fn main() {
   check_many_log_peaks()
   check_many_pieces()
   check_draws_from_huge_tables()
+  check_huge_conversions()
   check_long_stream(fit(bell, -infinity, infinity))
 }
