@@ -107,21 +107,23 @@ fn main() {
 ## What's proved
 These hold for every table, from `fit` or from `fit_log`, however it's been restricted or converted, with floating-point rounding included. What's said of the two fits is proved for any function that returns or fails, and has no side effects.
 
+**None of them says that the draws follow your density.** That's only tested, for fitted, restricted and converted tables alike. A piece's *recorded error* is an estimate from the places where your function was called, so a table with no misses can still be wrong.
+
 **Draws**
 - A larger uniform number never gives a smaller draw.
 - Every draw is finite and in the range that was given to `fit` or `fit_log`, and in any that was given to `restrict`. After `convert`, it's in the converted range.
-- `draw`, `draw_pair` and `draw_with` each take one number `u` from the generator. They give the draws for `u`, for `u` and `1 - u`, and for the same `u` in both tables. The proof counts `u` in units of 2^-53. That converting it loses nothing, so that `quantile(rng.float())` is the very same draw, is only tested.
+- `draw`, `draw_pair` and `draw_with` each take one number `u` from the generator. They give the draws for `u`, for `u` and `1 - u`, and for the same `u` in both tables. That `draw` gives exactly what `quantile(rng.float())` would is only tested.
 - No draw panics, apart from a `quantile` outside 0 to 1.
 
 **Sorted streams**
 - A stream gives exactly the number of draws that was asked for, in order and in range.
-- Each is the table's draw for its own uniform number, as a plain recurrence defines those. The draw before is repeated only if rounding has put that number below 0 or an earlier one, or made it a NaN. That the recurrence gives a fair sample is only tested.
+- The stream makes uniform numbers one at a time, and gives the table's draw for each. If rounding puts a number out of order, it repeats the draw before. That those numbers are a fair sample is only tested.
 
 **Fitting**
 - If any call of the density returns a negative value, `fit` gives no table, and its refusal has that value and its place. It never reports a negative value that the density doesn't have.
 - A table never has more than `max_pieces` pieces. They're in order and don't overlap.
 - `fit_log` never refuses a function as negative.
-- Neither `fit` nor `fit_log` runs forever. For two of their loops, that rests on the first two checks below.
+- Neither `fit` nor `fit_log` runs forever. That relies on the first two run-time checks below, which would panic rather than loop.
 
 **Misses**
 - `misses()` has one entry for each piece whose recorded error is over the tolerance, and no others. Each has that piece's range and error, and they run from left to right.
@@ -129,14 +131,14 @@ These hold for every table, from `fit` or from `fit_log`, however it's been rest
 - The list is empty exactly when `error()` meets the tolerance.
 
 **Restricting**
-- The search for the cuts ends, and finds exactly where the table's draws enter and leave the subrange, among the multiples of 2^-53.
-- Every piece that reaches into the subrange is kept, and its recorded error doesn't shrink. The count of pieces doesn't grow. How far the pieces are stretched, and how much their errors grow, is only tested.
+- `restrict` never runs forever. Of the uniform numbers that a generator can make, it finds exactly those at which the table's draws enter and leave the subrange.
+- Every piece that reaches into the subrange is kept, and its recorded error doesn't shrink. The count of pieces doesn't grow. Which draw each uniform number then gets, and how much the errors grow, is only tested.
 
 **Converting**
 - The mass, the log mass, the tolerance and the count of pieces stay the same.
 - The ends of the range and of every piece become `factor * x + offset`, in reverse order if the factor is negative. No piece's recorded error shrinks, so no miss is lost. Which draw each uniform number then gets, and how much the errors grow, is only tested.
 - A factor of 1 with an offset of 0 gives the very same table.
-- A factor of 0, and a factor or an offset that isn't finite, are refused as such. Anything else is refused only if a piece overflows.
+- A factor of 0, and a factor or an offset that isn't finite, are refused as such. Anything else is refused only if an end or the width of a piece overflows, which can happen even where every draw would fit.
 - It can't call the density, which a table doesn't keep, or change the old table, which it only reads. The compiler sees to both.
 
 ## What's checked at run time
