@@ -176,3 +176,13 @@ test "a peak that's finite on too short a stretch to be found needs a break" {
   expect fit_log(x => -(x - 1e9).cosh().ln(), 0.0, infinity, [], 1e-6) fails :no_mass
   expect fit_log(x => -(x - 1e9).cosh().ln(), 0.0, infinity, [1e9], 1e-6).mass.is_near(pi, 1e-6)
 }
+
+// This is the likelihood of 20 readings, each with a small chance of being an outlier.
+test "a likelihood that allows for outliers keeps its peak" {
+  high = each(10_000.0, 100_000.0)
+  center = high / 100.0 * F64(each(1..100))
+  fitted = fit_log(x => 20.0 * (1e-6 + log_bell(x - center).exp()).ln(), 0.0, high)
+  expect fitted.misses() == [] and fitted.log_mass.is_near(-0.578907, 6e-7)
+  expect fitted.quantile(0.025).is_near(center - 0.438262, 6e-7)
+  expect fitted.quantile(0.975).is_near(center + 0.438262, 6e-7)
+}
