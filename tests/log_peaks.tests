@@ -186,3 +186,75 @@ test "a likelihood that allows for outliers keeps its peak" {
   expect fitted.quantile(0.025).is_near(center - 0.438262, 6e-7)
   expect fitted.quantile(0.975).is_near(center + 0.438262, 6e-7)
 }
+
+// Each is above 0 only for z from 0 to 1, and has a mass of 1.
+type Bump = box | ramp | dome | tower
+
+fn Bump.at(self, z: F64) -> F64 {
+  if not 0.0 < z < 1.0 { return 0.0 }
+  match self {
+    :box => 1.0
+    :ramp => 2.0 * z
+    :dome => 6.0 * z * (1.0 - z)
+    :tower => if 0.25 < z < 0.75 { 1.5 } else { 0.5 }
+  }
+}
+
+fn Bump.share_below(self, place: F64) -> F64 {
+  z = place.clamp(0.0, 1.0)
+  match self {
+    :box => z
+    :ramp => z * z
+    :dome => z * z * (3.0 - 2.0 * z)
+    :tower => z / 2.0 + (z - 0.25).clamp(0.0, 0.5)
+  }
+}
+
+// The floor may be minus infinity, differ on the two sides, or stop short of the range's ends.
+test "a peak that's above its floor over a ten-thousandth of the range is found" (
+  bump: Bump,
+  seed: u32,
+) {
+  var rng = random.new(seed)
+  size = power_of_ten(edit rng, -30.0, 30.0)
+  low = size * [0.0, -1.0, -rng.float(), 3.0 * rng.float()][rng.below(4)]
+  width = size * 1e-4 * [1.0, power_of_ten(edit rng, 0.0, 2.0)][rng.below(2)]
+  start = low + (size - width) * rng.float()
+  (from, to) = if rng.chance(0.7) {
+    (low, low + size)
+  } else {
+    (max(low, start - size * rng.float() / 50.0), min(low + size, start + size / 50.0))
+  }
+
+  left = if rng.chance(0.2) { 0.0 } else { power_of_ten(edit rng, -12.0, 1.0) }
+  right = left * [1.0, 1.0, 0.0, rng.float()][rng.below(4)]
+  (end, height) = (start + width, 2e3 * rng.float() - 1e3)
+  fitted = fit_log(
+    x => {
+      floor = if not from < x < to { 0.0 } else if x < end { left } else { right }
+      (floor + bump.at((x - start) / width)).ln() + height
+    },
+    low,
+    low + size,
+    breaks: List.filled_by(rng.below(3), _ => low + size * rng.float()),
+    tolerance: 1e-7,
+  )
+
+  mass = left * (end - from) + right * (to - end) + width
+  expect fitted.log_mass.is_near(mass.ln() + height, 1e-7)
+  expect_accurate(fitted, x => {
+    floor_mass = left * (x.clamp(from, end) - from) + right * (x.clamp(end, to) - end)
+    (floor_mass + width * bump.share_below((x - start) / width)) / mass
+  })
+}
+
+test "a level function takes under 20,000 calls, with or without breaks" {
+  (low, breaks) = each((0.0, List<F64>()), (-1.0, [0.3, 0.6]))
+  var calls = 0
+  level = fit_log(_ => {
+    calls += 1
+    -3.0
+  }, low, 1.0, breaks)
+
+  expect level.misses() == [] and calls < 20_000
+}
