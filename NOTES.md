@@ -20,6 +20,8 @@
 11. Converting never calls my density, and leaves my old table as it was.
 12. A converted table has the same mass and log mass as the old one, and no more pieces.
 13. A factor of 1 with an offset of 0 changes no draw.
+14. On a finite range, I don't lose my log density's single peak if it stands above its floor over
+    at least a ten-thousandth of the range.
 
 ## Other rules that a user would notice
 - The tolerance is in probability: the share of the mass below the draw for `u` may differ from `u`
@@ -69,8 +71,11 @@
   for a pole. One that rises along an infinite tail, as a power's logarithm or to above a million,
   and then stops being finite more than 1e70 out, is refused as having overflowed. If it really ends
   there, that place has to be a break.
-- A single peak needs no break. Of several, the narrow ones do. A peak that the package finds isn't
-  a break, so it needs no piece of its own.
+- A single peak needs no break if the function slopes toward it, or if rule 14 covers it. Of several,
+  the narrow ones do. A peak that the package finds isn't a break, so it needs no piece of its own.
+- A floor may be minus infinity, or differ on the peak's two sides. One that rises away from the peak
+  makes a second peak.
+- A function that looks level, over all or part of a finite range, may take 20,000 more calls.
 - If the function is minus infinity nearly everywhere, the search may give up after about half a
   million calls, and the peak then has to be a break. It finds `-cosh(x - 1e6)`, but refuses
   `-cosh(x - 1e9)` as having no mass.

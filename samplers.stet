@@ -85,8 +85,8 @@ pub fn fit<E>(
 // Fits a table as `fit` does, but to the natural logarithm of a density, which may be of any
 // height. Minus infinity is a density of 0.
 //
-// If the function rises to one peak and then falls, that peak needs no break. If it has several,
-// list the narrow ones.
+// If the function rises to one peak and then falls, that peak needs no break. On a level floor,
+// it has to cover a ten-thousandth of a finite range. If there are several, list the narrow ones.
 pub fn fit_log<E>(
   log_density: fn(F64) -> F64 fails E,
   low: F64,

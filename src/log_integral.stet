@@ -1,6 +1,6 @@
 // Integrates a density that's given by its logarithm, by scaling it until floats can hold it.
 
-import ./comb { comb }
+import ./comb { comb, stride_of }
 import ./hints { Hints }
 import ./integral { Integral }
 import ./mesh { stretches }
@@ -63,7 +63,8 @@ fn attempt<E>(
 ) -> Outcome fails Refusal | E {
   claim never fails :negative_density(_)
 
-  profiles = stretches(cuts).map(((low, high)) => Profile.of(log_density, low, high, clue))
+  stride = stride_of(cuts)
+  profiles = stretches(cuts).map(((low, high)) => Profile.of(log_density, low, high, clue, stride))
   scale = Scale.of(profiles, clue.value)
   heaviest = profiles.max_by(profile => profile.rough_log_mass(scale.height))
   if heaviest is some(profile) and profile.divergence() is some(refusal) { fail refusal }

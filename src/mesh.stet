@@ -304,6 +304,10 @@ pub fn nearest_place(anchor: F64, toward: F64) -> F64 {
   if anchor == 0.0 { F64.smallest_normal().copysign(toward) } else { anchor.nextafter(toward) }
 }
 
+pub fn can_read(at: F64, low: F64, high: F64) -> Bool {
+  nearest_place(low, high) <= at <= nearest_place(high, low)
+}
+
 // Minus infinity is left as it is, to be refused as negative.
 fn is_broken(value: F64) -> Bool { not value <= F64.max_value() }
 

@@ -2,9 +2,10 @@
 //
 // A logarithm still has a slope where the density itself has long since underflowed. So a few
 // readings at each scale show roughly where it's highest, and the slope leads from there to the
-// peak.
+// peak. Where it's level there's no slope to follow, so it's swept in even strides.
 
-import ./mesh { nearest_place, overflow_distance, same_power }
+import ./comb { strides_per_range }
+import ./mesh { can_read, nearest_place, overflow_distance, same_power }
 import ./refusal { Reading, Refusal }
 
 const infinity = F64.infinity()
@@ -21,6 +22,11 @@ const max_idle_steps = 10
 // A golden section shrinks its bracket to neighboring floats in fewer steps than this.
 const golden_part = 0.381966
 const max_climb_steps = 200
+
+// A value is level with the peak if it's lower by no more than this, plus this part of its size.
+// That allows for a floor whose formula doesn't always round the same way.
+const level_slack = 1e-7
+const level_part = 1e-14
 
 // A float's spacing can be doubled this often before it's as large as the float.
 const max_flank_steps = 54
@@ -59,23 +65,31 @@ pub type Profile {
   overflow: Reading? = none,
 }
 
-// The clue is a reading that was made some other way, and may be outside this stretch.
+// The clue is a reading that was made some other way, and may be outside this stretch. The stride
+// is the whole range's.
 pub fn Profile.of<E>(
   log_density: fn(F64) -> F64 fails E,
   low: F64,
   high: F64,
   clue: Reading,
+  stride: F64,
 ) -> Profile fails E {
   var profile = Profile { low, high, peak: Reading { at: low, value: -infinity } }
   if low < clue.at < high { profile.peak = clue }
   profile.scan(log_density)
+  profile.climb(log_density)
+
+  // A stretch that's all minus infinity is left to the comb. One that's below the clue has been
+  // swept already, by an earlier attempt.
+  top = profile.peak
+  if top.value > -infinity and top.value >= clue.value {
+    profile.sweep(log_density, top.at, -stride)
+    profile.sweep(log_density, top.at, stride)
+    if profile.peak.value > top.value { profile.climb(log_density) }
+  }
 
   // A peak that's beside an anchor needs no more, since the mesh closes in on those.
-  left =
-    profile.readings.last_where(reading => reading.at < profile.peak.at)?.at else return profile
-  right =
-    profile.readings.first_where(reading => reading.at > profile.peak.at)?.at else return profile
-  profile.climb(log_density, left, right)
+  if profile.bracket() is none { return profile }
   profile.add_flank(log_density, low)
   profile.add_flank(log_density, high)
   profile.look_past_peak(log_density)
@@ -112,8 +126,16 @@ fn Profile.is_spent(self) -> Bool {
   not recent.any(reading => @log_weight(reading, @peak.value) > least)
 }
 
-// Moves the peak to the highest float between two lower ones, by golden sections.
-fn Profile.climb<E>(edit self, log_density: fn(F64) -> F64 fails E, left: F64, right: F64) fails E {
+// Returns the scan's places on either side of the peak.
+fn Profile.bracket(self) -> (F64, F64)? {
+  left = try @readings.last_where(reading => reading.at < @peak.at)
+  right = try @readings.first_where(reading => reading.at > @peak.at)
+  (left.at, right.at)
+}
+
+// Moves the peak to the highest float in its bracket, by golden sections.
+fn Profile.climb<E>(edit self, log_density: fn(F64) -> F64 fails E) fails E {
+  (left, right) = @bracket() else return
   var near = left, far = right
   for _ in 0..max_climb_steps {
     if (near - @peak.at).abs() > (far - @peak.at).abs() { (near, far) = (far, near) }
@@ -122,6 +144,23 @@ fn Profile.climb<E>(edit self, log_density: fn(F64) -> F64 fails E, left: F64, r
 
     reading = @read(log_density, at)
     if reading.value > @peak.value { (near, @peak) = (@peak.at, reading) } else { far = at }
+  }
+}
+
+// Strides away from a place, and moves the peak to any higher value. It stops where the function
+// falls, since a single peak can't be beyond that.
+fn Profile.sweep<E>(edit self, log_density: fn(F64) -> F64 fails E, from: F64, stride: F64)
+    fails E {
+  var previous = from
+  for count in 1..strides_per_range {
+    at = from + stride * F64(count)
+    if not can_read(at, @low, @high) { break }
+    if at == previous { continue }
+    previous = at
+
+    reading = @read(log_density, at)
+    if reading.value > @peak.value { @peak = reading }
+    if @peak.value - reading.value > level_slack + level_part * @peak.value.abs() { break }
   }
 }
 
@@ -260,10 +299,6 @@ fn scan_places(low: F64, high: F64) -> List<F64> {
   middle = (low / 2.0 + high / 2.0).clamp(-furthest, furthest).clamp(first, last)
   places = places_from(low, high) + [middle] + places_from(high, low).reversed()
   places.filter(at => can_read(at, low, high)).sorted_by(at => at)
-}
-
-fn can_read(at: F64, low: F64, high: F64) -> Bool {
-  nearest_place(low, high) <= at <= nearest_place(high, low)
 }
 
 // Returns places that lead away from an anchor, and stop well short of the stretch's middle.

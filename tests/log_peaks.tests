@@ -258,3 +258,9 @@ test "a level function takes under 20,000 calls, with or without breaks" {
 
   expect level.misses() == [] and calls < 20_000
 }
+
+test "a floor is level although its formula's rounding varies" {
+  center = 700.0 * F64(each(1..14))
+  fitted = fit_log(x => (20.0 * (1e-6 + log_bell(x - center).exp()).ln() + x) - x, 0.0, 10_000.0)
+  expect fitted.misses() == [] and fitted.log_mass.is_near(-0.578907, 6e-7)
+}
