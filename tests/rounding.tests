@@ -1,6 +1,9 @@
 // What a fit costs, and what it reports, when the function's values are rough with rounding.
 
+import math { tau }
+import random { Rng }
 import samplers { Table, fit, fit_log }
+import ./known { Known }
 
 type Kind = plain | log
 
@@ -62,4 +65,91 @@ test "a normal far from 0 takes under 50,000 calls, and lists misses if it's too
 test "a fine ripple isn't taken for rounding" {
   rippled = fit(x => 1.0 + 1e-5 * (10_000.0 * x).sin(), 0.0, 1.0)
   expect rippled.misses() == [] and rippled.mass.is_near(1.000000001952, 1e-10)
+}
+
+// These are the ways in which a standard normal's logarithm gets off by about `blur`.
+type Rounding = far_from_zero | of_the_place | of_the_value | of_a_long_sum
+
+fn Rounding.center(self, blur: F64) -> F64 {
+  if self is :far_from_zero { blur / F64.epsilon() } else { 0.3 }
+}
+
+fn Rounding.log_bell(self, x: F64, blur: F64) -> F64 {
+  (z, large) = (x - @center(blur), blur / F64.epsilon())
+  match self {
+    :far_from_zero => -z * z / 2.0
+    :of_the_place => -((z + large) - large).powi(2) / 2.0
+    :of_the_value => (large - z * z / 2.0) - large
+    :of_a_long_sum => -z * z / 2.0 + blur * jitter(x)
+  }
+}
+
+// This looks random from one float to the next.
+fn jitter(x: F64) -> F64 {
+  var rng = random.new(x.bits())
+  rng.float() - 0.5
+}
+
+fn power_of_ten(edit rng: Rng, least: F64, most: F64) -> F64 {
+  10.0.pow(least + (most - least) * rng.float())
+}
+
+// A piece aims for half of the tolerance, to leave this much room between its test points.
+fn expect_honest(fitted: Table, share_below: fn(F64) -> F64) {
+  misses = fitted.misses()
+  for step in 0..=200 {
+    u = F64(step) / 200.0
+    x = fitted.quantile(u)
+    expect share_below(x).is_near(u, 2.0 * fitted.error())
+    expect share_below(x).is_near(u, fitted.tolerance)
+      or misses.any(miss => miss.low <= x <= miss.high)
+  }
+}
+
+test "no kind of rounding is chased, and stopping hides no miss" (
+  kind: Kind,
+  rounding: Rounding,
+  seed: u32,
+) {
+  var rng = random.new(seed)
+  blur = power_of_ten(edit rng, -13.0, if rounding is :far_from_zero { -2.0 } else { -7.0 })
+  center = rounding.center(blur)
+  (low, high) = (center - 10.0 - 30.0 * rng.float(), center + 10.0 + 30.0 * rng.float())
+  fitted = fit_cheaply(kind, x => kind.value_for(rounding.log_bell(x, blur)), low, high)
+  expect fitted.error() < 0.6e-10 + blur
+  expect_honest(fitted, x => Known.normal.share_below(x - center))
+}
+
+type Detail = ripples | steps | teeth
+
+// Each has a period of 1, and a mean of 0.
+fn Detail.at(self, t: F64) -> F64 {
+  phase = t.floor_mod(1.0)
+  match self {
+    :ripples => (tau * phase).sin()
+    :steps => if phase < 0.5 { 1.0 } else { -1.0 }
+    :teeth => 1.0 - 4.0 * (phase - 0.5).abs()
+  }
+}
+
+fn Detail.integral(self, t: F64) -> F64 {
+  phase = t.floor_mod(1.0)
+  match self {
+    :ripples => (1.0 - (tau * phase).cos()) / tau
+    :steps => min(phase, 1.0 - phase)
+    :teeth => (phase - 0.5) * (1.0 - 2.0 * (phase - 0.5).abs())
+  }
+}
+
+test "real detail is resolved, however faint it is, even on top of rounding" (
+  detail: Detail,
+  seed: u32,
+) {
+  var rng = random.new(seed)
+  periods = power_of_ten(edit rng, 1.0, if detail is :ripples { 3.0 } else { 2.0 })
+  (height, blur) = (power_of_ten(edit rng, -9.5, -5.0), [0.0, 1e-10][rng.below(2)])
+  fitted = fit(x => 1.0 + height * detail.at(periods * x) + blur * jitter(x), 0.0, 1.0)
+  mass = 1.0 + height * detail.integral(periods) / periods
+  expect fitted.misses() == [] and fitted.mass.is_near(mass, 1e-10)
+  expect_honest(fitted, x => (x + height * detail.integral(periods * x) / periods) / mass)
 }
