@@ -22,6 +22,7 @@
 13. A factor of 1 with an offset of 0 changes no draw.
 14. On a finite range, I don't lose my log density's single peak if it stands above its floor over
     at least a ten-thousandth of the range.
+15. A fit that stops early never hides a miss.
 
 ## Other rules that a user would notice
 - The tolerance is in probability: the share of the mass below the draw for `u` may differ from `u`
@@ -50,6 +51,12 @@
   refused if it diverges. If it really ends there, that place has to be a break.
 - Each stretch between breaks that has mass needs a piece. A `max_pieces` below that is refused.
 - If the integral itself misses the tolerance, every piece is listed, since each draw depends on it.
+- A fit stops calling the function where only its rounding is left, and that counts in the error.
+  Roughness is taken for rounding if it's under about a hundredth of the density, and is no smoother
+  on a ten-thousandth of the part that's being subdivided. So rounding that's coarser, or that makes
+  a staircase of wide steps, is followed like real detail. Each look for rounding counts as a split.
+- Once the tolerance is out of reach, slight roughness isn't followed if it could at most double the
+  error.
 - A thin tail is cut where a hundredth of the tolerance is left beyond it. So `quantile(0)` and
   `quantile(1)` needn't be the range's ends.
 - No draw lands inside a stretch between breaks that has no mass. A gap whose ends weren't listed

@@ -42,7 +42,7 @@ demo/main.stet is a longer example, which `stet build demo/main.stet -o tmp/demo
 | `breaks` | none | Places where the density jumps, has a corner, is infinite or has a narrow peak. |
 | `tolerance` | 1e-10 | How far the probability below `quantile(u)` may be from `u`. |
 | `max_pieces` | 10,000 | The most pieces that the table may have. |
-| `max_splits` | 50,000 | How often the integration may subdivide. |
+| `max_splits` | 50,000 | How often the integration may subdivide. It stops sooner by itself, once only rounding is left. |
 
 `fit`, `fit_log`, `restrict` and `convert` fail with a `Refusal`, which prints as a sentence. For a negative density it's `:negative_density(found)`, with `found.at` and `found.value`.
 
@@ -102,6 +102,7 @@ fn main() {
 - **List narrow peaks as breaks.** The density is only sampled, so a peak or a negative dip that falls between the samples goes unseen, and isn't listed. The search is closest around the ends, the breaks and zero.
 - **List each pole as a break, at its very float.** An unlisted one is often refused. If it isn't, the true error can be tens of times the recorded one, and a miss can go unlisted.
 - **If the formula can overflow where it has mass, give its logarithm to `fit_log`.** A NaN or an infinity in a tail that seems empty counts as 0, so a second peak can hide behind it.
+- **Rounding in your function costs few calls, but counts in the error.** That covers a long sum, or a density far from 0. A unit normal at a million has no misses, and one at 1e9 lists them. Real detail takes the calls that it needs, such as 60,000 for `1 + 1e-5 * sin(10000 * x)` on 0 to 1. Rounding passes for real detail if it's over about a hundredth of the density, or makes a staircase of wide steps, as `(1 - cos(x)) / x^2` does beside 0. That can use up `max_splits`, which is 2.5 million calls by default.
 - **Restricting magnifies the error,** by up to about 200 times for a subrange with a hundredth of the mass. The first restriction can double it even if it cuts little off, but a chain of them costs about what a single one would. For a very rare tail, call `fit` or `fit_log` on that range itself.
 - **Put a pole at zero if you can.** Floats are too far apart elsewhere: `1 / sqrt(1 - x)` has 1e-8 of its mass between 1 and the float before it, so it misses any finer tolerance. No density gets much below 1e-14.
 

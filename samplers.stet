@@ -58,8 +58,9 @@ pub Miss is Shown {
 // at a break or at 0.
 //
 // `max_splits` limits how often the integration subdivides, at up to 51 calls of the density each.
-// If that, `max_pieces` or the spacing of floats puts the tolerance out of reach, a table is still
-// returned, and `misses` says where it falls short.
+// It stops by itself where only the density's rounding is left. If either limit, that rounding or
+// the spacing of floats puts the tolerance out of reach, a table is still returned, and `misses`
+// says where it falls short.
 pub fn fit<E>(
   density: fn(F64) -> F64 fails E,
   low: F64,

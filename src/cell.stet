@@ -15,6 +15,14 @@ pub const term_count = point_count + 1
 // which fall from 1 to -1.
 const chebyshev = chebyshev_table()
 
+// Slivers begin at these parts of a cell's width, which no regular grid lines up with.
+const sliver_starts = [0.2137, 0.4891, 0.7573]
+
+// A sliver is this part of its cell, but is at least a few floats wide. Detail that's rough even
+// there would take tens of thousands of splits, in that one cell.
+const sliver_part = 1e-4
+const sliver_floats = 8.0
+
 type Series = [F64; point_count]
 
 pub type Cell {
@@ -82,6 +90,24 @@ pub fn Cell.finer_edges(self) -> List<F64>? {
   edges.sort_by(edge => edge)
   edges.dedup()
   if edges.size > 2 { edges } else { none }
+}
+
+// Estimates how much of the cell's error is rounding, which no splitting would cure. Real detail
+// is smooth on a thin sliver of the cell, but rounding is as rough there as anywhere. This goes by
+// the median of three slivers, since one of them may hold a real jump.
+pub fn Cell.measure_rounding<E>(self, density: fn(F64) -> F64 fails E) -> F64 fails Refusal | E {
+  claim if fails :negative_density(found) { found.value < 0.0 and density(found.at) == found.value }
+
+  width = @high - @low
+  var errors = [0.0; 3]
+  for i, start in sliver_starts {
+    low = @low + width * start
+    thickness = max(width * sliver_part, (low.nextafter(@high) - low) * sliver_floats)
+    errors[i] = Cell.measure(density, low, min(low + thickness, @high)).error * (width / thickness)
+  }
+
+  errors.sort_by(error => error)
+  errors[1]
 }
 
 // Each point is measured from the nearer end, so that rounding can't put it outside.

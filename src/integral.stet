@@ -6,6 +6,7 @@ import ./cell { Cell }
 import ./cell_lanes { CellLanes, Lane, Searches, lane_count, zeros }
 import ./hints { Hints }
 import ./mesh { Mesh }
+import ./refinement { refined }
 import ./refusal { Refusal }
 
 // What rounding alone can add to a share.
@@ -21,7 +22,8 @@ pub type Integral {
   pub readonly error: F64,
 } where cells.size > 0 and shares.size == cells.size + 1
 
-// Integrates between the cuts until the error is `goal`, or `max_splits` cells have been split.
+// Integrates between the cuts until the error is `goal`, only rounding is left, or `max_splits` is
+// used up.
 pub fn Integral.of<E>(
   density: fn(F64) -> F64 fails E,
   cuts: [F64],
@@ -33,9 +35,9 @@ pub fn Integral.of<E>(
 
   mesh = Mesh.lay(density, cuts, hints)
   reachable_goal = max(goal, max(rounding_error, hints.least_error))
-  var cells = refined(density, mesh.cells, reachable_goal, max_splits)
+  var cells = refined(density, mesh, reachable_goal, max_splits)
   for lapse in mesh.lapses { cells.push(lapse.cell) }  // Splitting these would meet their NaNs.
-  error = cells.sum(cell => cell.error) + mesh.doubts.sum(doubt => doubt.mass)
+  error = cells.sum(cell => cell.error) + mesh.doubtful_mass()
   cells.retain(cell => cell.mass > 0.0)
   cells.sort_by(cell => cell.low)
 
@@ -141,48 +143,6 @@ pub simd fn Integral.places_of(self, shares: [F64]) -> List<F64> {
     }
   }
 }
-
-// Splits the cell with the largest error, again and again.
-fn refined<E>(
-  density: fn(F64) -> F64 fails E,
-  first_cells: [Cell],
-  goal: F64,
-  max_splits: Int,
-) -> List<Cell> fails Refusal | E {
-  claim if fails :negative_density(found) { found.value < 0.0 and density(found.at) == found.value }
-
-  var work = Refinement {}, finest = List<Cell>()
-  for cell in first_cells { work.add(cell) }
-  for _ in 0..max_splits {
-    if work.open_error.value() <= goal * work.mass.value() { break }
-    worst = work.open.pop(is_worse) else break
-    work.open_error.add(-worst.error)
-    if worst.finer_edges() is some(edges) {
-      work.mass.add(-worst.mass)
-      for i in 1..edges.size { work.add(Cell.measure(density, edges[i - 1], edges[i])) }
-    } else {
-      finest.push(worst)
-    }
-  }
-
-  work.open.into_list() + finest
-}
-
-// The sums are exact, because a first estimate can be so much too large that taking it back out of
-// a float would leave only rounding.
-type Refinement {
-  open: Heap<Cell> = Heap(),
-  open_error: ExactSum = ExactSum.new(),
-  mass: ExactSum = ExactSum.new(),
-}
-
-fn Refinement.add(edit self, take cell: Cell) {
-  @mass.add(cell.mass)
-  @open_error.add(cell.error)
-  @open.push(cell, is_worse)
-}
-
-fn is_worse(a: Cell, b: Cell) -> Bool { a.error > b.error }
 
 // Returns the mass below each cell, and then the whole mass.
 fn running_totals(cells: [Cell]) -> List<F64> {

@@ -246,6 +246,7 @@ fn Mesh.append(edit self, take other: Mesh) {
 }
 
 fn Mesh.rough_mass(self) -> F64 { @cells.sum(cell => cell.mass) }
+pub fn Mesh.doubtful_mass(self) -> F64 { @doubts.sum(doubt => doubt.mass) }
 
 // A broken reading is left for the rungs to judge.
 fn Foothold.find<E>(density: fn(F64) -> F64 fails E, anchor: F64, at: F64) -> Foothold

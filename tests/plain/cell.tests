@@ -79,6 +79,17 @@ pub fn Cell.finer_edges(self) -> List<F64>? {
   if edges.size > 2 { edges } else { none }
 }
 
+pub fn Cell.measure_rounding<E>(self, density: fn(F64) -> F64 fails E) -> F64 fails Refusal | E {
+  width = @high - @low
+  errors = [0.2137, 0.4891, 0.7573].map(start => {
+    low = @low + width * start
+    thickness = max(width * 1e-4, (low.nextafter(@high) - low) * 8.0)
+    Cell.measure(density, low, min(low + thickness, @high)).error * (width / thickness)
+  })
+
+  errors.sorted_by(error => error)[1]
+}
+
 fn point(low: F64, high: F64, j: Int) -> F64 {
   z = chebyshev[1][j]
   inset = (high - low) * ((1.0 - z.abs()) / 2.0)

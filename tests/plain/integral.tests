@@ -21,7 +21,7 @@ pub fn Integral.of<E>(
   max_splits: Int,
 ) -> Integral fails Refusal | E {
   mesh = Mesh.lay(density, cuts)
-  var cells = refined(density, mesh.cells, max(goal, rounding_error), max_splits)
+  var cells = refined(density, mesh, max(goal, rounding_error), max_splits)
   for lapse in mesh.lapses { cells.push(lapse.cell) }
   error = cells.sum(cell => cell.error) + mesh.doubts.sum(doubt => doubt.mass)
   cells.retain(cell => cell.mass > 0.0)
@@ -59,27 +59,48 @@ pub fn Integral.place_of(self, share: F64) -> F64 {
   cell.place_of((share - @shares[index]) * @mass)
 }
 
-fn refined<E>(
-  density: fn(F64) -> F64 fails E,
-  first_cells: [Cell],
-  goal: F64,
-  max_splits: Int,
-) -> List<Cell> fails Refusal | E {
-  var work = Refinement {}, finest = List<Cell>()
-  for cell in first_cells { work.add(cell) }
-  for _ in 0..max_splits {
+fn refined<E>(density: fn(F64) -> F64 fails E, mesh: Mesh, goal: F64, max_splits: Int) -> List<Cell>
+    fails Refusal | E {
+  var work = Refinement {}, settled = List<Cell>(), splits = 0, stalls = 0
+  var lasting_error = mesh.doubts.sum(doubt => doubt.mass)
+  for cell in mesh.cells { work.add(cell) }
+  while splits < max_splits {
     if work.open_error.value() <= goal * work.mass.value() { break }
     worst = work.open.pop(is_worse) else break
     work.open_error.add(-worst.error)
+    work.mass.add(-worst.mass)
+    splits += 1
+
+    var parts: List<Cell> = [worst], is_final = true
     if worst.finer_edges() is some(edges) {
-      work.mass.add(-worst.mass)
-      for i in 1..edges.size { work.add(Cell.measure(density, edges[i - 1], edges[i])) }
-    } else {
-      finest.push(worst)
+      parts = List.filled_by(edges.size - 1, i => Cell.measure(density, edges[i], edges[i + 1]))
+      error = parts.sum(part => part.error)
+      has_stalled = worst.error / 4.0 < error < worst.mass * 0.01
+      is_final = has_stalled
+        and lasting_error > 20.0 * goal * work.mass.value()
+        and lasting_error > error + work.open_error.value()
+      if has_stalled and not is_final {
+        if stalls.isqrt().pow(2) == stalls and splits < max_splits {
+          splits += 1
+          is_final = error <= worst.measure_rounding(density) * 2.5
+        }
+
+        stalls = if is_final { 0 } else { stalls + 1 }
+      }
+    }
+
+    for part in parts {
+      if is_final {
+        work.mass.add(part.mass)
+        lasting_error += part.error
+        settled.push(part)
+      } else {
+        work.add(part)
+      }
     }
   }
 
-  work.open.into_list() + finest
+  work.open.into_list() + settled
 }
 
 type Refinement {
