@@ -72,7 +72,7 @@
   it. A finite value is never reported as infinite.
 - A constant of up to 10,000, of either sign, costs no accuracy at the default tolerance. Where the
   rounding of larger values puts the tolerance out of reach, the table comes with its misses. At
-  the default, that's from about a million on. But a function that has the same finite value all
+  the default, that's from about two million on. But a function that has the same finite value all
   through the search is taken to be exactly level, however large that is.
 - A function that falls steeply from an end or a break, as a normal's tail does from 1e9, isn't taken
   for a pole. One that rises along an infinite tail, as a power's logarithm or to above a million,

@@ -69,7 +69,7 @@ fn main() {
 - **One peak needs no break,** even if it's narrow and far from 0, so long as the function rises to it and then falls. Its far tails may overflow to minus infinity. But if that leaves it finite only over less than a thousandth of its distance from 0, it may be refused as having no mass until you list it. Beyond 1e9 or under 1e-9, that grows slowly to a fortieth.
 - **A peak on a level floor** has no slope that leads to it. On a finite range, it needs no break if it stands above the floor over at least a ten-thousandth of the range. A narrower one can go unseen, and no miss will say so. A floor that rises away from the peak counts as a second peak.
 - **With several peaks, list the narrow ones as breaks.** The search climbs only one peak between each two breaks. Another narrow one can go unseen, and no miss will say so.
-- **Height.** A constant of up to 10,000 costs no accuracy at the default tolerance. From about a million on, the rounding of the values puts that tolerance out of reach, and the table lists its misses. A function that rounds to the same value everywhere is taken to be level.
+- **Height.** A constant of up to 10,000 costs no accuracy at the default tolerance. From about two million on, the rounding of the values puts that tolerance out of reach, and the table lists its misses. A function that rounds to the same value everywhere is taken to be level.
 - **Cost.** A standard normal takes about 4,300 calls, and the posterior above 6,000. An infinite stretch with no mass, such as the half of the line that the peak isn't in, takes about 23,000 more, so leave it out of the range if you can. A function that's minus infinity wherever it's read is tried at up to half a million more places before it's refused.
 
 ## Converting to other units

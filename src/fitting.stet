@@ -12,6 +12,9 @@ import ./refusal { Refusal }
 // what happens between test points.
 const aim = 0.5
 
+// If the integral's error leaves less than that, a piece aims for what's left, down to this part.
+const least_aim = 0.25
+
 // A piece may leave out a thin end whose mass is this part of the tolerance.
 const thin_end = 0.01
 
@@ -170,7 +173,9 @@ fn split(edit leaves: List<Leaf>, index: Size, tolerance: F64) -> Bool {
 }
 
 fn Leaf.of(trial: Trial, tolerance: F64) -> Leaf {
-  Leaf { trial, outcome: if trial.misfit > tolerance * aim { :undecided } else { :kept } }
+  room = tolerance - (trial.piece.error - trial.misfit)
+  needs_split = trial.misfit > tolerance * aim or trial.misfit > room > tolerance * least_aim
+  Leaf { trial, outcome: if needs_split { :undecided } else { :kept } }
 }
 
 fn rank_of(leaves: [Leaf], leaf: Size) -> Rank {

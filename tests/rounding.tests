@@ -120,6 +120,13 @@ test "no kind of rounding is chased, and stopping hides no miss" (
   expect_honest(fitted, x => Known.normal.share_below(x - center))
 }
 
+test "rounding that takes up over half of the tolerance needn't cause a miss" {
+  blur = each(3.5e-10, 4e-10)
+  fitted = fit_cheaply(:log, x => Rounding.of_a_long_sum.log_bell(x, blur), -10.0, 10.0)
+  expect fitted.misses() == []
+  expect_honest(fitted, x => Known.normal.share_below(x - 0.3))
+}
+
 type Detail = ripples | steps | teeth
 
 // Each has a period of 1, and a mean of 0.

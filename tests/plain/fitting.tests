@@ -28,7 +28,9 @@ pub fn fit_pieces(integral: Integral, cuts: [F64], tolerance: F64, max_pieces: I
   var pieces = List<Piece>()
   while open.size + pieces.size < max_pieces {
     worst = open.pop(is_worse) else break
-    if worst.misfit > tolerance * aim and worst.span.halves(integral) is some((left, right)) {
+    room = tolerance - (worst.piece.error - worst.misfit)
+    needs_split = worst.misfit > tolerance * aim or worst.misfit > room > tolerance / 4.0
+    if needs_split and worst.span.halves(integral) is some((left, right)) {
       open.push(left.fit(integral, tolerance), is_worse)
       open.push(right.fit(integral, tolerance), is_worse)
     } else {
