@@ -1,16 +1,26 @@
 // Stretches where a density is 0, and whose ends aren't listed as breaks.
 
-import random
+import random { Rng }
 import samplers { Table, fit, fit_log }
+import ./known { Known }
 
 const infinity = F64.infinity()
 
 type Kind = plain | log
 
-fn Kind.fit(self, density: fn(F64) -> F64, low: F64, high: F64) -> Table {
+data Limits { tolerance: F64 = 1e-10, max_pieces: Int = 10_000, max_splits: Size = 50_000 }
+
+fn Kind.fit(
+  self,
+  density: fn(F64) -> F64,
+  low: F64,
+  high: F64,
+  limits: Limits = Limits {},
+) -> Table {
+  Limits { tolerance, max_pieces, max_splits } = limits
   match self {
-    :plain => fit(density, low, high)
-    :log => fit_log(x => density(x).ln(), low, high)
+    :plain => fit(density, low, high, [], tolerance, max_pieces, max_splits)
+    :log => fit_log(x => density(x).ln(), low, high, [], tolerance, max_pieces, max_splits)
   }
 }
 
@@ -39,4 +49,47 @@ test "a pause is found wherever it begins" {
   pause = 5.0 * F64(each(1..=30))
   waits = each(Kind.all).fit(x => paused_wait(x, pause), 0.0, infinity)
   expect waits.misses() == [] and share_drawn(waits, pause, pause + 5.0) < 2e-10
+}
+
+fn power_of_ten(edit rng: Rng, least: F64, most: F64) -> F64 {
+  10.0.pow(least + (most - least) * rng.float())
+}
+
+test "no gap gets over a hundredth of the draws, plus the tolerance, without a miss" (
+  kind: Kind,
+  known: Known,
+  seed: u32,
+) {
+  var rng = random.new(seed)
+  whole = fit(x => known.density(x), known.low, known.high, tolerance: 1e-4)
+  gaps = List.filled_by(rng.between(1, 4), _ => {
+    share = if rng.chance(0.5) { 0.0101 } else { power_of_ten(edit rng, -2.3, -0.7) }
+    start = (1.0 - share) * rng.float()
+    (whole.quantile(start), whole.quantile(start + share))
+  })
+
+  tolerance = if rng.chance(0.5) { 1e-8 } else { power_of_ten(edit rng, -3.0, -0.5) }
+  limits = Limits {
+    tolerance,
+    max_pieces: if rng.chance(0.5) { 10_000 } else { rng.between(1, 12) },
+    max_splits: if rng.chance(0.5) { 50_000 } else { rng.below(20) },
+  }
+
+  fitted = kind.fit(
+    x => if gaps.any(((low, high)) => low < x < high) { 0.0 } else { known.density(x) },
+    known.low,
+    known.high,
+    limits,
+  )
+  if limits == Limits { tolerance } { expect fitted.misses() == [] }
+  for (low, high) in gaps {
+    expect share_drawn(fitted, low, high) <= 0.01 + tolerance or fitted.misses() != []
+  }
+}
+
+// A straight line across the gap is off by 0.1 at each of its ends, in opposite directions.
+test "a piece that meets a loose tolerance may still draw too often in a gap" {
+  limits = Limits { tolerance: 0.15, max_pieces: each(1, 2, 10_000) }
+  fitted = each(Kind.all).fit(x => if 0.4 < x < 0.6 { 0.0 } else { 1.0 }, 0.0, 1.0, limits)
+  expect share_drawn(fitted, 0.4, 0.6) <= 0.16 or fitted.misses() != []
 }
