@@ -23,6 +23,8 @@
 14. On a finite range, I don't lose my log density's single peak if it stands above its floor over
     at least a ten-thousandth of the range.
 15. A fit that stops early never hides a miss.
+16. In a freshly fitted table with no misses, no unlisted gap gets more than a hundredth of my draws,
+    plus the tolerance.
 
 ## Other rules that a user would notice
 - The tolerance is in probability: the share of the mass below the draw for `u` may differ from `u`
@@ -59,8 +61,9 @@
   error.
 - A thin tail is cut where a hundredth of the tolerance is left beyond it. So `quantile(0)` and
   `quantile(1)` needn't be the range's ends.
-- No draw lands inside a stretch between breaks that has no mass. A gap whose ends weren't listed
-  may get draws, about as seldom as the tolerance.
+- No draw lands inside a stretch between breaks that has no mass. A gap that's too small for rule 16
+  can go unseen, and get its full share of the draws, until its ends are listed. Looking for gaps may
+  cost a smooth density 1,000 more calls.
 - `quantile` panics on a number outside 0 to 1, as a caller's mistake.
 - `restrict` uses the overlap of the subrange and the table's range. It refuses one with so little
   mass that the new table's error could reach 1.

@@ -100,6 +100,7 @@ fn main() {
 ## Getting an accurate table
 - **Look at `misses()`.** A table that couldn't reach the tolerance is still returned.
 - **List narrow peaks as breaks.** The density is only sampled, so a peak or a negative dip that falls between the samples goes unseen, and isn't listed. The search is closest around the ends, the breaks and zero.
+- **List the ends of small gaps as breaks.** In a freshly fitted table with no misses, no unlisted stretch where the density is 0 gets more than a hundredth of the draws, plus the tolerance. A smaller gap can go unseen and get its full share, and restricting the table makes that share larger.
 - **List each pole as a break, at its very float.** An unlisted one is often refused. If it isn't, the true error can be tens of times the recorded one, and a miss can go unlisted.
 - **If the formula can overflow where it has mass, give its logarithm to `fit_log`.** A NaN or an infinity in a tail that seems empty counts as 0, so a second peak can hide behind it.
 - **Rounding in your function costs few calls, but counts in the error.** That covers a long sum, or a density far from 0. A unit normal at a million has no misses, and one at 1e9 lists them. Real detail takes the calls that it needs, such as 60,000 for `1 + 1e-5 * sin(10000 * x)` on 0 to 1. Rounding passes for real detail if it's over about a hundredth of the density, or makes a staircase of wide steps, as `(1 - cos(x)) / x^2` does beside 0. That can use up `max_splits`, which is 2.5 million calls by default.

@@ -23,6 +23,10 @@ const sliver_starts = [0.2137, 0.4891, 0.7573]
 const sliver_part = 1e-4
 const sliver_floats = 8.0
 
+// Probes leave about this share of the whole mass between any two readings. A gap of a hundredth
+// has to be found, so this leaves room for a density that's far from level between two points.
+const unread_share = 1.0 / 300.0
+
 type Series = [F64; point_count]
 
 pub type Cell {
@@ -31,8 +35,8 @@ pub type Cell {
   pub readonly mass: F64,
   // An estimate of how far `mass` and `mass_below` can be off.
   pub readonly error: F64,
-  // The point whose reading agreed least with the others.
-  odd_point: F64,
+  // The place whose reading agreed least with the others. A flat cell has no readings.
+  odd_point: F64?,
   // The Chebyshev coefficients of the integral from `low`.
   pub readonly integral: [F64; term_count],
 }
@@ -59,7 +63,7 @@ pub fn Cell.measure<E>(density: fn(F64) -> F64 fails E, low: F64, high: F64) -> 
 pub fn Cell.flat(low: F64, high: F64, mass: F64) -> Cell {
   var series = [0.0; point_count]
   series[0] = mass / 2.0
-  Cell { low, high, mass, error: 0.0, odd_point: low, integral: integral_of(series) }
+  Cell { low, high, mass, error: 0.0, odd_point: none, integral: integral_of(series) }
 }
 
 // Every value that goes into a table comes through here.
@@ -86,7 +90,7 @@ pub fn Cell.mass_below(self, x: F64) -> F64 {
 // inside it. The odd point is one of them, since it may be the only sign of a narrow peak, which
 // two plain halves would lose.
 pub fn Cell.finer_edges(self) -> List<F64>? {
-  var edges: List<F64> = [@low, @low + (@high - @low) / 2.0, @odd_point, @high]
+  var edges: List<F64> = [@low, @low + (@high - @low) / 2.0, try @odd_point, @high]
   edges.sort_by(edge => edge)
   edges.dedup()
   if edges.size > 2 { edges } else { none }
@@ -108,6 +112,32 @@ pub fn Cell.measure_rounding<E>(self, density: fn(F64) -> F64 fails E) -> F64 fa
 
   errors.sort_by(error => error)
   errors[1]
+}
+
+// Probes between the points that have much of the whole mass between them, where a gap could hide.
+// If readings there are far too low, returns the cell with an error that covers the mass in
+// question, and with one of their places as its odd point.
+pub fn Cell.with_hidden_gaps<E>(self, density: fn(F64) -> F64 fails E, whole_mass: F64) -> Cell?
+    fails Refusal | E {
+  claim if fails :negative_density(found) { found.value < 0.0 and density(found.at) == found.value }
+
+  if @odd_point is none or not @mass / whole_mass > unread_share { return none }
+
+  var error = 0.0, odd_point = @odd_point
+  for j in 0..degree {
+    (low, high) = (point(@low, @high, j + 1), point(@low, @high, j))
+    mass = @mass_below(high) - @mass_below(low)
+    parts = (mass / whole_mass / unread_share).ceil().to_int() else panic("a share is at most 1")
+    for i in 1..parts {
+      at = low + (high - low) * (F64(i) / F64(parts))
+      if low < at < high and read_density(density, at) * (high - low) < mass / 2.0 {
+        (error, odd_point) = (error + mass, at)
+        break
+      }
+    }
+  }
+
+  if error > @error { Cell { ..self, error, odd_point } } else { none }
 }
 
 // Each point is measured from the nearer end, so that rounding can't put it outside.

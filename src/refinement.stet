@@ -1,5 +1,5 @@
 // Splits cells until they're accurate, or until what's left of their error is the density's own
-// rounding.
+// rounding, and sees that no large gap hides between their readings.
 
 import math { ExactSum }
 import ./cell { Cell }
@@ -45,16 +45,43 @@ pub fn refined<E>(
 
   var work = Refinement { goal, splits_left: max_splits, lasting_error: mesh.doubtful_mass() }
   for cell in mesh.cells { work.add(cell) }
-  while work.splits_left > 0 and not work.is_done() {
+  loop {
     decreases work.splits_left
 
+    // A gap that's found takes mass away, which makes the others larger shares of what's left. So
+    // the cells are probed whenever the work seems to be over.
+    if work.splits_left <= 0 or work.meets_goal() { work.probe(density) }
+    if work.splits_left <= 0 or work.meets_goal() { break }
     work.split(density, work.pop_worst() else break)
   }
 
   work.open.into_list() + work.settled
 }
 
-fn Refinement.is_done(self) -> Bool { @open_error.value() <= @goal * @mass.value() }
+fn Refinement.meets_goal(self) -> Bool { @open_error.value() <= @goal * @mass.value() }
+
+// Looks in every cell for gaps, and reopens those that have one.
+fn Refinement.probe<E>(edit self, density: fn(F64) -> F64 fails E) fails Refusal | E {
+  claim if fails :negative_density(found) { found.value < 0.0 and density(found.at) == found.value }
+
+  mass = @mass.value()
+  var open = replace(edit @open, Heap()).into_list()
+  for edit cell in open {
+    gapped = cell.with_hidden_gaps(density, mass) else continue
+    @open_error.add(-cell.error)
+    @open_error.add(gapped.error)
+    cell = gapped
+  }
+
+  for i in reverse 0..@settled.size {
+    gapped = @settled[i].with_hidden_gaps(density, mass) else continue
+    @lasting_error -= @settled.swap_remove(i).error
+    @open_error.add(gapped.error)
+    open.push(gapped)
+  }
+
+  @open = Heap.of(open, is_worse)
+}
 
 fn Refinement.split<E>(edit self, density: fn(F64) -> F64 fails E, cell: Cell) fails Refusal | E {
   require @splits_left > 0

@@ -93,3 +93,25 @@ test "a piece that meets a loose tolerance may still draw too often in a gap" {
   fitted = each(Kind.all).fit(x => if 0.4 < x < 0.6 { 0.0 } else { 1.0 }, 0.0, 1.0, limits)
   expect share_drawn(fitted, 0.4, 0.6) <= 0.16 or fitted.misses() != []
 }
+
+test "a gap is found where the density is rough with rounding" {
+  start = 1e6 + 0.07 * F64(each(-10..10))
+  fitted = each(Kind.all).fit(
+    x => if start < x < start + 0.04 { 0.0 } else { Known.normal.density(x - 1e6) },
+    1e6 - 20.0,
+    1e6 + 20.0,
+  )
+  expect share_drawn(fitted, start, start + 0.04) < 1e-9
+}
+
+test "looking for gaps costs a smooth density under 1,000 calls" {
+  (known, calls_without) =
+    each((Known.normal, 3742), (Known.exponential, 1907), (Known.cauchy, 6184))
+  var calls = 0
+  _ = fit(x => {
+    calls += 1
+    known.density(x)
+  }, known.low, known.high)
+
+  expect calls < calls_without + 1000
+}

@@ -16,6 +16,7 @@ pub type Cell {
   pub readonly mass: F64,
   pub readonly error: F64,
   odd_point: F64,
+  is_flat: Bool = false,
   integral: [F64; point_count + 1],
 }
 
@@ -38,7 +39,7 @@ pub fn Cell.measure<E>(density: fn(F64) -> F64 fails E, low: F64, high: F64) -> 
 pub fn Cell.flat(low: F64, high: F64, mass: F64) -> Cell {
   var series = [0.0; point_count]
   series[0] = mass / 2.0
-  Cell { low, high, mass, error: 0.0, odd_point: low, integral: integral_of(series) }
+  Cell { low, high, mass, error: 0.0, odd_point: low, is_flat: true, integral: integral_of(series) }
 }
 
 pub fn read_density<E>(density: fn(F64) -> F64 fails E, at: F64) -> F64 fails Refusal | E {
@@ -88,6 +89,30 @@ pub fn Cell.measure_rounding<E>(self, density: fn(F64) -> F64 fails E) -> F64 fa
   })
 
   errors.sorted_by(error => error)[1]
+}
+
+pub fn Cell.probed<E>(self, density: fn(F64) -> F64 fails E, whole_mass: F64) -> Cell
+    fails Refusal | E {
+  if @is_flat or @mass == 0.0 { return self }
+
+  var probed = Cell { ..self, error: 0.0 }
+  for j in 0..degree {
+    (low, high) = (point(@low, @high, j + 1), point(@low, @high, j))
+    mass = @mass_below(high) - @mass_below(low)
+    parts = (mass / whole_mass / (1.0 / 300.0)).ceil()
+    var part = 1.0
+    while part < parts {
+      at = low + (high - low) * (part / parts)
+      if low < at < high and read_density(density, at) * (high - low) < mass / 2.0 {
+        (probed.error, probed.odd_point) = (probed.error + mass, at)
+        break
+      }
+
+      part += 1.0
+    }
+  }
+
+  if probed.error > @error { probed } else { self }
 }
 
 fn point(low: F64, high: F64, j: Int) -> F64 {

@@ -64,8 +64,29 @@ fn refined<E>(density: fn(F64) -> F64 fails E, mesh: Mesh, goal: F64, max_splits
   var work = Refinement {}, settled = List<Cell>(), splits = 0, stalls = 0
   var lasting_error = mesh.doubts.sum(doubt => doubt.mass)
   for cell in mesh.cells { work.add(cell) }
-  while splits < max_splits {
-    if work.open_error.value() <= goal * work.mass.value() { break }
+  loop {
+    if splits >= max_splits or work.meets(goal) {
+      var open = List<Cell>()
+      for cell in work.open.unordered() {
+        probed = cell.probed(density, work.mass.value())
+        work.open_error.add(-cell.error)
+        work.open_error.add(probed.error)
+        open.push(probed)
+      }
+
+      for i in reverse 0..settled.size {
+        probed = settled[i].probed(density, work.mass.value())
+        if probed.error > settled[i].error {
+          lasting_error -= settled.swap_remove(i).error
+          work.open_error.add(probed.error)
+          open.push(probed)
+        }
+      }
+
+      work.open = Heap.of(open, is_worse)
+    }
+
+    if splits >= max_splits or work.meets(goal) { break }
     worst = work.open.pop(is_worse) else break
     work.open_error.add(-worst.error)
     work.mass.add(-worst.mass)
@@ -114,6 +135,8 @@ fn Refinement.add(edit self, take cell: Cell) {
   @open_error.add(cell.error)
   @open.push(cell, is_worse)
 }
+
+fn Refinement.meets(self, goal: F64) -> Bool { @open_error.value() <= goal * @mass.value() }
 
 fn is_worse(a: Cell, b: Cell) -> Bool { a.error > b.error }
 
