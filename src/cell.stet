@@ -4,6 +4,7 @@
 // them. So it can tell the mass below any place inside it without calling the density again. Its
 // ends are among the points, or a jump just inside one would go unseen.
 
+import arrays
 import math { pi }
 import ./refusal { Reading, Refusal }
 
@@ -37,6 +38,8 @@ pub type Cell {
   pub readonly error: F64,
   // The place whose reading agreed least with the others. A flat cell has no readings.
   odd_point: F64?,
+  // Whether the density is 0 at each point.
+  is_empty: [Bool; point_count] = [false; point_count],
   // The Chebyshev coefficients of the integral from `low`.
   pub readonly integral: [F64; term_count],
 }
@@ -56,7 +59,8 @@ pub fn Cell.measure<E>(density: fn(F64) -> F64 fails E, low: F64, high: F64) -> 
   error = series[degree - 3..].sum(term => term.abs())
   if not (mass + error).is_finite() { fail Refusal.infinite_mass(low) }
 
-  Cell { low, high, mass, error, odd_point: point(low, high, oddest(series)), integral }
+  is_empty = arrays.map(values, value => value == 0.0)
+  Cell { low, high, mass, error, odd_point: point(low, high, oddest(series)), is_empty, integral }
 }
 
 // Spreads a known mass evenly.
@@ -138,6 +142,16 @@ pub fn Cell.with_hidden_gaps<E>(self, density: fn(F64) -> F64 fails E, whole_mas
   }
 
   if error > @error { Cell { ..self, error, odd_point } } else { none }
+}
+
+// Returns each point that has density while its neighbor has none, from left to right.
+pub fn Cell.gap_ends(self) -> List<F64> {
+  var ends = List<F64>()
+  for j in reverse 0..degree {
+    if @is_empty[j] != @is_empty[j + 1] { ends.push(point(@low, @high, j + Int(@is_empty[j]))) }
+  }
+
+  ends
 }
 
 // Each point is measured from the nearer end, so that rounding can't put it outside.

@@ -18,6 +18,13 @@ const least_aim = 0.25
 // A piece may leave out a thin end whose mass is this part of the tolerance.
 const thin_end = 0.01
 
+// A gap may get this share of the draws, on top of the tolerance. It's a little under the hundredth
+// that's promised, since the share is only estimated.
+const gap_allowance = 0.009
+
+// A gap's ends are placed among a piece's draws to one part in this many.
+const gap_parts = 1 << 16
+
 // Where a piece is tested: at its knots, and at three places between each two.
 const test_fractions = List.filled_by(21, i => (1.0 - (pi * F64(i) / 20.0).cos()) / 2.0)
 
@@ -350,9 +357,10 @@ fn fit_spans(integral: Integral, spans: [Span], tolerance: F64) -> List<Trial> {
   pieces = List.filled_by(spans.size, i => spans[i].fit(surveys[i]))
   misfits = misfits_of(pieces, spans, integral)
   List.filled_by(spans.size, i => {
-    error = integral.error + misfits[i]
+    misfit = spans[i].misfit_with_gaps(pieces[i], misfits[i], integral, tolerance)
+    error = integral.error + misfit
     piece = Piece { ..pieces[i], own_error: error, error }
-    Trial { span: spans[i], median: surveys[i].median, piece, misfit: misfits[i] }
+    Trial { span: spans[i], median: surveys[i].median, piece, misfit }
   })
 }
 
@@ -419,6 +427,28 @@ inline fn Span.add_test_points(self, edit points: List<F64>, integral: Integral)
     if share >= @to.share { break }
     points.push(share)
   }
+}
+
+// The errors at a gap's two ends add up to its share of the draws, so a piece could meet a loose
+// tolerance and still draw there too often. Returns the excess as that piece's misfit, and any
+// other's as it is. Each end counts twice, since the other may be in the next piece.
+fn Span.misfit_with_gaps(
+  self,
+  piece: Piece,
+  misfit: F64,
+  integral: Integral,
+  tolerance: F64,
+) -> F64 {
+  var excess = 0.0
+  for end in integral.gap_ends[integral.gap_ends.partition_point(at => at < @from.at)..] {
+    if end > @to.at { break }
+    below =
+      gap_parts.partition_point(i => piece.at(@share_at(F64(i) / F64(gap_parts)) * ticks) < end)
+    error = (@share_at(F64(below) / F64(gap_parts)) - integral.share_below(end)).abs()
+    excess = max(excess, 2.0 * error - gap_allowance)
+  }
+
+  if integral.error + misfit <= tolerance < integral.error + excess { excess } else { misfit }
 }
 
 proof fn starts_rise(a: Trial, b: Trial) {

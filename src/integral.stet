@@ -20,6 +20,8 @@ pub type Integral {
   pub readonly mass: F64,
   // An estimate of how far any share can be off.
   pub readonly error: F64,
+  // The places just outside each stretch where the density was found to be 0, in order.
+  pub readonly gap_ends: List<F64>,
 } where cells.size > 0 and shares.size == cells.size + 1
 
 // Integrates between the cuts until the error is `goal`, only rounding is left, or `max_splits` is
@@ -53,6 +55,7 @@ pub fn Integral.of<E>(
     shares: totals.map(total => total / mass),
     mass,
     error: max(error / mass, hints.least_error) + rounding_error,
+    gap_ends: gap_ends_of(cells),
   }
 }
 
@@ -161,4 +164,14 @@ fn running_totals(cells: [Cell]) -> List<F64> {
   }
 
   totals
+}
+
+fn gap_ends_of(cells: [Cell]) -> List<F64> {
+  var ends = List<F64>()
+  for i, cell in cells {
+    if i > 0 and cells[i - 1].high < cell.low { ends.extend([cells[i - 1].high, cell.low]) }
+    ends.append(cell.gap_ends())
+  }
+
+  ends
 }

@@ -160,6 +160,29 @@ test "awkward densities" {
   }
 }
 
+test "gaps and rounding" {
+  limits = each(Limits {}, Limits { tolerance: 0.15 }, Limits { max_splits: 3 })
+  expect_same_fit(x => if 0.4 < x < 0.6 { 0.0 } else { 1.0 }, 0.0, 1.0, [], Limits {
+    ..limits,
+    max_pieces: 1,
+  })
+
+  expect_same_fit(
+    x => if 90.0 < x < 95.0 { 0.0 } else { (-x / 100.0).exp() },
+    0.0,
+    infinity,
+    [],
+    limits,
+  )
+  expect_same_fit(
+    x => if 0.63 < x - 1e6 < 0.67 { 0.0 } else { bell(x - 1e6) },
+    1e6 - 20.0,
+    1e6 + 20.0,
+    [],
+    limits,
+  )
+}
+
 test "the piece limit stops at the same piece, even among ties" {
   limits = Limits { tolerance: each(1e-10, 1e-20), max_pieces: each(1, 2, 3, 10, 65, 180) }
   expect_same_fit(bell, -5.0, 5.0, [], limits)

@@ -1,5 +1,6 @@
 // The plain version of src/cell.stet, from before it was tuned.
 
+import arrays
 import math { pi }
 import /src/refusal { Reading, Refusal }
 
@@ -17,6 +18,7 @@ pub type Cell {
   pub readonly error: F64,
   odd_point: F64,
   is_flat: Bool = false,
+  is_empty: [Bool; point_count] = [false; point_count],
   integral: [F64; point_count + 1],
 }
 
@@ -33,7 +35,8 @@ pub fn Cell.measure<E>(density: fn(F64) -> F64 fails E, low: F64, high: F64) -> 
   error = series[degree - 3..].sum(term => term.abs())
   if not (mass + error).is_finite() { fail Refusal.infinite_mass(low) }
 
-  Cell { low, high, mass, error, odd_point: point(low, high, oddest(series)), integral }
+  is_empty = arrays.map(values, value => value == 0.0)
+  Cell { low, high, mass, error, odd_point: point(low, high, oddest(series)), is_empty, integral }
 }
 
 pub fn Cell.flat(low: F64, high: F64, mass: F64) -> Cell {
@@ -113,6 +116,15 @@ pub fn Cell.probed<E>(self, density: fn(F64) -> F64 fails E, whole_mass: F64) ->
   }
 
   if probed.error > @error { probed } else { self }
+}
+
+pub fn Cell.gap_ends(self) -> List<F64> {
+  var ends = List<F64>()
+  for j in reverse 0..degree {
+    if @is_empty[j] != @is_empty[j + 1] { ends.push(point(@low, @high, j + Int(@is_empty[j]))) }
+  }
+
+  ends
 }
 
 fn point(low: F64, high: F64, j: Int) -> F64 {

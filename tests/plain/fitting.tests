@@ -106,6 +106,14 @@ fn Span.fit(self, integral: Integral, tolerance: F64) -> Trial {
     misfit = max(misfit, (integral.share_below(piece.quantile(u)) - u).abs())
   }
 
+  var excess = 0.0
+  for end in integral.gap_ends.filter(at => @from.at <= at <= @to.at) {
+    below = 65_536.partition_point(i => piece.quantile(@share_at(F64(i) / 65_536.0)) < end)
+    error = (@share_at(F64(below) / 65_536.0) - integral.share_below(end)).abs()
+    excess = max(excess, 2.0 * error - 0.009)
+  }
+
+  if integral.error + misfit <= tolerance < integral.error + excess { misfit = excess }
   piece.own_error += misfit
   piece.error += misfit
   Trial { span: self, piece, misfit }

@@ -12,6 +12,7 @@ pub type Integral {
   pub readonly shares: List<F64>,
   pub readonly mass: F64,
   pub readonly error: F64,
+  pub readonly gap_ends: List<F64>,
 } where cells.size > 0 and shares.size == cells.size + 1
 
 pub fn Integral.of<E>(
@@ -39,6 +40,7 @@ pub fn Integral.of<E>(
     shares: totals.map(total => total / mass),
     mass,
     error: error / mass + rounding_error,
+    gap_ends: gap_ends_of(cells),
   }
 }
 
@@ -150,4 +152,14 @@ fn running_totals(cells: [Cell]) -> List<F64> {
   }
 
   totals
+}
+
+fn gap_ends_of(cells: [Cell]) -> List<F64> {
+  var ends = List<F64>()
+  for i, cell in cells {
+    if i > 0 and cells[i - 1].high < cell.low { ends.extend([cells[i - 1].high, cell.low]) }
+    ends.append(cell.gap_ends())
+  }
+
+  ends
 }
