@@ -227,3 +227,25 @@ test "a pole at an end is refused just when it diverges, however it's written" (
 
   expect power < 1.0
 }
+
+test "a tail that diverges is refused, though its fifth power overflows" {
+  expect fit(x => x.powi(4) / (1.0 + x.powi(5)), 0.0, infinity) fails :infinite_mass(_)
+  expect fit_log(x => 4.0 * x.ln() - (1.0 + x.powi(5)).ln(), 0.0, infinity) fails :infinite_mass(_)
+}
+
+test "a Burr tail counts in the error, though its tenth power overflows" {
+  heavy = fit_log(x => 9.0 * x.ln() - 1.02 * (1.0 + x.powi(10)).ln(), 0.0, infinity)
+  expect heavy.misses() != [] and heavy.error() >= 6e-7
+
+  light = fit_log(x => 9.0 * x.ln() - 2.0 * (1.0 + x.powi(10)).ln(), 0.0, infinity)
+  expect light.misses() == [] and light.quantile(0.5).is_near(1.0, 6e-7)
+  expect light.log_mass.is_near(-2.302585, 6e-7)
+}
+
+test "1 / x may end at 1e12, or at a break further out" {
+  near = fit(x => if x < 1e12 { 1.0 / x } else { 0.0 }, 1.0, infinity)
+  expect near.misses() == [] and near.log_mass.is_near(3.318939, 6e-7)
+
+  far = fit(x => if x < 1e40 { 1.0 / x } else { 0.0 }, 1.0, infinity, [1e40])
+  expect far.misses() == [] and far.log_mass.is_near(4.522912, 6e-7)
+}
