@@ -249,3 +249,39 @@ test "1 / x may end at 1e12, or at a break further out" {
   far = fit(x => if x < 1e40 { 1.0 / x } else { 0.0 }, 1.0, infinity, [1e40])
   expect far.misses() == [] and far.log_mass.is_near(4.522912, 6e-7)
 }
+
+type Kind = plain | log
+
+// Fits a power tail on one side of 0, whose formula gives 0 beyond `end`.
+fn Kind.fit_cut_tail(self, decay: F64, end: F64) -> Table {
+  (low, high) = (min(0.0, end * infinity), max(0.0, end * infinity))
+  match self {
+    :plain => fit(x => log_cut_tail(x, decay, end).exp(), low, high, tolerance: 1e-6)
+    :log => fit_log(x => log_cut_tail(x, decay, end), low, high, tolerance: 1e-6)
+  }
+}
+
+fn log_cut_tail(x: F64, decay: F64, end: F64) -> F64 {
+  if x.abs() <= end.abs() { -(1.0 + decay) * x.abs().log1p() } else { -infinity }
+}
+
+test "a power tail has overflowed if it stops beyond 1e30, and has ended if it's nearer" (
+  kind: Kind,
+  seed: u32,
+) {
+  var rng = random.new(seed)
+  distance = 1e30 * [1.0, 0.5 + rng.float(), power_of_ten(edit rng, -20.0, 70.0)][rng.below(3)]
+  side = if rng.chance(0.5) { 1.0 } else { -1.0 }
+  decay = [-2.0, -1.0, -0.1, 0.03, 0.1, 0.2, 1.0][rng.below(7)]
+  fitted = kind.fit_cut_tail(decay, side * distance) catch refusal {
+    expect distance > 1e30 and decay < 0.0 and refusal is :infinite_mass(_)
+    return
+  }
+
+  expect if distance > 1e30 { decay > 0.0 } else { fitted.misses() == [] }
+  whole = if distance > 1e30 { 1.0 } else { 1.0 - (1.0 + distance).pow(-decay) }
+  expect_within_its_error(fitted, x => {
+    inside = (1.0 - (1.0 + x.abs()).pow(-decay)) / whole
+    if side > 0.0 { inside } else { 1.0 - inside }
+  })
+}
