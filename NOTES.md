@@ -48,7 +48,7 @@
 - Once a tail adds no more mass, it's searched about 1e12 times further out, or 1e48 times closer to
   an end, a break or 0, and then for as long as it's gaining mass again. What's beyond goes unseen.
   So a floor under an infinite tail, as in `max(p, 1e-300)`, is refused as diverging.
-- An infinite tail that follows a power of the distance, and then drops to 0 more than 1e70 out, is
+- An infinite tail that follows a power of the distance, and then drops to 0 more than 1e30 out, is
   taken to have overflowed, as `x / (1 + x * x)` does. The rest of it counts in the error, or is
   refused if it diverges. If it really ends there, that place has to be a break.
 - Each stretch between breaks that has mass needs a piece. A `max_pieces` below that is refused.
@@ -79,7 +79,7 @@
   through the search is taken to be exactly level, however large that is.
 - A function that falls steeply from an end or a break, as a normal's tail does from 1e9, isn't taken
   for a pole. One that rises along an infinite tail, as a power's logarithm or to above a million,
-  and then stops being finite more than 1e70 out, is refused as having overflowed. If it really ends
+  and then stops being finite more than 1e30 out, is refused as having overflowed. If it really ends
   there, that place has to be a break.
 - A single peak needs no break if the function slopes toward it, or if rule 14 covers it. Of several,
   the narrow ones do. A peak that the package finds isn't a break, so it needs no piece of its own.

@@ -103,6 +103,7 @@ fn main() {
 - **List the ends of small gaps as breaks.** In a freshly fitted table with no misses, no unlisted stretch where the density is 0 gets more than a hundredth of the draws, plus the tolerance. A smaller gap can go unseen and get its full share, and restricting the table makes that share larger.
 - **List each pole as a break, at its very float.** An unlisted one is often refused. If it isn't, the true error can be tens of times the recorded one, and a miss can go unlisted.
 - **If the formula can overflow where it has mass, give its logarithm to `fit_log`.** A NaN or an infinity in a tail that seems empty counts as 0, so a second peak can hide behind it.
+- **List a tail's end as a break, if it's more than 1e30 out.** An infinite tail that follows a power and then drops to 0 beyond that is taken to have overflowed, as `x^4 / (1 + x^5)` does. The rest of it counts in the error, or is refused if it diverges. One that drops nearer in is taken to end there, with no miss, even if that's an overflow of `x^11`.
 - **Rounding in your function costs few calls, but counts in the error.** That covers a long sum, or a density far from 0. A unit normal at a million has no misses, and one at 1e9 lists them. Real detail takes the calls that it needs, such as 60,000 for `1 + 1e-5 * sin(10000 * x)` on 0 to 1. Rounding passes for real detail if it's over about a hundredth of the density, or makes a staircase of wide steps, as `(1 - cos(x)) / x^2` does beside 0. That can use up `max_splits`, which is 2.5 million calls by default.
 - **Restricting magnifies the error,** by up to about 200 times for a subrange with a hundredth of the mass. The first restriction can double it even if it cuts little off, but a chain of them costs about what a single one would. For a very rare tail, call `fit` or `fit_log` on that range itself.
 - **Put a pole at zero if you can.** Floats are too far apart elsewhere: `1 / sqrt(1 - x)` has 1e-8 of its mass between 1 and the float before it, so it misses any finer tolerance. No density gets much below 1e-14.

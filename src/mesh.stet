@@ -24,8 +24,8 @@ const max_idle_rungs = 40
 const min_decay = 1e-4
 
 // A power tail that drops to 0 further out than this has overflowed, as x / (1 + x * x) does. It's
-// a little short of where a fourth power would. A tail that really ends there needs a break.
-pub const overflow_distance = 1e70
+// a little short of where a tenth power would. A tail that really ends there needs a break.
+pub const overflow_distance = 1e30
 
 // Two rungs follow the same power if their decays are this close.
 pub const same_power = 1e-3
@@ -184,9 +184,10 @@ fn Mesh.climb<E>(
     idle_rungs = if is_idle { min(idle_rungs + Int(at == rung_end), max_idle_rungs) } else { 0 }
     if next.density == 0.0
         and F64.smallest_normal() <= edge.density
-        and overflow_distance < edge.distance < next.distance
+        and max(overflow_distance, edge.distance) < next.distance
         and decay.is_near(decay_before, same_power)
-        and not hints.has_cliff(last) {
+        and not hints.has_cliff(last)
+        and (overflow_distance < edge.distance or is_long_tail(density, anchor, goal)) {
       @doubts.push(Doubt { near: goal, mass: edge.mass_beyond(decay) })
     }
 
@@ -204,6 +205,13 @@ fn Mesh.climb<E>(
   }
 
   (edge, decay)
+}
+
+// Whether a tail still has density just past the distance from which its end would be an overflow.
+fn is_long_tail<E>(density: fn(F64) -> F64 fails E, anchor: F64, goal: F64) -> Bool
+    fails Refusal | E {
+  at = (anchor + overflow_distance.copysign(goal)).nextafter(goal)
+  Foothold.find(density, anchor, at).density > 0.0
 }
 
 // Adds the cell between two footholds, and returns its mass.

@@ -55,7 +55,8 @@ test "a tail that both underflows and overflows is counted once" {
 }
 
 test "a tail may really end: nearer in, at a break, or by falling ever faster" {
-  expect fit(x => if x < 1e60 { 1.0 } else { 0.0 }, 0.0, infinity).misses() == []
+  expect fit(x => if x < 1e29 { 1.0 } else { 0.0 }, 0.0, infinity).misses() == []
+  expect fit(x => if x < 1e60 { 1.0 } else { 0.0 }, 0.0, infinity) fails :infinite_mass(_)
   expect fit(x => if x < 1e99 { 1.0 } else { 0.0 }, 0.0, infinity, [1e99]).misses() == []
   expect fit(x => (-(x / 1e99).powi(20)).exp(), 0.0, infinity).misses() == []
 }

@@ -13,7 +13,7 @@ const max_idle_rungs = 40
 
 const min_decay = 1e-4
 
-const overflow_distance = 1e70
+const overflow_distance = 1e30
 
 const same_power = 1e-3
 
@@ -114,9 +114,13 @@ fn Mesh.climb<E>(
     idle_rungs = if rung_mass < mass * F64.epsilon() { idle_rungs + 1 } else { 0 }
     if next.density == 0.0
         and F64.smallest_normal() <= edge.density
-        and overflow_distance < edge.distance < next.distance
+        and max(overflow_distance, edge.distance) < next.distance
         and decay.is_near(decay_before, same_power) {
-      @doubts.push(Doubt { near: goal, mass: edge.mass_beyond(decay) })
+      just_past = (anchor + overflow_distance.copysign(goal)).nextafter(goal)
+      if overflow_distance < edge.distance
+          or Foothold.find(density, anchor, just_past).density > 0.0 {
+        @doubts.push(Doubt { near: goal, mass: edge.mass_beyond(decay) })
+      }
     }
 
     (decay_before, decay) = (decay, edge.decay_to(next))
