@@ -30,6 +30,8 @@
 - The tolerance is in probability: the share of the mass below the draw for `u` may differ from `u`
   by that much. It says nothing about distance along the axis, so a rarer tail isn't resolved.
 - There are two kinds of pair: `u` and `1 - u` in one table, and the same `u` in two.
+- The function is taken at its word. Values that rounding or an overflow has made wrong are fitted
+  like any others, and no miss need say so.
 - Either end of the range may be infinite.
 - The density is never called at an end of the range, at a break, or at 0.
 - Breaks may be unsorted or repeated, and those outside the range are ignored. A NaN is refused.

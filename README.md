@@ -108,6 +108,20 @@ fn main() {
 - **Restricting magnifies the error,** by up to about 200 times for a subrange with a hundredth of the mass. The first restriction can double it even if it cuts little off, but a chain of them costs about what a single one would. For a very rare tail, call `fit` or `fit_log` on that range itself.
 - **Put a pole at zero if you can.** Floats are too far apart elsewhere: `1 / sqrt(1 - x)` has 1e-8 of its mass between 1 and the float before it, so it misses any finer tolerance. No density gets much below 1e-14.
 
+## When a formula loses its digits
+Your function is taken at its word. If rounding makes it return wrong values, the table follows them, and no miss need say so. The search goes very close to 0 and very far along an infinite tail, which is where textbook formulas break down. The sign is a median that's absurdly tiny or huge.
+
+| Where | Log density | Range | Its median | The true one |
+|-|-|-|-|-|
+| Beside 0 | `-30 (1 + 1/x) ln(1 + 2x)` | 0 to 5 | 2.8e-17 | 0.145894 |
+| Far out | `-30 (x + 1) ln(1 + 2/x) - 2 ln(1 + x)` | 0 to infinity | 3.6e16 | 8.614933 |
+
+In both, `1 + t` rounds to 1 once `t` is under about 1e-16. Its logarithm is then 0, so a term that should be -60 vanishes, and that false peak takes nearly all of the draws. `fit` does the same. There are two cures:
+- **Rewrite the formula.** With `t.log1p()` in place of `(1.0 + t).ln()`, both get their true medians. `t.expm1()` does as much for `t.exp() - 1.0`.
+- **Move the range's end** to where the formula still works. As first written, but on 1e-9 to 5 and on 0 to 1e6, their medians are 0.145894 and 8.614875. The mass beyond the new end is left out.
+
+**An overflow to minus infinity can hide infinite mass,** since it reads as a density of 0. On the whole line, the log density `10 (x - ln(1 + exp(x)))` levels off and never falls. But `exp` overflows at 710, so it gets a table with a median of 356 and no misses. Written as `-10 ln(1 + exp(-x))`, it's refused.
+
 ## What's proved
 These hold for every table, from `fit` or from `fit_log`, however it's been restricted or converted, with floating-point rounding included. What's said of the two fits is proved for any function that returns or fails, and has no side effects.
 

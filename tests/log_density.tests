@@ -280,3 +280,38 @@ test "an empty tail isn't searched further out than a plain density's" {
 }
 
 fn concentration(x: F64) -> F64 { 20.0 * x.ln() + (x.ln_gamma() - (x + 1000.0).ln_gamma()) }
+
+// These two lose their digits unless `log1p` is accurate, the first beside 0 and the other far out.
+fn pareto_shape(x: F64, log1p: fn(F64) -> F64) -> F64 { -30.0 * (1.0 + 1.0 / x) * log1p(2.0 * x) }
+
+fn lomax_shape(x: F64, log1p: fn(F64) -> F64) -> F64 {
+  -30.0 * (x + 1.0) * log1p(2.0 / x) - 2.0 * log1p(x)
+}
+
+fn careless_log1p(t: F64) -> F64 { (1.0 + t).ln() }
+
+fn median_of(log_density: fn(F64) -> F64, low: F64, high: F64) -> F64 {
+  fitted = fit_log(log_density, low, high)
+  expect fitted.misses() == []
+  fitted.quantile(0.5)
+}
+
+test "a formula that loses its digits or overflows is taken at its word, as README.md warns" {
+  expect median_of(x => pareto_shape(x, careless_log1p), 0.0, 5.0).is_near(2.8e-17, 5e-19)
+  expect median_of(x => lomax_shape(x, careless_log1p), 0.0, infinity).is_near(3.6e16, 5e14)
+  expect median_of(x => 10.0 * (x - careless_log1p(x.exp())), -infinity, infinity)
+    .is_near(356.0, 0.5)
+  expect fit_log(x => -10.0 * careless_log1p((-x).exp()), -infinity, infinity) fails :infinite_mass(
+    _
+  )
+}
+
+test "rewriting the formula cures its lost digits" {
+  expect median_of(x => pareto_shape(x, t => t.log1p()), 0.0, 5.0).is_near(0.145894, 6e-7)
+  expect median_of(x => lomax_shape(x, t => t.log1p()), 0.0, infinity).is_near(8.614933, 6e-7)
+}
+
+test "moving the range's end cures lost digits" {
+  expect median_of(x => pareto_shape(x, careless_log1p), 1e-9, 5.0).is_near(0.145894, 6e-7)
+  expect median_of(x => lomax_shape(x, careless_log1p), 0.0, 1e6).is_near(8.614875, 6e-7)
+}
