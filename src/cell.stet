@@ -24,6 +24,9 @@ const sliver_starts = [0.2137, 0.4891, 0.7573]
 const sliver_part = 1e-4
 const sliver_floats = 8.0
 
+// A sliver that's this many times rougher than another has probably met a real jump.
+const sliver_spread = 30.0
+
 // Probes leave about this share of the whole mass between any two readings. A gap of a hundredth
 // has to be found, so this leaves room for a density that's far from level between two points.
 const unread_share = 1.0 / 300.0
@@ -102,7 +105,7 @@ pub fn Cell.finer_edges(self) -> List<F64>? {
 
 // Estimates how much of the cell's error is rounding, which no splitting would cure. Real detail
 // is smooth on a thin sliver of the cell, but rounding is as rough there as anywhere. This goes by
-// the median of three slivers, since one of them may hold a real jump.
+// the median of three slivers.
 pub fn Cell.measure_rounding<E>(self, density: fn(F64) -> F64 fails E) -> F64 fails Refusal | E {
   claim if fails :negative_density(found) { found.value < 0.0 and density(found.at) == found.value }
 
@@ -115,7 +118,7 @@ pub fn Cell.measure_rounding<E>(self, density: fn(F64) -> F64 fails E) -> F64 fa
   }
 
   errors.sort_by(error => error)
-  errors[1]
+  min(errors[1], errors[0] * sliver_spread)
 }
 
 // Probes between the points that have much of the whole mass between them, where a gap could hide.

@@ -160,3 +160,13 @@ test "real detail is resolved, however faint it is, even on top of rounding" (
   expect fitted.misses() == [] and fitted.mass.is_near(mass, 1e-10)
   expect_honest(fitted, x => (x + height * detail.integral(periods * x) / periods) / mass)
 }
+
+// Two of the slivers that are read to look for rounding happen to hold a step.
+test "a dense staircase isn't taken for rounding" {
+  stairs = fit(
+    x => if 1.0 < x < 2.0 { 1.0 + 1e-7 * (x * 1354.1).floor() } else { 0.0 },
+    0.0,
+    F64.infinity(),
+  )
+  expect stairs.misses() == []
+}

@@ -91,7 +91,8 @@ pub fn Cell.measure_rounding<E>(self, density: fn(F64) -> F64 fails E) -> F64 fa
     Cell.measure(density, low, min(low + thickness, @high)).error * (width / thickness)
   })
 
-  errors.sorted_by(error => error)[1]
+  sorted = errors.sorted_by(error => error)
+  min(sorted[1], sorted[0] * 30.0)
 }
 
 pub fn Cell.probed<E>(self, density: fn(F64) -> F64 fails E, whole_mass: F64) -> Cell
