@@ -158,7 +158,11 @@ test "real detail is resolved, however faint it is, even on top of rounding" (
   fitted = fit(x => 1.0 + height * detail.at(periods * x) + blur * jitter(x), 0.0, 1.0)
   mass = 1.0 + height * detail.integral(periods) / periods
   expect fitted.misses() == [] and fitted.mass.is_near(mass, 1e-10)
-  expect_honest(fitted, x => (x + height * detail.integral(periods * x) / periods) / mass)
+  for step in 0..=200 {
+    u = F64(step) / 200.0
+    x = fitted.quantile(u)
+    expect ((x + height * detail.integral(periods * x) / periods) / mass).is_near(u, 1e-10)
+  }
 }
 
 // Two of the slivers that are read to look for rounding happen to hold a step.
