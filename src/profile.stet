@@ -25,7 +25,7 @@ const max_climb_steps = 200
 
 // A value is level with the peak if it's lower by no more than this, plus this part of its size.
 // That allows for a floor whose formula doesn't always round the same way.
-const level_slack = 1e-7
+const level_slack = 1e-9
 const level_part = 1e-14
 
 // A float's spacing can be doubled this often before it's as large as the float.
@@ -79,8 +79,8 @@ pub fn Profile.of<E>(
   profile.scan(log_density)
   profile.climb(log_density)
 
-  // A stretch that's all minus infinity is left to the comb. One that's below the clue has been
-  // swept already, by an earlier attempt.
+  // A stretch that's all minus infinity is left to the comb. One that's below the clue could only
+  // hide a second peak, and sweeping it on each attempt would cost too many calls.
   top = profile.peak
   if top.value > -infinity and top.value >= clue.value {
     profile.sweep(log_density, top.at, -stride)
@@ -148,7 +148,7 @@ fn Profile.climb<E>(edit self, log_density: fn(F64) -> F64 fails E) fails E {
 }
 
 // Strides away from a place, and moves the peak to any higher value. It stops where the function
-// falls, since a single peak can't be beyond that.
+// falls, since a single peak can't be beyond that. But a floor may go on past a gap.
 fn Profile.sweep<E>(edit self, log_density: fn(F64) -> F64 fails E, from: F64, stride: F64)
     fails E {
   var previous = from
@@ -160,6 +160,7 @@ fn Profile.sweep<E>(edit self, log_density: fn(F64) -> F64 fails E, from: F64, s
 
     reading = @read(log_density, at)
     if reading.value > @peak.value { @peak = reading }
+    if reading.value == -infinity and count > 1 { continue }
     if @peak.value - reading.value > level_slack + level_part * @peak.value.abs() { break }
   }
 }

@@ -264,3 +264,31 @@ test "a floor is level although its formula's rounding varies" {
   fitted = fit_log(x => (20.0 * (1e-6 + log_bell(x - center).exp()).ln() + x) - x, 0.0, 10_000.0)
   expect fitted.misses() == [] and fitted.log_mass.is_near(-0.578907, 6e-7)
 }
+
+test "a gap in the floor doesn't hide the peak beyond it" {
+  center = 700.0 * F64(each(1..14))
+  fitted = fit_log(
+    x => if 200.0 < x < 300.0 {
+      -infinity
+    } else {
+      20.0 * (1e-6 + log_bell(x - center).exp()).ln()
+    },
+    0.0,
+    10_000.0,
+  )
+  expect fitted.misses() == [] and fitted.log_mass.is_near(-0.578907, 6e-7)
+}
+
+test "a smooth peak with a broad top isn't swept far" {
+  calls = [2, each(4, 8)].map(power => {
+    var count = 0
+    _ = fit_log(x => {
+      count += 1
+      -x.powi(power)
+    }, -2.0, 2.0)
+
+    count
+  })
+
+  expect calls[1] < calls[0] + 700
+}
