@@ -1,10 +1,7 @@
 # Notes
 
 ## Open questions about the spec
-- **What should a conversion do if it overflows?** Any table can be converted, but every draw is
-  finite, and a factor of 1e308 can't keep both. It's refused if an end or the width of any piece
-  would overflow. So two kinds are refused although their draws would fit: one piece that would run
-  from -1e308 to 1e308, and one that overflows only in the part that a restriction cut off.
+None.
 
 ## Rules that must always hold
 1. A larger uniform number never gives me a smaller draw.
@@ -99,6 +96,9 @@
 ### For a converted table
 - The ends of the range, of each miss and of each gap are what `factor * x + offset` gives in
   floats. An end of the range that overflows, where no piece does, becomes infinite.
+- A conversion is refused if an end or the width of any piece would overflow. That's so even where
+  its draws would fit, as with one piece that would run from -1e308 to 1e308, or one that overflows
+  only in the part that a restriction cut off.
 - A conversion isn't refused for its rounding, even if the whole range becomes one float. The table
   comes with its misses.
 - Converting never lowers an error, so converting back doesn't clear a miss. A factor of 1 with an
