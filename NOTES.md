@@ -86,8 +86,8 @@ None.
   makes a second peak.
 - A function that looks level, over all or part of a finite range, may take 20,000 more calls.
 - If the function is minus infinity nearly everywhere, the search may give up after about half a
-  million calls, and the peak then has to be a break. It finds `-cosh(x - 1e6)`, but refuses
-  `-cosh(x - 1e9)` as having no mass.
+  million calls, and the peak then has to be a break. On the whole line, it finds `-cosh(x - 1e6)`,
+  but refuses `-cosh(x - 1e9)` as having no mass.
 - The search climbs an unlisted pole like any peak, so a reading usually does land on it.
 - The log mass is that of the function as it was written. `mass` is 0 or infinity where a float
   can't hold it.

@@ -46,7 +46,7 @@ demo/main.stet is a longer example, which `stet build demo/main.stet -o tmp/demo
 
 `fit`, `fit_log`, `restrict` and `convert` fail with a `Refusal`, which prints as a sentence. For a negative density it's `:negative_density(found)`, with `found.at` and `found.value`.
 
-A normal distribution takes 186 pieces and about 4,000 calls of its density. Its table takes 24 KB. Each break costs about 900 more calls, and 20 KB while `fit` runs. When bench/load.stet was measured, a typical fit took 0.5 ms, a draw 5 ns, a sorted draw 8 ns and a restriction about 1 µs. To time it yourself, run `stet build bench/load.stet -o tmp/load && tmp/load`.
+A normal distribution takes 186 pieces and about 4,000 calls of its density. Up to 300 of any smooth density's calls go to looking for gaps. The normal's table takes 24 KB. Each break costs about 900 more calls, and 23 KB while `fit` runs. When bench/load.stet was measured, a typical fit took 0.6 ms, a draw 5 ns, a sorted draw 8 ns and a restriction about 1 µs. To time it yourself, run `stet build bench/load.stet -o tmp/load && tmp/load`.
 
 ## Fitting a log density
 A likelihood is often too large or too small for a float. `fit_log` takes its logarithm, and finds its height and its peak for you. This is the posterior of a coin's bias, after 599 heads and 1,399 tails:
@@ -66,11 +66,11 @@ fn main() {
 ```
 
 - **Values.** Any finite value is allowed, and minus infinity is a density of 0. A NaN or plus infinity is refused or forgiven as it is by `fit`.
-- **One peak needs no break,** even if it's narrow and far from 0, so long as the function rises to it and then falls. Its far tails may overflow to minus infinity. But if that leaves it finite only over less than a thousandth of its distance from 0, it may be refused as having no mass until you list it. Beyond 1e9 or under 1e-9, that grows slowly to a fortieth.
+- **One peak needs no break,** even if it's narrow and far from 0, so long as the function rises to it and then falls. Its far tails may overflow to minus infinity. But if that leaves it finite only over less than a thousandth of its distance from 0, it may be refused as having no mass until you list it. Beyond 1e9 or under 1e-9, that grows slowly to a fortieth. A ten-thousandth of a finite range is always enough.
 - **A peak on a level floor** has no slope that leads to it. On a finite range, it needs no break if it stands above the floor over at least a ten-thousandth of the range. A narrower one can go unseen, and no miss will say so. A floor that rises away from the peak counts as a second peak.
 - **With several peaks, list the narrow ones as breaks.** The search climbs only one peak between each two breaks. Another narrow one can go unseen, and no miss will say so.
 - **Height.** A constant of up to 10,000 costs no accuracy at the default tolerance. From about two million on, the rounding of the values puts that tolerance out of reach, and the table lists its misses. A function that rounds to the same value everywhere is taken to be level.
-- **Cost.** A standard normal takes about 4,300 calls, and the posterior above 6,000. An infinite stretch with no mass, such as the half of the line that the peak isn't in, takes about 23,000 more, so leave it out of the range if you can. A function that's minus infinity wherever it's read is tried at up to half a million more places before it's refused.
+- **Cost.** A standard normal takes about 4,600 calls, the posterior above 6,300, and a likelihood of 20,000 observations 7,000. A function that's level at its highest, over all or part of a finite range, takes up to about 14,000 more, in case a peak is hiding there. An infinite stretch with no mass, such as the half of the line that the peak isn't in, takes about 23,000 more, so leave it out of the range if you can. A function that's minus infinity wherever it's read is tried at up to half a million more places before it's refused.
 
 ## Converting to other units
 `convert` turns a table for X into one for `factor * X + offset`, without another fit. The result is an ordinary table, with the same mass, log mass and tolerance. Its range, its misses and any subrange that you give it are in the new units.
@@ -160,10 +160,11 @@ These hold for every table, from `fit` or from `fit_log`, however it's been rest
 - It can't call the density, which a table doesn't keep, or change the old table, which it only reads. The compiler sees to both.
 
 ## What's checked at run time
-No index or integer can go out of range. But `fit`, `fit_log`, `restrict` and `convert` check five things, and panic if one fails. That none ever does is only tested.
+No index or integer can go out of range. But `fit`, `fit_log`, `restrict` and `convert` check six things, and panic if one fails. That none ever does is only tested.
 - Each step of the integration toward an end, a break or 0 gets closer to it.
 - If `fit_log` starts its integration again, it's from a higher value than the time before.
 - A table's `log_mass` is finite, and restricting it doesn't raise that. It's proved that every table goes through this check.
+- The share of the mass between two readings, which sets how closely gaps are looked for, is a finite number.
 - A density that has mass gets at least one piece.
 - A new piece's own numbers are finite, and its ends are in order. The proofs of order and range use this.
 
@@ -172,5 +173,7 @@ No index or integer can go out of range. But `fit`, `fit_log`, `restrict` and `c
 - That a converted table's draws are the old ones in the new units, to within rounding. Tests compare them with draws that were converted by hand, at generated factors and offsets.
 - That `mass` is the density's integral, and `log_mass` its logarithm.
 - That `fit_log` finds the height and the peak, is as accurate as `fit`, never reports a finite value as infinite, and never calls the function outside the range, at an end, at a break or at 0. Tests compare it with known distributions at generated places, widths and heights.
+- That a peak on a floor is found, that no gap gets over a hundredth of the draws plus the tolerance, and that an overflowed tail is counted. Tests generate such peaks, gaps and tails, right up to the limits above.
+- That a fit stops at rounding but not at real detail, and that stopping hides no miss. Tests compare blurred and rippled densities with their exact distributions.
 - That good densities and subranges are accepted, that the other refusals are given, and the other rules in NOTES.md.
 - That `fit` gives the same tables, draws and refusals, to the last bit, as its untuned version in tests/plain. That shows only that the tuning changed nothing.

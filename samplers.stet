@@ -55,7 +55,8 @@ pub Miss is Shown {
 //
 // The breaks are where the density jumps, has a corner, is infinite or has a narrow peak. They may
 // be in any order, and those outside the range don't matter. The density is never called at an end,
-// at a break or at 0.
+// at a break or at 0. A gap that would get under a hundredth of the draws can go unseen, unless its
+// ends are breaks. Looking for gaps takes up to 300 calls, and as many again after any are found.
 //
 // `max_splits` limits how often the integration subdivides, at up to 51 calls of the density each.
 // It stops by itself where only the density's rounding is left. If either limit, that rounding or

@@ -23,6 +23,25 @@ fn check_many_log_peaks() {
   if not teeth.log_mass.is_near(0.1.ln() - 5000.0, 1e-5) { panic("a tooth's mass was lost") }
 }
 
+// Each of these is rough with rounding, which would take millions of calls to chase.
+fn check_long_sums() {
+  var calls = 0
+  places = List.filled_by(30_000, i => 5e6 + 5.0 * F64(i).sin())
+  estimate = fit(x => {
+    calls += 1
+    places.sum(y => bell((x - y) / 2.0))
+  }, 5e6 - 30.0, 5e6 + 30.0)
+
+  readings = List.filled_by(50_000, i => 3.0 + F64(i).sin())
+  posterior = fit_log(x => {
+    calls += 1
+    readings.sum(y => -(y - x) * (y - x) / 2.0)
+  }, 0.0, 10.0)
+
+  if calls >= 50_000 { panic("rounding was chased") }
+  if estimate.misses().size + posterior.misses().size > 0 { panic("a long sum has misses") }
+}
+
 fn check_many_pieces() {
   hopeless = fit(bell, -infinity, infinity, tolerance: 1e-20, max_pieces: 50_000)
   if hopeless.piece_count() != 50_000 { panic("the piece limit wasn't what stopped it") }
@@ -75,6 +94,7 @@ fn check_long_stream(normal: Table) {
 fn main() {
   check_many_breaks()
   check_many_log_peaks()
+  check_long_sums()
   check_many_pieces()
   check_draws_from_huge_tables()
   check_huge_conversions()
