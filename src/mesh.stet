@@ -210,6 +210,8 @@ fn Mesh.climb<E>(
 // Whether a tail still has density just past the distance from which its end would be an overflow.
 fn is_long_tail<E>(density: fn(F64) -> F64 fails E, anchor: F64, goal: F64) -> Bool
     fails Refusal | E {
+  claim if fails :negative_density(found) { found.value < 0.0 and density(found.at) == found.value }
+
   at = (anchor + overflow_distance.copysign(goal)).nextafter(goal)
   Foothold.find(density, anchor, at).density > 0.0
 }

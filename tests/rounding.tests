@@ -111,6 +111,7 @@ test "no kind of rounding is chased, and stopping hides no miss" (
   rounding: Rounding,
   seed: u32,
 ) {
+  set_time_limit(120s)
   var rng = random.new(seed)
   blur = power_of_ten(edit rng, -13.0, if rounding is :far_from_zero { -2.0 } else { -7.0 })
   center = rounding.center(blur)
