@@ -4,7 +4,6 @@
 // them. So it can tell the mass below any place inside it without calling the density again. Its
 // ends are among the points, or a jump just inside one would go unseen.
 
-import arrays
 import math { pi }
 import ./refusal { Reading, Refusal }
 
@@ -62,7 +61,8 @@ pub fn Cell.measure<E>(density: fn(F64) -> F64 fails E, low: F64, high: F64) -> 
   error = series[degree - 3..].sum(term => term.abs())
   if not (mass + error).is_finite() { fail Refusal.infinite_mass(low) }
 
-  is_empty = arrays.map(values, value => value == 0.0)
+  var is_empty = [false; point_count]
+  for j in 0..point_count { is_empty[j] = values[j] == 0.0 }
   Cell { low, high, mass, error, odd_point: point(low, high, oddest(series)), is_empty, integral }
 }
 

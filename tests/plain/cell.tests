@@ -1,6 +1,5 @@
 // The plain version of src/cell.stet, from before it was tuned.
 
-import arrays
 import math { pi }
 import /src/refusal { Reading, Refusal }
 
@@ -35,7 +34,8 @@ pub fn Cell.measure<E>(density: fn(F64) -> F64 fails E, low: F64, high: F64) -> 
   error = series[degree - 3..].sum(term => term.abs())
   if not (mass + error).is_finite() { fail Refusal.infinite_mass(low) }
 
-  is_empty = arrays.map(values, value => value == 0.0)
+  var is_empty = [false; point_count]
+  for j in 0..point_count { is_empty[j] = values[j] == 0.0 }
   Cell { low, high, mass, error, odd_point: point(low, high, oddest(series)), is_empty, integral }
 }
 
