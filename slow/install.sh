@@ -1,6 +1,7 @@
 #!/bin/sh
 # Adds the package to a new project, and runs the README's examples there. `stet add` proves the
 # generic `fit` with fewer facts than `stet prove` has, so it can reject what that accepts.
+# That takes over a minute, so the gate leaves it out. Run `sh slow/install.sh` from the top folder.
 set -eu
 
 package=$PWD
