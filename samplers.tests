@@ -1,4 +1,4 @@
-import ./src/helpers { points_of, refusal_of }
+import ./src/helpers { points_of, refusal_of, refusal_text }
 import ./tests/known { Known }
 
 const infinity = F64.infinity()
@@ -44,6 +44,17 @@ test "with too few pieces, the ones that miss are listed" {
     fit(x => if x < 1.0 { 1.0 } else { bell(x) }, 0.0, 4.0, breaks: [1.0], max_pieces: 2)
   expect table_of_two.piece_count() == 2
   expect table_of_two.misses() == [Miss { low: 1.0, high: 4.0, error: table_of_two.error() }]
+}
+
+test "a miss prints its range and its whole error" {
+  expect fit(x => x, 0.0, 1.0, max_pieces: 1).misses() is [miss]
+    and miss.error.to_fixed(6) == "0.250000"
+    and "{miss}" == "draws from 0 to 1 may be off by {miss.error} in probability"
+}
+
+test "too few pieces for the breaks are refused, with the number that's needed" {
+  expect refusal_text(() => fit(_ => 1.0, 0.0, 3.0, breaks: [1.0, 2.0], max_pieces: 2))
+    == "max_pieces has to be at least 3"
 }
 
 test "a negative density is refused, with the place" {
@@ -103,6 +114,15 @@ test "a subrange with no mass to speak of is refused" {
     each((-2.0, -1.0), (-1.0, 0.0), (1.0, 2.0), (1.2, 1.3), (6.6, infinity), (9.0, 10.0))
   expect gapped.restrict(low, high) fails :subrange_too_rare
   expect gapped.restrict(high, low) fails :bad_range
+}
+
+test "a restriction that makes no sense is refused" {
+  cost = fit(x => (-x).exp(), 0.0, infinity)
+  tolerance = each(0.0, 1.0, F64.nan())
+  expect refusal_text(() => cost.restrict(1.0, 2.0, tolerance))
+    == "the tolerance has to be above 0 and below 1"
+  expect refusal_text(() => cost.restrict(F64.nan(), 2.0))
+    == "the range's low end has to be below its high end"
 }
 
 test "a table can be cut down a little at a time" {

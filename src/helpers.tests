@@ -9,6 +9,10 @@ pub fn refusal_of<T>(attempt: fn() -> T fails Refusal) -> Refusal? {
   none
 }
 
+pub fn refusal_text<T>(attempt: fn() -> T fails Refusal) -> Text? {
+  refusal_of(attempt).map(refusal => "{refusal}")
+}
+
 // Returns Chebyshev points among a piece's uniform numbers. With 20 gaps, they're its test points.
 pub fn points_of(piece: Piece, gaps: Size) -> List<F64> {
   List.filled_by(gaps + 1, i => {

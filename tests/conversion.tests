@@ -116,6 +116,21 @@ test "a cost becomes what's left of a budget" {
   expect tight.log_mass.is_near(-1.0, 1e-9)
 }
 
+test "a mirrored table has antithetic pairs, and pairs a high cost with a lot left" {
+  cost = fit(x => (-x).exp(), 0.0, infinity)
+  left = cost.convert(-1.0, 10.0)
+  expect cost.misses() == [] and left.misses() == []
+
+  var rng = random.new(4)
+  for _ in 0..10_000 {
+    (a, b) = left.draw_pair(edit rng)
+    expect ((a - 10.0).exp() + (b - 10.0).exp()).is_near(1.0, 2e-10)
+
+    (x, y) = cost.draw_with(left, edit rng)
+    expect ((-x).exp() + (y - 10.0).exp()).is_near(1.0, 2e-10)
+  }
+}
+
 test "with a negative factor, the misses change places and spread no further" {
   rough = fit(x => if 1.0 < x < 2.0 { 1.0 } else { bell(x) }, 0.0, 5.0, [1.0, 2.0], max_pieces: 3)
   left = rough.convert(-2.0, 10.0)

@@ -2,6 +2,7 @@
 
 import random { Rng }
 import samplers { Table, fit, fit_log }
+import /src/helpers { refusal_text }
 import ./known { Known }
 
 const infinity = F64.infinity()
@@ -43,6 +44,20 @@ test "a wait never ends during a pause" {
 
   var rng = random.new(1)
   for _ in 0..1_000_000 { expect not 90.0 < waits.draw(edit rng) < 95.0 }
+}
+
+test "a restriction may begin during a pause, but can't lie within it" {
+  waits = fit(x => paused_wait(x, 90.0), 0.0, infinity)
+  late = waits.restrict(92.0, infinity, tolerance: 1e-8)
+  expect late.misses() == [] and late.quantile(0.5).to_fixed(6) == "164.314718"
+  expect late.log_mass.to_fixed(6) == "3.655170"
+  expect refusal_text(() => waits.restrict(91.0, 94.0))
+    == "the subrange's mass is lost in the table's error; fit a table to it"
+}
+
+test "with no splits to find a pause's ends, every piece is a miss" {
+  rough = each(Kind.all).fit(x => paused_wait(x, 90.0), 0.0, infinity, Limits { max_splits: 0 })
+  expect rough.misses().size == rough.piece_count()
 }
 
 test "a pause is found wherever it begins" {

@@ -187,6 +187,21 @@ test "a likelihood that allows for outliers keeps its peak" {
   expect fitted.quantile(0.975).is_near(center + 0.438262, 6e-7)
 }
 
+test "a peak that was found on a floor can be restricted, mirrored and streamed" {
+  whole = fit_log(x => 20.0 * (1e-6 + log_bell(x + 2100.0).exp()).ln(), -10_000.0, 10_000.0)
+  expect whole.misses() == [] and whole.quantile(0.5).to_fixed(6) == "-2100.000000"
+  expect whole.log_mass.to_fixed(6) == "-0.578907"
+
+  half = whole.restrict(-infinity, -2100.0, tolerance: 1e-8).convert(-1.0, -2100.0)
+  expect half.misses() == [] and half.low() == 0.0 and half.high() == 7900.0
+  expect half.quantile(0.5).to_fixed(6) == "0.150821" and half.log_mass.to_fixed(6) == "-1.272054"
+
+  var rng = random.new(1)
+  draws = half.sorted_draws(1000, edit rng).list()
+  expect draws.size == 1000 and draws == draws.sorted_by(x => x)
+  expect draws.all(x => 0.0 <= x <= 7900.0)
+}
+
 // Each is above 0 only for z from 0 to 1, and has a mass of 1.
 type Bump = box | ramp | dome | tower
 
