@@ -12,12 +12,23 @@ fn main() {
   for miss in waits.misses() { Console.print("warning: {miss}") }
 
   var rng = random.new(1)
-  Console.print("the median is {waits.quantile(0.5)}, and one draw is {waits.draw(edit rng)}")
+  Console.print("the median is {waits.quantile(0.5).to_fixed(7)}")
+  Console.print("one draw is {waits.draw(edit rng).to_fixed(3)}")
 
   long_waits = waits.restrict(5.0, F64.infinity(), tolerance: 1e-8)
   for miss in long_waits.misses() { Console.print("warning: {miss}") }
-  for wait in long_waits.sorted_draws(3, edit rng) { Console.print("{wait}") }
+  for wait in long_waits.sorted_draws(3, edit rng) { Console.print(wait.to_fixed(3)) }
 }
+```
+
+It prints:
+
+```text
+the median is 2.6740603
+one draw is 3.632
+5.547
+6.950
+7.200
 ```
 
 demo/main.stet is a longer example, which `stet build demo/main.stet -o tmp/demo` builds.
@@ -58,11 +69,17 @@ fn main() {
   bias = samplers.fit_log(p => 599.0 * p.ln() + 1399.0 * (1.0 - p).ln(), 0.0, 1.0)
   for miss in bias.misses() { Console.print("warning: {miss}") }
 
-  // This prints 0.280114 to 0.320265, and then -1223.829636.
   (low, high) = (bias.quantile(0.025), bias.quantile(0.975))
   Console.print("95% of the mass is from {low.to_fixed(6)} to {high.to_fixed(6)}")
   Console.print("the log of the evidence is {bias.log_mass.to_fixed(6)}")
 }
+```
+
+It prints:
+
+```text
+95% of the mass is from 0.280114 to 0.320265
+the log of the evidence is -1223.829636
 ```
 
 - **Values.** Any finite value is allowed, and minus infinity is a density of 0. A NaN or plus infinity is refused or forgiven as it is by `fit`.
@@ -81,16 +98,23 @@ import local/samplers
 fn main() {
   hours = samplers.fit(x => (-x).exp(), 0.0, F64.infinity())
 
-  // This is the same job in minutes, with 5 more to set it up. It prints 46.588831.
+  // This is the same job in minutes, with 5 more to set it up.
   minutes = hours.convert(60.0, offset: 5.0)
   for miss in minutes.misses() { Console.print("warning: {miss}") }
   Console.print("the median job takes {minutes.quantile(0.5).to_fixed(6)} minutes")
 
-  // This is what's left of a shift of 480 minutes. It prints 336.844894.
+  // This is what's left of a shift of 480 minutes.
   left = minutes.convert(-1.0, offset: 480.0)
   for miss in left.misses() { Console.print("warning: {miss}") }
   Console.print("one job in ten leaves under {left.quantile(0.1).to_fixed(6)} minutes")
 }
+```
+
+It prints:
+
+```text
+the median job takes 46.588831 minutes
+one job in ten leaves under 336.844894 minutes
 ```
 
 - **A negative factor turns the table around,** so that its draws still rise. Its draw for `u` is the old one for `1 - u`, converted. So `minutes.draw_with(left, edit rng)` pairs a long job with a lot of time left, and the two don't add up to 480.
