@@ -1,9 +1,8 @@
 import ./src/helpers { points_of, refusal_of, refusal_text }
-import ./tests/known { Known }
+import ./tests/fits { Calls }
+import ./tests/known { Known, bell }
 
 const infinity = F64.infinity()
-
-fn bell(x: F64) -> F64 { (-x * x / 2.0).exp() }
 
 test "a bell curve has the quantiles in the books" {
   normal = fit(bell, -infinity, infinity)
@@ -238,18 +237,14 @@ test "a cut at the range's own end allows for the draws that were rounded onto i
   expect same.quantile(0.75).is_near(0.5, 2e-10) or same.misses().any(miss => miss.low == 0.0)
 }
 
-test "one negative value is enough for a refusal, whichever call returns it" {
-  var places = List<F64>()
-  _ = fit(x => {
-    places.push(x)
-    (-(x - 0.3).abs()).exp()
-  }, -1.0, infinity)
+fn cusp(x: F64) -> F64 { (-(x - 0.3).abs()).exp() }
 
-  for call in 0..places.size by 7 {
-    at = places[call]
-    refused = refusal_of(
-      () => fit(x => if x == at { -1e-300 } else { (-(x - 0.3).abs()).exp() }, -1.0, infinity)
-    )
+test "one negative value is enough for a refusal, whichever call returns it" {
+  var calls = Calls {}
+  _ = fit(x => calls.make(cusp, x), -1.0, infinity)
+  for call in 0..calls.count() by 7 {
+    at = calls.places[call]
+    refused = refusal_of(() => fit(x => if x == at { -1e-300 } else { cusp(x) }, -1.0, infinity))
     expect refused == :negative_density(Reading { at, value: -1e-300 })
   }
 }

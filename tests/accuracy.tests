@@ -3,6 +3,8 @@
 import math { pi, tau }
 import random
 import samplers { Table, fit, fit_log }
+import ./generated { Formula }
+import ./known { bell, bell_cdf }
 
 const infinity = F64.infinity()
 
@@ -12,9 +14,6 @@ const uniforms = (
     + List.filled_by(150, i => 0.8.powi(i))
     + List.filled_by(150, i => 1.0 - 0.8.powi(i))
 ).sorted_by(u => u)
-
-fn bell(x: F64) -> F64 { (-x * x / 2.0).exp() }
-fn bell_cdf(x: F64) -> F64 { (-x / 2.0.sqrt()).erfc() / 2.0 }
 
 // Draws rise, stay in range, and are within the tolerance unless a listed miss covers them.
 fn expect_honest(fitted: Table, cdf: fn(F64) -> F64) {
@@ -168,19 +167,6 @@ test "a random mixture with no breaks listed is honest under any limits" {
     mixture,
     x => bumps.sum(bump => bump.mass_below(x)) / bumps.sum(bump => bump.weight),
   )
-}
-
-type Formula = level | bell | power | wave | noise | step
-
-fn Formula.at(self, x: F64, a: F64, b: F64) -> F64 {
-  match self {
-    :level => a.abs()
-    :bell => bell((x - a) / b)
-    :power => (x - a).abs().pow(b)
-    :wave => (x * a).sin().abs() * bell(x / b)
-    :noise => F64((x.bits() *% 0x9e37_79b9_7f4a_7c15) >> 62) * a.abs()
-    :step => if x < a { 0.0 } else { b.abs() }
-  }
 }
 
 // Whatever is passed, the answer is a refusal or a sound table, and never a panic.

@@ -2,11 +2,10 @@
 
 import random
 import samplers { Refusal, Table, fit, fit_log }
-import ./known { Known }
+import ./fits { Calls }
+import ./known { Known, bell }
 
 const infinity = F64.infinity()
-
-fn bell(x: F64) -> F64 { (-x * x / 2.0).exp() }
 
 fn range_of(fitted: Table) -> (F64, F64) { (fitted.low(), fitted.high()) }
 
@@ -15,19 +14,15 @@ fn missed_ranges(fitted: Table) -> List<(F64, F64)> {
 }
 
 test "Celsius becomes Fahrenheit, with no call of the density and no change to the old table" {
-  var calls = 0
-  celsius = fit(_ => {
-    calls += 1
-    1.0
-  }, 0.0, 100.0)
-
-  calls_to_fit = calls
+  var calls = Calls {}
+  celsius = fit(x => calls.make(_ => 1.0, x), 0.0, 100.0)
+  calls_to_fit = calls.count()
   fahrenheit = celsius.convert(1.8, 32.0)
   expect range_of(fahrenheit) == (32.0, 212.0) and fahrenheit.misses() == []
   expect fahrenheit.quantile(0.25).to_fixed(6) == "77.000000"
   expect fahrenheit.quantile(0.5).to_fixed(6) == "122.000000"
   expect fahrenheit.mass.to_fixed(6) == "100.000000"
-  expect celsius.quantile(0.5).to_fixed(6) == "50.000000" and calls == calls_to_fit
+  expect celsius.quantile(0.5).to_fixed(6) == "50.000000" and calls.count() == calls_to_fit
 }
 
 test "a standard normal gets a mean and a spread, and pairs with the old table" {

@@ -1,29 +1,13 @@
 // Stretches where a density is 0, and whose ends aren't listed as breaks.
 
-import random { Rng }
-import samplers { Table, fit, fit_log }
+import random
+import samplers { Table, fit }
 import /src/helpers { refusal_text }
+import ./fits { Kind, Limits }
+import ./generated { power_of_ten }
 import ./known { Known }
 
 const infinity = F64.infinity()
-
-type Kind = plain | log
-
-data Limits { tolerance: F64 = 1e-10, max_pieces: Int = 10_000, max_splits: Size = 50_000 }
-
-fn Kind.fit(
-  self,
-  density: fn(F64) -> F64,
-  low: F64,
-  high: F64,
-  limits: Limits = Limits {},
-) -> Table {
-  Limits { tolerance, max_pieces, max_splits } = limits
-  match self {
-    :plain => fit(density, low, high, [], tolerance, max_pieces, max_splits)
-    :log => fit_log(x => density(x).ln(), low, high, [], tolerance, max_pieces, max_splits)
-  }
-}
 
 fn paused_wait(x: F64, pause: F64) -> F64 {
   if pause < x < pause + 5.0 { 0.0 } else { (-x / 100.0).exp() }
@@ -38,7 +22,8 @@ fn share_drawn(fitted: Table, low: F64, high: F64) -> F64 {
 }
 
 test "a wait never ends during a pause" {
-  waits = each(Kind.all).fit(x => paused_wait(x, 90.0), 0.0, infinity)
+  kind = each(Kind.all)
+  waits = kind.fit(x => kind.for_density(paused_wait(x, 90.0)), 0.0, infinity)
   expect waits.misses() == [] and waits.mass.is_near(98.017136, 6e-7)
   expect waits.quantile(0.5).is_near(67.351257, 6e-7)
 
@@ -56,18 +41,17 @@ test "a restriction may begin during a pause, but can't lie within it" {
 }
 
 test "with no splits to find a pause's ends, every piece is a miss" {
-  rough = each(Kind.all).fit(x => paused_wait(x, 90.0), 0.0, infinity, Limits { max_splits: 0 })
+  kind = each(Kind.all)
+  rough =
+    kind.fit(x => kind.for_density(paused_wait(x, 90.0)), 0.0, infinity, Limits { max_splits: 0 })
   expect rough.misses().size == rough.piece_count()
 }
 
 test "a pause is found wherever it begins" {
   pause = 5.0 * F64(each(1..=30))
-  waits = each(Kind.all).fit(x => paused_wait(x, pause), 0.0, infinity)
+  kind = each(Kind.all)
+  waits = kind.fit(x => kind.for_density(paused_wait(x, pause)), 0.0, infinity)
   expect waits.misses() == [] and share_drawn(waits, pause, pause + 5.0) < 2e-10
-}
-
-fn power_of_ten(edit rng: Rng, least: F64, most: F64) -> F64 {
-  10.0.pow(least + (most - least) * rng.float())
 }
 
 test "no gap gets over a hundredth of the draws, plus the tolerance, without a miss" (
@@ -91,7 +75,9 @@ test "no gap gets over a hundredth of the draws, plus the tolerance, without a m
   }
 
   fitted = kind.fit(
-    x => if gaps.any(((low, high)) => low < x < high) { 0.0 } else { known.density(x) },
+    x => kind.for_density(
+      if gaps.any(((low, high)) => low < x < high) { 0.0 } else { known.density(x) }
+    ),
     known.low,
     known.high,
     limits,
@@ -105,14 +91,18 @@ test "no gap gets over a hundredth of the draws, plus the tolerance, without a m
 // A straight line across the gap is off by 0.1 at each of its ends, in opposite directions.
 test "a piece that meets a loose tolerance may still draw too often in a gap" {
   limits = Limits { tolerance: 0.15, max_pieces: each(1, 2, 10_000) }
-  fitted = each(Kind.all).fit(x => if 0.4 < x < 0.6 { 0.0 } else { 1.0 }, 0.0, 1.0, limits)
+  kind = each(Kind.all)
+  fitted = kind.fit(x => kind.for_density(if 0.4 < x < 0.6 { 0.0 } else { 1.0 }), 0.0, 1.0, limits)
   expect share_drawn(fitted, 0.4, 0.6) <= 0.16 or fitted.misses() != []
 }
 
 test "a gap is found where the density is rough with rounding" {
   start = 1e6 + 0.07 * F64(each(-10..10))
-  fitted = each(Kind.all).fit(
-    x => if start < x < start + 0.04 { 0.0 } else { Known.normal.density(x - 1e6) },
+  kind = each(Kind.all)
+  fitted = kind.fit(
+    x => kind.for_density(
+      if start < x < start + 0.04 { 0.0 } else { Known.normal.density(x - 1e6) }
+    ),
     1e6 - 20.0,
     1e6 + 20.0,
   )
@@ -122,11 +112,6 @@ test "a gap is found where the density is rough with rounding" {
 test "looking for gaps costs a smooth density under 1,000 calls" {
   (known, calls_without) =
     each((Known.normal, 3742), (Known.exponential, 1907), (Known.cauchy, 6184))
-  var calls = 0
-  _ = fit(x => {
-    calls += 1
-    known.density(x)
-  }, known.low, known.high)
-
+  calls = Kind.plain.count_calls(x => known.density(x), known.low, known.high)
   expect calls < calls_without + 1000
 }

@@ -4,6 +4,11 @@ import math { pi }
 
 const infinity = F64.infinity()
 
+// The standard normal, with a height of 1.
+pub fn bell(x: F64) -> F64 { log_bell(x).exp() }
+pub fn log_bell(x: F64) -> F64 { -x * x / 2.0 }
+pub fn bell_cdf(x: F64) -> F64 { (-x / 2.0.sqrt()).erfc() / 2.0 }
+
 pub table Known | low: F64  | high: F64 {
   normal        | -infinity | infinity
   exponential   | 0.0       | infinity
@@ -15,7 +20,7 @@ pub table Known | low: F64  | high: F64 {
 
 pub fn Known.density(self, x: F64) -> F64 {
   match self {
-    :normal => (-x * x / 2.0).exp()
+    :normal => bell(x)
     :exponential => (-x).exp()
     :cauchy => 1.0 / (1.0 + x * x)
     :pole => 1.0 / x.sqrt()
@@ -26,7 +31,7 @@ pub fn Known.density(self, x: F64) -> F64 {
 
 pub fn Known.share_below(self, x: F64) -> F64 {
   match self {
-    :normal => (-x / 2.0.sqrt()).erfc() / 2.0
+    :normal => bell_cdf(x)
     :exponential => -(-x).expm1()
     :cauchy => 0.5 + x.atan() / pi
     :pole => x.sqrt()

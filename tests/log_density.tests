@@ -4,11 +4,10 @@ import math { pi }
 import random
 import samplers { Refusal, Table, fit, fit_log }
 import /src/helpers { refusal_of }
-import ./known { Known }
+import ./fits { Calls, Kind }
+import ./known { Known, bell, log_bell }
 
 const infinity = F64.infinity()
-
-fn log_bell(x: F64) -> F64 { -x * x / 2.0 }
 
 // The numbers are given to six decimals.
 fn expect_table(fitted: Table, log_mass: F64, draws: [(F64, F64)]) {
@@ -104,27 +103,25 @@ data OutOfData {}
 
 test "the function's own failure is passed on, whichever call it comes from" {
   last_call = each(1, 200, 1500)
-  var calls = 0
+  var calls = Calls {}
   expect fit_log(x => {
-    calls += 1
-    if calls == last_call { fail OutOfData {} }
-    log_bell(x - 3.0)
+    value = calls.make(at => log_bell(at - 3.0), x)
+    if calls.count() == last_call { fail OutOfData {} } else { value }
   }, 0.0, infinity) fails OutOfData {}
 
-  expect calls == last_call
+  expect calls.count() == last_call
 }
 
 // A function that fits an inner model can fail with a refusal of its own.
 test "the function's own lack of mass isn't taken for the fit's" {
   last_call = each(1, 500)
-  var calls = 0
+  var calls = Calls {}
   expect fit_log(x => {
-    calls += 1
-    if calls == last_call { fail Refusal.no_mass }
-    -x
+    value = calls.make(at => -at, x)
+    if calls.count() == last_call { fail Refusal.no_mass } else { value }
   }, 0.0, 1.0) fails :no_mass
 
-  expect calls == last_call
+  expect calls.count() == last_call
 }
 
 test "a constant of up to 10,000 costs no accuracy" (known: Known, seed: u32) {
@@ -163,18 +160,8 @@ test "a height that only the integration meets isn't taken for an infinity" {
 
 test "a standard normal takes at most three times the calls of a plain fit" {
   constant = each(0.0, -0.9189385332046727, 1e4, -1e4)
-  var plain_calls = 0, calls = 0
-  _ = fit(x => {
-    plain_calls += 1
-    log_bell(x).exp()
-  }, -infinity, infinity)
-
-  _ = fit_log(x => {
-    calls += 1
-    log_bell(x) + constant
-  }, -infinity, infinity)
-
-  expect calls <= 3 * plain_calls
+  calls = Kind.log.count_calls(x => log_bell(x) + constant, -infinity, infinity)
+  expect calls <= 3 * Kind.plain.count_calls(bell, -infinity, infinity)
 }
 
 test "the function is only called inside the range, and never at a break or at 0" (
@@ -253,13 +240,9 @@ test "a constant that rounds the function's shape away gives a table that says s
 }
 
 test "no calls are spent on chasing the rounding of large values" {
-  var calls = 0
-  rough = fit_log(x => {
-    calls += 1
-    log_bell(x) - 1e9
-  }, -infinity, infinity, max_pieces: 500)
-
-  expect calls < 12_000 and rough.error() < 1e-7
+  var calls = Calls {}
+  rough = fit_log(x => calls.make(log_bell, x) - 1e9, -infinity, infinity, max_pieces: 500)
+  expect calls.count() < 12_000 and rough.error() < 1e-7
 }
 
 test "a normal's tail gives a table, however far out it begins" {

@@ -1,20 +1,17 @@
 // How `fit_log` finds a peak that isn't listed as a break.
 
 import math { pi, tau }
-import random { Rng }
+import random
 import samplers { Table, fit, fit_log }
 import /src/helpers { refusal_of }
+import ./fits { Calls, Kind }
+import ./generated { power_of_ten }
+import ./known { bell_cdf, log_bell }
 
 const infinity = F64.infinity()
 
-fn log_bell(x: F64) -> F64 { -x * x / 2.0 }
-
 fn log_sum(a: F64, b: F64) -> F64 {
   if a == b { a + 2.0.ln() } else { max(a, b) + (-(a - b).abs()).exp().log1p() }
-}
-
-fn power_of_ten(edit rng: Rng, least: F64, most: F64) -> F64 {
-  10.0.pow(least + (most - least) * rng.float())
 }
 
 fn expect_accurate(fitted: Table, share_below: fn(F64) -> F64) {
@@ -41,7 +38,7 @@ fn Shape.log_at(self, z: F64) -> F64 {
 
 fn Shape.share_below(self, z: F64) -> F64 {
   match self {
-    :normal => (-z / 2.0.sqrt()).erfc() / 2.0
+    :normal => bell_cdf(z)
     :laplace => if z < 0.0 { z.exp() / 2.0 } else { 1.0 - (-z).exp() / 2.0 }
     :cauchy => 0.5 + z.atan() / pi
     :gumbel => (-(-z).exp()).exp()
@@ -265,13 +262,9 @@ test "a peak that's above its floor over a ten-thousandth of the range is found"
 
 test "a level function takes under 20,000 calls, with or without breaks" {
   (low, breaks) = each((0.0, List<F64>()), (-1.0, [0.3, 0.6]))
-  var calls = 0
-  level = fit_log(_ => {
-    calls += 1
-    -3.0
-  }, low, 1.0, breaks)
-
-  expect level.misses() == [] and calls < 20_000
+  var calls = Calls {}
+  level = fit_log(x => calls.make(_ => -3.0, x), low, 1.0, breaks)
+  expect level.misses() == [] and calls.count() < 20_000
 }
 
 test "a floor is level although its formula's rounding varies" {
@@ -295,15 +288,6 @@ test "a gap in the floor doesn't hide the peak beyond it" {
 }
 
 test "a smooth peak with a broad top isn't swept far" {
-  calls = [2, each(4, 8)].map(power => {
-    var count = 0
-    _ = fit_log(x => {
-      count += 1
-      -x.powi(power)
-    }, -2.0, 2.0)
-
-    count
-  })
-
+  calls = [2, each(4, 8)].map(power => Kind.log.count_calls(x => -x.powi(power), -2.0, 2.0))
   expect calls[1] < calls[0] + 700
 }

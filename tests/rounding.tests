@@ -1,32 +1,20 @@
 // What a fit costs, and what it reports, when the function's values are rough with rounding.
 
 import math { tau }
-import random { Rng }
-import samplers { Table, fit, fit_log }
+import random
+import samplers { Table, fit }
+import ./fits { Calls, Kind }
+import ./generated { power_of_ten }
 import ./known { Known }
-
-type Kind = plain | log
 
 // This stops the test as soon as the fit has taken too many calls.
 fn fit_cheaply(kind: Kind, function: fn(F64) -> F64, low: F64, high: F64) -> Table {
-  var calls = 0
-  match kind {
-    :plain => fit(x => counted(edit calls, function(x)), low, high)
-    :log => fit_log(x => counted(edit calls, function(x)), low, high)
-  }
-}
-
-fn counted(edit calls: Int, value: F64) -> F64 {
-  calls += 1
-  expect calls < 50_000
-  value
-}
-
-fn Kind.value_for(self, log: F64) -> F64 {
-  match self {
-    :plain => log.exp()
-    :log => log
-  }
+  var calls = Calls {}
+  kind.fit(x => {
+    value = calls.make(function, x)
+    expect calls.count() < 50_000
+    value
+  }, low, high)
 }
 
 // The numbers are given to six decimals.
@@ -55,10 +43,10 @@ test "a kernel estimate of map positions takes under 50,000 calls" {
 
 test "a normal far from 0 takes under 50,000 calls, and lists misses if it's too far" {
   kind = each(Kind.all)
-  near = fit_cheaply(kind, x => kind.value_for(-(x - 1e6).powi(2) / 2.0), 1e6 - 20.0, 1e6 + 20.0)
+  near = fit_cheaply(kind, x => kind.for_log(-(x - 1e6).powi(2) / 2.0), 1e6 - 20.0, 1e6 + 20.0)
   expect_table(near, 999_998.040036, 1_000_001.959964, 0.918939)
 
-  far = fit_cheaply(kind, x => kind.value_for(-(x - 1e9).powi(2) / 2.0), 1e9 - 20.0, 1e9 + 20.0)
+  far = fit_cheaply(kind, x => kind.for_log(-(x - 1e9).powi(2) / 2.0), 1e9 - 20.0, 1e9 + 20.0)
   expect far.misses() != []
 }
 
@@ -90,10 +78,6 @@ fn jitter(x: F64) -> F64 {
   rng.float() - 0.5
 }
 
-fn power_of_ten(edit rng: Rng, least: F64, most: F64) -> F64 {
-  10.0.pow(least + (most - least) * rng.float())
-}
-
 // A piece aims for half of the tolerance, to leave this much room between its test points.
 fn expect_honest(fitted: Table, share_below: fn(F64) -> F64) {
   misses = fitted.misses()
@@ -116,7 +100,7 @@ test "no kind of rounding is chased, and stopping hides no miss" (
   blur = power_of_ten(edit rng, -13.0, if rounding is :far_from_zero { -2.0 } else { -7.0 })
   center = rounding.center(blur)
   (low, high) = (center - 10.0 - 30.0 * rng.float(), center + 10.0 + 30.0 * rng.float())
-  fitted = fit_cheaply(kind, x => kind.value_for(rounding.log_bell(x, blur)), low, high)
+  fitted = fit_cheaply(kind, x => kind.for_log(rounding.log_bell(x, blur)), low, high)
   expect fitted.error() < 0.6e-10 + blur
   expect_honest(fitted, x => Known.normal.share_below(x - center))
 }

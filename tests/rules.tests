@@ -5,6 +5,7 @@ import samplers { fit }
 import sim
 import tasks
 import /src/helpers { refusal_of }
+import ./fits { Kind, Limits }
 
 const infinity = F64.infinity()
 
@@ -34,18 +35,8 @@ test "the density is only called inside the range, and never at a break or at 0"
 
 test "the integration subdivides no more often than it may" {
   calls = [0, 100].map(max_splits => {
-    var count = 0
-    _ = fit(
-      x => {
-        count += 1
-        1.0 + (x * 1e9).sin()
-      },
-      0.0,
-      1.0,
-      max_pieces: 1,
-      max_splits: max_splits,
-    )
-    count
+    limits = Limits { max_pieces: 1, max_splits }
+    Kind.plain.count_calls(x => 1.0 + (x * 1e9).sin(), 0.0, 1.0, limits)
   })
 
   expect 100 * 34 <= calls[1] - calls[0] <= 100 * 51

@@ -3,13 +3,12 @@
 import random { Rng }
 import samplers { Refusal, Table, fit }
 import /src/helpers { refusal_of }
+import ./fits { Calls, Limits }
+import ./generated { Formula }
+import ./known { bell }
 import ./plain/plain
 
 const infinity = F64.infinity()
-
-data Limits { tolerance: F64 = 1e-10, max_pieces: Int = 10_000, max_splits: Size = 50_000 }
-
-fn bell(x: F64) -> F64 { (-x * x / 2.0).exp() }
 
 fn expect_same(found: [F64], wanted: [F64]) {
   expect found.size == wanted.size
@@ -25,12 +24,9 @@ fn expect_same_fit(
   limits: Limits = Limits {},
 ) {
   Limits { tolerance, max_pieces, max_splits } = limits
-  var places = List<F64>(), plain_places = List<F64>()
+  var calls = Calls {}, plain_calls = Calls {}
   model = plain.fit(
-    x => {
-      plain_places.push(x)
-      density(x)
-    },
+    x => plain_calls.make(density, x),
     low,
     high,
     breaks,
@@ -43,21 +39,10 @@ fn expect_same_fit(
     return
   }
 
-  fitted = fit(
-    x => {
-      places.push(x)
-      density(x)
-    },
-    low,
-    high,
-    breaks,
-    tolerance,
-    max_pieces,
-    max_splits,
-  )
-  expect_same(places, plain_places)
+  fitted = fit(x => calls.make(density, x), low, high, breaks, tolerance, max_pieces, max_splits)
+  expect_same(calls.places, plain_calls.places)
 
-  var rng = random.new(places.size)
+  var rng = random.new(calls.count())
   expect_same_table(fitted, model, edit rng)
   expect_same_parts(fitted, model, edit rng, depth: 2)
 }
@@ -193,19 +178,6 @@ test "many draws" {
   var rng = random.new(1)
   (fitted, model) = (fit(bell, -infinity, infinity), plain.fit(bell, -infinity, infinity))
   expect_same_draws(fitted, model, 30_000, edit rng)
-}
-
-type Formula = level | bell | power | wave | noise | step
-
-fn Formula.at(self, x: F64, a: F64, b: F64) -> F64 {
-  match self {
-    :level => a.abs()
-    :bell => bell((x - a) / b)
-    :power => (x - a).abs().pow(b)
-    :wave => (x * a).sin().abs() * bell(x / b)
-    :noise => F64((x.bits() *% 0x9e37_79b9_7f4a_7c15) >> 62) * a.abs()
-    :step => if x < a { 0.0 } else { b.abs() }
-  }
 }
 
 test "generated densities of ordinary sizes" (formula: Formula, seed: u32) {

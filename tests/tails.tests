@@ -1,13 +1,11 @@
 // What `fit` makes of a density far out in a tail, and close to an end, a break or 0.
 
-import random { Rng }
+import random
 import samplers { Table, fit, fit_log }
+import ./fits { Kind, Limits }
+import ./generated { power_of_ten }
 
 const infinity = F64.infinity()
-
-fn power_of_ten(edit rng: Rng, least: F64, most: F64) -> F64 {
-  10.0.pow(least + (most - least) * rng.float())
-}
 
 // A piece aims for half of the tolerance, to leave this much room between its test points.
 fn expect_within_its_error(fitted: Table, share_below: fn(F64) -> F64) {
@@ -251,15 +249,10 @@ test "1 / x may end at 1e12, or at a break further out" {
   expect far.misses() == [] and far.log_mass.is_near(4.522912, 6e-7)
 }
 
-type Kind = plain | log
-
 // Fits a power tail on one side of 0, whose formula gives 0 beyond `end`.
-fn Kind.fit_cut_tail(self, decay: F64, end: F64) -> Table {
+fn fit_cut_tail(kind: Kind, decay: F64, end: F64) -> Table {
   (low, high) = (min(0.0, end * infinity), max(0.0, end * infinity))
-  match self {
-    :plain => fit(x => log_cut_tail(x, decay, end).exp(), low, high, tolerance: 1e-6)
-    :log => fit_log(x => log_cut_tail(x, decay, end), low, high, tolerance: 1e-6)
-  }
+  kind.fit(x => kind.for_log(log_cut_tail(x, decay, end)), low, high, Limits { tolerance: 1e-6 })
 }
 
 fn log_cut_tail(x: F64, decay: F64, end: F64) -> F64 {
@@ -274,7 +267,7 @@ test "a power tail has overflowed if it stops beyond 1e30, and has ended if it's
   distance = 1e30 * [1.0, 0.5 + rng.float(), power_of_ten(edit rng, -20.0, 70.0)][rng.below(3)]
   side = if rng.chance(0.5) { 1.0 } else { -1.0 }
   decay = [-2.0, -1.0, -0.1, 0.03, 0.1, 0.2, 1.0][rng.below(7)]
-  fitted = kind.fit_cut_tail(decay, side * distance) catch refusal {
+  fitted = fit_cut_tail(kind, decay, side * distance) catch refusal {
     expect distance > 1e30 and decay < 0.0 and refusal is :infinite_mass(_)
     return
   }
