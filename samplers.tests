@@ -268,7 +268,9 @@ fn error_at_test_points(fitted: Table, whole: Table, piece: Piece, known: Known)
   worst
 }
 
-fn expect_misses_listed(fitted: Table, whole: Table, known: Known) {
+// Unlike those in tests/checks.tests, this looks inside the table. It holds each piece to its own
+// recorded error, and has it listed if it's truly over the tolerance.
+fn expect_true_piece_errors(fitted: Table, whole: Table, known: Known) {
   misses = fitted.misses()
   for piece in fitted.inverse.pieces {
     error = error_at_test_points(fitted, whole, piece, known)
@@ -291,7 +293,7 @@ test "after fit, each piece that's truly over the tolerance is listed" {
   (known, tolerance) = (each(Known.all), each(1e-3, 1e-7, 1e-11))
   (max_pieces, max_splits) = (each(1, 5, 30, 100, 1000), each(0, 10, 1000))
   fitted = fit(x => known.density(x), known.low, known.high, [], tolerance, max_pieces, max_splits)
-  expect_misses_listed(fitted, fitted, known)
+  expect_true_piece_errors(fitted, fitted, known)
 }
 
 test "after restrict, each piece that's truly over the tolerance is listed" {
@@ -299,8 +301,8 @@ test "after restrict, each piece that's truly over the tolerance is listed" {
   whole = fit(x => known.density(x), known.low, known.high, [], tolerance, max_pieces)
   for (from, to) in [(0.0, 0.03), (0.1, 0.9), (0.25, 0.5), (0.55, 0.65), (0.9, 1.0)] {
     part = whole.restrict(whole.quantile(from), whole.quantile(to))
-    expect_misses_listed(part, whole, known)
-    expect_misses_listed(part.restrict(part.quantile(0.1), part.quantile(0.8)), whole, known)
+    expect_true_piece_errors(part, whole, known)
+    expect_true_piece_errors(part.restrict(part.quantile(0.1), part.quantile(0.8)), whole, known)
 
     // The errors aren't inflated either, which would list every piece.
     expect part.error() <= 2.01 * whole.error() / (to - from - 2.0 * whole.error())
@@ -322,7 +324,7 @@ test "a chain of restrictions is as accurate as a single one, and says so" (
   }
 
   expect part.error() <= 2.1 * (whole.error() + 1e-13) / (part.mass / whole.mass)
-  expect_misses_listed(part, whole, known)
+  expect_true_piece_errors(part, whole, known)
 }
 
 test "the rounding in a long chain of restrictions is counted" {

@@ -3,28 +3,16 @@
 import math { pi, tau }
 import random
 import samplers { Table, fit, fit_log }
+import ./checks { dense_uniforms, expect_accurate_outside_misses, expect_rising_in_range }
 import ./generated { Formula }
 import ./known { bell, bell_cdf }
 
 const infinity = F64.infinity()
 
-// An even spread, and then ever closer to each end.
-const uniforms = (
-  List.filled_by(2004, i => F64(i) / 2003.0)
-    + List.filled_by(150, i => 0.8.powi(i))
-    + List.filled_by(150, i => 1.0 - 0.8.powi(i))
-).sorted_by(u => u)
-
 // Draws rise, stay in range, and are within the tolerance unless a listed miss covers them.
 fn expect_honest(fitted: Table, cdf: fn(F64) -> F64) {
-  misses = fitted.misses()
-  var previous = fitted.low()
-  for u in uniforms {
-    x = fitted.quantile(u)
-    expect x.is_finite() and previous <= x <= fitted.high()
-    expect cdf(x).is_near(u, fitted.tolerance) or misses.any(miss => miss.low <= x <= miss.high)
-    previous = x
-  }
+  expect_rising_in_range(fitted, fitted.low(), fitted.high())
+  expect_accurate_outside_misses(fitted, cdf, dense_uniforms)
 }
 
 fn expect_fits(
@@ -208,9 +196,7 @@ fn expect_sound_table(fitted: Table, low: F64, high: F64) {
 
 fn expect_rules_hold(fitted: Table, low: F64, high: F64) {
   expect fitted.piece_count() <= 60 and fitted.error() >= 0.0
-  draws = uniforms.map(u => fitted.quantile(u))
-  expect draws.all(x => x.is_finite() and low <= x <= high)
-  for i in 1..draws.size { expect draws[i - 1] <= draws[i] }
+  expect_rising_in_range(fitted, low, high)
 }
 
 test "any arguments" (

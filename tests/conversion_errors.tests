@@ -2,26 +2,10 @@
 
 import random { Rng }
 import samplers { Table, fit }
+import ./checks { expect_within_listed_errors }
 import ./known { Known }
 
 const infinity = F64.infinity()
-
-// Each draw is within the tolerance, or within the error of a miss that covers it.
-fn expect_misses_listed(fitted: Table, share_below: fn(F64) -> F64) {
-  misses = fitted.misses()
-  var numbers = List.filled_by(501, i => F64(i) / 500.0)
-  for power in 1..=52 {
-    small = 0.5.powi(power)
-    numbers.extend([small, 0.5 - small, 0.5 + small, 1.0 - small])
-  }
-
-  for u in numbers {
-    x = fitted.quantile(u)
-    error = (share_below(x) - u).abs()
-    expect error <= fitted.tolerance
-      or misses.any(miss => miss.low <= x <= miss.high and error <= miss.error + fitted.tolerance)
-  }
-}
 
 test "an offset that leaves too few floats makes a miss, which converting back doesn't clear" {
   level = fit(_ => 1.0, 0.0, 1.0)
@@ -39,7 +23,7 @@ test "a pole that's moved off zero misses the tolerance, but only close to it" {
 
   moved = pole.convert(-1.0, 1.0)
   expect moved.error() > 1e-8 and moved.misses().all(miss => miss.low > 1.0 - 1e-8)
-  expect_misses_listed(moved, x => 1.0 - (1.0 - x).sqrt())
+  expect_within_listed_errors(moved, x => 1.0 - (1.0 - x).sqrt())
 }
 
 test "a wide piece is listed if its end is rounded past a spike" {
@@ -84,13 +68,13 @@ test "after converting, each draw that's truly over the tolerance is listed" (
   (factor, offset) = any_units(edit rng)
   tolerance = [1e-5, 1e-10, 1e-13][rng.below(3)]
   whole = fit(x => known.density(x), known.low, known.high, [], tolerance)
-  expect_misses_listed(whole.convert(factor, offset), y => known.share_in(factor, offset, y))
+  expect_within_listed_errors(whole.convert(factor, offset), y => known.share_in(factor, offset, y))
 
   // It's the same if the table is restricted first.
   (low, high) = (whole.quantile(0.4 * rng.float()), whole.quantile(1.0 - 0.4 * rng.float()))
   (a, b) = (known.share_below(low), known.share_below(high))
   skipped = if factor > 0.0 { a } else { 1.0 - b }
-  expect_misses_listed(
+  expect_within_listed_errors(
     whole.restrict(low, high, 10.0 * tolerance).convert(factor, offset),
     y => ((known.share_in(factor, offset, y) - skipped) / (b - a)).clamp(0.0, 1.0),
   )
@@ -111,7 +95,7 @@ test "restricting a converted table allows for the conversion's rounding" (
   }
 
   (a, b) = (known.share_in(factor, offset, low), known.share_in(factor, offset, high))
-  expect_misses_listed(part, y => (known.share_in(factor, offset, y) - a) / (b - a))
+  expect_within_listed_errors(part, y => (known.share_in(factor, offset, y) - a) / (b - a))
 }
 
 test "the rounding of a product counts, though the offset then cancels most of it" (seed: u32) {

@@ -2,37 +2,32 @@
 
 import math { pi }
 import random
-import samplers { Refusal, Table, fit, fit_log }
+import samplers { Refusal, fit, fit_log }
 import /src/helpers { refusal_of }
+import ./checks { expect_values, expect_within }
 import ./fits { Calls, Kind }
-import ./known { Known, bell, log_bell }
+import ./known { Known, bell, bell_cdf, log_bell }
 
 const infinity = F64.infinity()
 
-// The numbers are given to six decimals.
-fn expect_table(fitted: Table, log_mass: F64, draws: [(F64, F64)]) {
-  expect fitted.misses() == [] and fitted.log_mass.is_near(log_mass, 6e-7)
-  for (u, x) in draws { expect fitted.quantile(u).is_near(x, 6e-7) }
-}
-
 test "the posterior after 2,000 coin flips" {
   bias = fit_log(x => 599.0 * x.ln() + 1399.0 * (1.0 - x).ln(), 0.0, 1.0)
-  expect_table(bias, -1223.829636, [(0.025, 0.280114), (0.5, 0.299933), (0.975, 0.320265)])
+  expect_values(bias, -1223.829636, [(0.025, 0.280114), (0.5, 0.299933), (0.975, 0.320265)])
   expect bias.mass == 0.0
 }
 
 test "a normal's tail beyond 40" {
-  expect_table(fit_log(log_bell, 40.0, infinity), -803.689503, [(0.5, 40.017314)])
+  expect_values(fit_log(log_bell, 40.0, infinity), -803.689503, [(0.5, 40.017314)])
 }
 
 test "a gamma of shape 200" {
   gamma = fit_log(x => 199.0 * x.ln() - x, 0.0, infinity)
-  expect_table(gamma, 857.933670, [(0.5, 199.666766)])
+  expect_values(gamma, 857.933670, [(0.5, 199.666766)])
   expect gamma.mass == infinity
-  expect_table(gamma.restrict(200.0, infinity, tolerance: 1e-8), 857.221537, [])
+  expect_values(gamma.restrict(200.0, infinity, tolerance: 1e-8), 857.221537, [])
 
   lowered = fit_log(x => 199.0 * x.ln() - x - 5000.0, 0.0, infinity)
-  expect_table(lowered, -4142.066330, [(0.5, 199.666766)])
+  expect_values(lowered, -4142.066330, [(0.5, 199.666766)])
 }
 
 test "a second peak that a plain formula loses to overflow" {
@@ -45,16 +40,16 @@ test "a second peak that a plain formula loses to overflow" {
     infinity,
     breaks: [170.0],
   )
-  expect_table(mixture, 0.693147, [(0.25, 0.693147), (0.75, 170.666782)])
+  expect_values(mixture, 0.693147, [(0.25, 0.693147), (0.75, 170.666782)])
 }
 
 test "a pole at 0" {
-  expect_table(fit_log(x => -0.9 * x.ln() - 2000.0, 0.0, 1.0), -1997.697415, [(0.5, 0.000977)])
+  expect_values(fit_log(x => -0.9 * x.ln() - 2000.0, 0.0, 1.0), -1997.697415, [(0.5, 0.000977)])
 }
 
 test "minus infinity is a density of 0" {
   gapped = fit_log(x => if 1.0 < x < 2.0 { -infinity } else { -1000.0 }, 0.0, 5.0, [1.0, 2.0])
-  expect_table(gapped, -998.613706, [(0.5, 3.0)])
+  expect_values(gapped, -998.613706, [(0.5, 3.0)])
   for i in -100..=100 {
     expect not 1.0 < gapped.quantile(0.25 + F64(i) * F64.epsilon() / 8.0) < 2.0
   }
@@ -130,10 +125,7 @@ test "a constant of up to 10,000 costs no accuracy" (known: Known, seed: u32) {
   fitted = fit_log(x => known.density(x).ln() + constant, known.low, known.high)
   plain = fit(x => known.density(x), known.low, known.high)
   expect fitted.misses() == [] and fitted.log_mass.is_near(plain.log_mass + constant, 1e-10)
-  for step in 0..=200 {
-    u = F64(step) / 200.0
-    expect known.share_below(fitted.quantile(u)).is_near(u, 1e-10)
-  }
+  expect_within(fitted, 1e-10, x => known.share_below(x))
 }
 
 test "every finite value is allowed, on a range of any width" {
@@ -155,7 +147,7 @@ test "the plain mass is given wherever a float can hold it" {
 test "a height that only the integration meets isn't taken for an infinity" {
   floor = each(-infinity, -5000.0, 0.0)
   shelf = fit_log(x => if 0.3 < x < 0.4 { 5000.0 } else { floor }, 0.0, 1.0)
-  expect_table(shelf, 5000.0 + 0.1.ln(), [(0.5, 0.35)])
+  expect_values(shelf, 5000.0 + 0.1.ln(), [(0.5, 0.35)])
 }
 
 test "a standard normal takes at most three times the calls of a plain fit" {
@@ -233,10 +225,7 @@ test "a constant that rounds the function's shape away gives a table that says s
   constant = each(1e8, 1e12, 1e15, 1e16, 1e18, 1e30, 1e300) * each(1.0, -1.0)
   rough = fit_log(x => log_bell(x) + constant, -infinity, infinity, max_pieces: 500)
   expect rough.misses().size == rough.piece_count()
-  for step in 0..=200 {
-    u = F64(step) / 200.0
-    expect Known.normal.share_below(rough.quantile(u)).is_near(u, rough.error())
-  }
+  expect_within(rough, rough.error(), bell_cdf)
 }
 
 test "no calls are spent on chasing the rounding of large values" {
@@ -259,7 +248,7 @@ test "an empty tail isn't searched further out than a plain density's" {
   (low, high) = (min(0.0, side * infinity), max(0.0, side * infinity))
   by_hand = fit(x => (concentration(x * side) - concentration(3.0)).exp(), low, high)
   fitted = fit_log(x => concentration(x * side), low, high)
-  expect_table(fitted, by_hand.log_mass + concentration(3.0), [(0.5, by_hand.quantile(0.5))])
+  expect_values(fitted, by_hand.log_mass + concentration(3.0), [(0.5, by_hand.quantile(0.5))])
 }
 
 fn concentration(x: F64) -> F64 { 20.0 * x.ln() + (x.ln_gamma() - (x + 1000.0).ln_gamma()) }

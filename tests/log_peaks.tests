@@ -2,8 +2,9 @@
 
 import math { pi, tau }
 import random
-import samplers { Table, fit, fit_log }
+import samplers { fit, fit_log }
 import /src/helpers { refusal_of }
+import ./checks { expect_accurate, expect_values }
 import ./fits { Calls, Kind }
 import ./generated { power_of_ten }
 import ./known { bell_cdf, log_bell }
@@ -12,14 +13,6 @@ const infinity = F64.infinity()
 
 fn log_sum(a: F64, b: F64) -> F64 {
   if a == b { a + 2.0.ln() } else { max(a, b) + (-(a - b).abs()).exp().log1p() }
-}
-
-fn expect_accurate(fitted: Table, share_below: fn(F64) -> F64) {
-  expect fitted.misses().is_empty()
-  for step in 0..=200 {
-    u = F64(step) / 200.0
-    expect share_below(fitted.quantile(u)).is_near(u, fitted.tolerance)
-  }
 }
 
 type Shape = normal | laplace | cauchy | gumbel | logistic | exponential
@@ -49,8 +42,7 @@ fn Shape.share_below(self, z: F64) -> F64 {
 
 test "a normal at a million" {
   far = fit_log(x => log_bell(x - 1e6), -infinity, infinity, tolerance: 1e-8)
-  expect far.misses() == [] and far.quantile(0.975).is_near(1_000_001.959964, 6e-7)
-  expect far.log_mass.is_near(0.918939, 6e-7)
+  expect_values(far, 0.918939, [(0.975, 1_000_001.959964)])
   expect fit(x => log_bell(x).exp(), -infinity, infinity).log_mass.is_near(0.918939, 6e-7)
 }
 
@@ -179,9 +171,7 @@ test "a likelihood that allows for outliers keeps its peak" {
   high = each(10_000.0, 100_000.0)
   center = high / 100.0 * F64(each(1..100))
   fitted = fit_log(x => 20.0 * (1e-6 + log_bell(x - center).exp()).ln(), 0.0, high)
-  expect fitted.misses() == [] and fitted.log_mass.is_near(-0.578907, 6e-7)
-  expect fitted.quantile(0.025).is_near(center - 0.438262, 6e-7)
-  expect fitted.quantile(0.975).is_near(center + 0.438262, 6e-7)
+  expect_values(fitted, -0.578907, [(0.025, center - 0.438262), (0.975, center + 0.438262)])
 }
 
 test "a peak that was found on a floor can be restricted, mirrored and streamed" {
@@ -270,7 +260,7 @@ test "a level function takes under 20,000 calls, with or without breaks" {
 test "a floor is level although its formula's rounding varies" {
   center = 700.0 * F64(each(1..14))
   fitted = fit_log(x => (20.0 * (1e-6 + log_bell(x - center).exp()).ln() + x) - x, 0.0, 10_000.0)
-  expect fitted.misses() == [] and fitted.log_mass.is_near(-0.578907, 6e-7)
+  expect_values(fitted, -0.578907, [])
 }
 
 test "a gap in the floor doesn't hide the peak beyond it" {
@@ -284,7 +274,7 @@ test "a gap in the floor doesn't hide the peak beyond it" {
     0.0,
     10_000.0,
   )
-  expect fitted.misses() == [] and fitted.log_mass.is_near(-0.578907, 6e-7)
+  expect_values(fitted, -0.578907, [])
 }
 
 test "a smooth peak with a broad top isn't swept far" {

@@ -3,9 +3,12 @@
 import math { tau }
 import random
 import samplers { Table, fit }
+import ./checks {
+  expect_accurate_outside_misses, expect_values, expect_within, expect_within_twice_its_error,
+}
 import ./fits { Calls, Kind }
 import ./generated { power_of_ten }
-import ./known { Known }
+import ./known { bell_cdf }
 
 // This stops the test as soon as the fit has taken too many calls.
 fn fit_cheaply(kind: Kind, function: fn(F64) -> F64, low: F64, high: F64) -> Table {
@@ -17,17 +20,11 @@ fn fit_cheaply(kind: Kind, function: fn(F64) -> F64, low: F64, high: F64) -> Tab
   }, low, high)
 }
 
-// The numbers are given to six decimals.
-fn expect_table(fitted: Table, low: F64, high: F64, log_mass: F64) {
-  expect fitted.misses() == [] and fitted.log_mass.is_near(log_mass, 6e-7)
-  expect fitted.quantile(0.025).is_near(low, 6e-7) and fitted.quantile(0.975).is_near(high, 6e-7)
-}
-
 test "a log likelihood of 20,000 observations takes under 50,000 calls" {
   set_time_limit(120s)
   ys = List.filled_by(20_000, i => 3.0 + F64(i).sin())
   fitted = fit_cheaply(:log, x => ys.sum(y => -(1.0 + (y - x) * (y - x)).ln()), 0.0, 10.0)
-  expect_table(fitted, 2.983501, 3.016462, -7532.663469)
+  expect_values(fitted, -7532.663469, [(0.025, 2.983501), (0.975, 3.016462)])
 }
 
 test "a kernel estimate of map positions takes under 50,000 calls" {
@@ -38,13 +35,13 @@ test "a kernel estimate of map positions takes under 50,000 calls" {
     4_999_970.0,
     5_000_030.0,
   )
-  expect_table(fitted, 4_999_992.779090, 5_000_007.223193, 9.618453)
+  expect_values(fitted, 9.618453, [(0.025, 4_999_992.779090), (0.975, 5_000_007.223193)])
 }
 
 test "a normal far from 0 takes under 50,000 calls, and lists misses if it's too far" {
   kind = each(Kind.all)
   near = fit_cheaply(kind, x => kind.for_log(-(x - 1e6).powi(2) / 2.0), 1e6 - 20.0, 1e6 + 20.0)
-  expect_table(near, 999_998.040036, 1_000_001.959964, 0.918939)
+  expect_values(near, 0.918939, [(0.025, 999_998.040036), (0.975, 1_000_001.959964)])
 
   far = fit_cheaply(kind, x => kind.for_log(-(x - 1e9).powi(2) / 2.0), 1e9 - 20.0, 1e9 + 20.0)
   expect far.misses() != []
@@ -78,18 +75,6 @@ fn jitter(x: F64) -> F64 {
   rng.float() - 0.5
 }
 
-// A piece aims for half of the tolerance, to leave this much room between its test points.
-fn expect_honest(fitted: Table, share_below: fn(F64) -> F64) {
-  misses = fitted.misses()
-  for step in 0..=200 {
-    u = F64(step) / 200.0
-    x = fitted.quantile(u)
-    expect share_below(x).is_near(u, 2.0 * fitted.error())
-    expect share_below(x).is_near(u, fitted.tolerance)
-      or misses.any(miss => miss.low <= x <= miss.high)
-  }
-}
-
 test "no kind of rounding is chased, and stopping hides no miss" (
   kind: Kind,
   rounding: Rounding,
@@ -102,14 +87,16 @@ test "no kind of rounding is chased, and stopping hides no miss" (
   (low, high) = (center - 10.0 - 30.0 * rng.float(), center + 10.0 + 30.0 * rng.float())
   fitted = fit_cheaply(kind, x => kind.for_log(rounding.log_bell(x, blur)), low, high)
   expect fitted.error() < 0.6e-10 + blur
-  expect_honest(fitted, x => Known.normal.share_below(x - center))
+  expect_within_twice_its_error(fitted, x => bell_cdf(x - center))
+  expect_accurate_outside_misses(fitted, x => bell_cdf(x - center))
 }
 
 test "rounding that takes up over half of the tolerance needn't cause a miss" {
   blur = each(3.5e-10, 4e-10)
   fitted = fit_cheaply(:log, x => Rounding.of_a_long_sum.log_bell(x, blur), -10.0, 10.0)
   expect fitted.misses() == []
-  expect_honest(fitted, x => Known.normal.share_below(x - 0.3))
+  expect_within_twice_its_error(fitted, x => bell_cdf(x - 0.3))
+  expect_accurate_outside_misses(fitted, x => bell_cdf(x - 0.3))
 }
 
 type Detail = ripples | steps | teeth
@@ -143,11 +130,7 @@ test "real detail is resolved, however faint it is, even on top of rounding" (
   fitted = fit(x => 1.0 + height * detail.at(periods * x) + blur * jitter(x), 0.0, 1.0)
   mass = 1.0 + height * detail.integral(periods) / periods
   expect fitted.misses() == [] and fitted.mass.is_near(mass, 1e-10)
-  for step in 0..=200 {
-    u = F64(step) / 200.0
-    x = fitted.quantile(u)
-    expect ((x + height * detail.integral(periods * x) / periods) / mass).is_near(u, 1e-10)
-  }
+  expect_within(fitted, 1e-10, x => (x + height * detail.integral(periods * x) / periods) / mass)
 }
 
 // Two of the slivers that are read to look for rounding happen to hold a step.

@@ -2,18 +2,11 @@
 
 import random
 import samplers { Table, fit, fit_log }
+import ./checks { expect_within_twice_its_error }
 import ./fits { Kind, Limits }
 import ./generated { power_of_ten }
 
 const infinity = F64.infinity()
-
-// A piece aims for half of the tolerance, to leave this much room between its test points.
-fn expect_within_its_error(fitted: Table, share_below: fn(F64) -> F64) {
-  for step in 0..=200 {
-    u = F64(step) / 200.0
-    expect share_below(fitted.quantile(u)).is_near(u, 2.0 * fitted.error())
-  }
-}
 
 // x * x overflows at 1e154, and from there on these read as 0.
 test "a tail doesn't end where its formula overflows" {
@@ -40,7 +33,7 @@ test "a power tail is refused if it diverges, and else counted, however it's wri
   }
 
   expect decay > 0.0 and (decay < 0.1 or fitted.misses() == [])
-  expect_within_its_error(
+  expect_within_twice_its_error(
     fitted,
     x => 0.5 + (0.5 - (1.0 + x.abs() / scale).pow(-decay) / 2.0).copysign(x),
   )
@@ -70,7 +63,7 @@ test "both parts of a mixture are found, however far apart their scales are" (se
   (a, b) = (power_of_ten(edit rng, -50.0, 250.0), power_of_ten(edit rng, -50.0, 250.0))
   mixture = fit(x => (-x / a).exp() / a + (-x / b).exp() / b, 0.0, infinity, tolerance: 1e-6)
   expect mixture.misses() == []
-  expect_within_its_error(mixture, x => 1.0 - ((-x / a).exp() + (-x / b).exp()) / 2.0)
+  expect_within_twice_its_error(mixture, x => 1.0 - ((-x / a).exp() + (-x / b).exp()) / 2.0)
 
   logged =
     fit_log(x => ((-x / a).exp() / a + (-x / b).exp() / b).ln(), 0.0, infinity, tolerance: 1e-6)
@@ -274,7 +267,7 @@ test "a power tail has overflowed if it stops beyond 1e30, and has ended if it's
 
   expect if distance > 1e30 { decay > 0.0 } else { fitted.misses() == [] }
   whole = if distance > 1e30 { 1.0 } else { 1.0 - (1.0 + distance).pow(-decay) }
-  expect_within_its_error(fitted, x => {
+  expect_within_twice_its_error(fitted, x => {
     inside = (1.0 - (1.0 + x.abs()).pow(-decay)) / whole
     if side > 0.0 { inside } else { 1.0 - inside }
   })
