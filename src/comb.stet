@@ -3,7 +3,7 @@
 // If both of a peak's tails overflow close beside it, as those of -cosh(x - 1e6) do, no slope leads
 // there. So the range is combed for any finite value: in even strides, and then at every scale.
 
-import ./mesh { can_read, nearest_place, stretches }
+import ./anchors { can_read, nearest_place, stretches }
 import ./refusal { Reading }
 
 // With this many, one lands well inside any part that's a ten-thousandth of the range.

@@ -1,9 +1,9 @@
 // Integrates a density that's given by its logarithm, by scaling it until floats can hold it.
 
+import ./anchors { stretches }
 import ./comb { comb, stride_of }
 import ./hints { Hints }
 import ./integral { Integral }
-import ./mesh { stretches }
 import ./profile { Profile }
 import ./progress { floats_apart, is_progress }
 import ./refusal { Reading, Refusal }

@@ -1,9 +1,9 @@
 // Lays the first cells over a range, before any are refined.
 //
-// The range is cut at anchors, which are its ends, its breaks and zero. Those are where densities
-// have their jumps, poles and narrow peaks, so the density is never read at one. Instead a ladder
-// of ever smaller cells closes in on it, and a ladder of ever larger ones runs toward infinity.
+// The density is never read at an anchor. Instead a ladder of ever smaller cells closes in on it,
+// and a ladder of ever larger ones runs toward infinity.
 
+import ./anchors { nearest_place, stretches }
 import ./cell { Cell, read_density }
 import ./hints { Hints }
 import ./progress { floats_apart, is_progress }
@@ -64,19 +64,9 @@ pub fn Mesh.lay<E>(density: fn(F64) -> F64 fails E, cuts: [F64], hints: Hints = 
 
   var mesh = Mesh {}
   for (low, high) in stretches(cuts) { mesh.append(Mesh.between(density, low, high, hints)) }
+
   mesh.check_lapses()
   mesh
-}
-
-// Returns each two neighboring anchors.
-pub fn stretches(cuts: [F64]) -> List<(F64, F64)> {
-  var pairs = List<(F64, F64)>()
-  for i in 1..cuts.size {
-    (low, high) = (cuts[i - 1], cuts[i])
-    if low < 0.0 < high { pairs.extend([(low, 0.0), (0.0, high)]) } else { pairs.push((low, high)) }
-  }
-
-  pairs
 }
 
 // Covers what lies between two neighboring anchors.
@@ -85,47 +75,74 @@ fn Mesh.between<E>(density: fn(F64) -> F64 fails E, low: F64, high: F64, hints: 
   claim if fails :negative_density(found) { found.value < 0.0 and density(found.at) == found.value }
 
   var mesh = Mesh {}
-  (first, last) = (nearest_place(low, high), nearest_place(high, low))
-  if first > last { return mesh }
+  if nearest_place(low, high) > nearest_place(high, low) { return mesh }
 
-  inside = if low.is_finite() and high.is_finite() {
-    part = (high - low) / F64(parts_between_anchors)
-    var edges =
-      List.filled_by(parts_between_anchors - 1, i => (low + part * F64(i + 1)).clamp(first, last))
-    (from, to) = (edges[0], edges[edges.size - 1])
-    if hints.broken_between(from, to) is some(reading) { fail Refusal.density_not_finite(reading) }
-    for at in hints.edges_between(from, to) {
-      edges.insert(edges.partition_point(edge => edge < at), at)
-    }
-
-    edges.dedup()
-    for i in 1..edges.size {
-      mesh.cells.push(Cell.measure(density, edges[i - 1], edges[i]))
-    }
-
-    mesh.close_in(density, low, from, last, hints)
-    mesh.close_in(density, high, to, first, hints)
-    from
+  start = if low.is_finite() and high.is_finite() {
+    mesh.cover_finite(density, low, high, hints)
   } else {
-    (anchor, far) = if low.is_finite() { (low, high) } else { (high, low) }
-
-    // Beside a huge anchor, a step of 1 would be rounded away.
-    start = (anchor + max(1.0, anchor.abs() * 1e-9).copysign(far)).clamp(first, last)
-    mesh.close_in(density, anchor, start, nearest_place(far, anchor), hints)
-    (edge, decay) = mesh.climb(density, anchor, start, far, hints)
-    mesh.doubts.push(Doubt { near: far, mass: edge.mass_beyond(decay) })
-    start
+    mesh.cover_tail(density, low, high, hints)
   }
 
-  // A formula that's broken where the ladders start may be so all along, as exp(-sqrt(x)) is below
-  // zero. Mass in another stretch doesn't excuse that.
-  reading = Reading { at: inside, value: density(inside) }
-  if reading.refusal() is some(refusal) {
-    if not is_broken(reading.value) or mesh.rough_mass() == 0.0 { fail refusal }
-    mesh.check_lapses()
-  }
-
+  mesh.check_start(Reading { at: start, value: density(start) })
   mesh
+}
+
+// Lays even cells across a finite stretch, and a ladder toward each of its ends. Returns where the
+// lower ladder starts.
+fn Mesh.cover_finite<E>(
+  edit self,
+  density: fn(F64) -> F64 fails E,
+  low: F64,
+  high: F64,
+  hints: Hints,
+) -> F64 fails Refusal | E {
+  claim if fails :negative_density(found) { found.value < 0.0 and density(found.at) == found.value }
+
+  (first, last) = (nearest_place(low, high), nearest_place(high, low))
+  part = (high - low) / F64(parts_between_anchors)
+  var edges =
+    List.filled_by(parts_between_anchors - 1, i => (low + part * F64(i + 1)).clamp(first, last))
+  (from, to) = (edges[0], edges[edges.size - 1])
+  if hints.broken_between(from, to) is some(reading) { fail Refusal.density_not_finite(reading) }
+  for at in hints.edges_between(from, to) {
+    edges.insert(edges.partition_point(edge => edge < at), at)
+  }
+
+  edges.dedup()
+  for i in 1..edges.size { @cells.push(Cell.measure(density, edges[i - 1], edges[i])) }
+  @close_in(density, low, from, last, hints)
+  @close_in(density, high, to, first, hints)
+  from
+}
+
+// Lays two ladders on an infinite stretch, one toward its anchor and one away. Returns where both
+// start.
+fn Mesh.cover_tail<E>(
+  edit self,
+  density: fn(F64) -> F64 fails E,
+  low: F64,
+  high: F64,
+  hints: Hints,
+) -> F64 fails Refusal | E {
+  claim if fails :negative_density(found) { found.value < 0.0 and density(found.at) == found.value }
+
+  (first, last) = (nearest_place(low, high), nearest_place(high, low))
+  (anchor, far) = if low.is_finite() { (low, high) } else { (high, low) }
+
+  // Beside a huge anchor, a step of 1 would be rounded away.
+  start = (anchor + max(1.0, anchor.abs() * 1e-9).copysign(far)).clamp(first, last)
+  @close_in(density, anchor, start, nearest_place(far, anchor), hints)
+  (edge, decay) = @climb(density, anchor, start, far, hints)
+  @doubts.push(Doubt { near: far, mass: edge.mass_beyond(decay) })
+  start
+}
+
+// A formula that's broken where a stretch's ladders start may be so all along, as exp(-sqrt(x)) is
+// below zero. Mass in another stretch doesn't excuse that.
+fn Mesh.check_start(self, reading: Reading) {
+  refusal = reading.refusal() else return
+  if not is_broken(reading.value) or @rough_mass() == 0.0 { fail refusal }
+  @check_lapses()
 }
 
 // Covers what's between `start` and an anchor. `limit` is the stretch's furthest float from there.
@@ -308,16 +325,6 @@ fn Foothold.further(self, anchor: F64, times: F64, limit: F64) -> F64 {
 
 // Supposes that the weight goes on shrinking by the same power of the distance, which is `decay`.
 fn Foothold.mass_beyond(self, decay: F64) -> F64 { @weight() / decay.max_ignoring_nan(min_decay) }
-
-// Returns the closest place to an anchor at which the density is read. The floats next to zero are
-// left out, since they have too few digits to integrate over.
-pub fn nearest_place(anchor: F64, toward: F64) -> F64 {
-  if anchor == 0.0 { F64.smallest_normal().copysign(toward) } else { anchor.nextafter(toward) }
-}
-
-pub fn can_read(at: F64, low: F64, high: F64) -> Bool {
-  nearest_place(low, high) <= at <= nearest_place(high, low)
-}
 
 // Minus infinity is left as it is, to be refused as negative.
 fn is_broken(value: F64) -> Bool { not value <= F64.max_value() }

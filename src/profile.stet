@@ -4,8 +4,9 @@
 // readings at each scale show roughly where it's highest, and the slope leads from there to the
 // peak. Where it's level there's no slope to follow, so it's swept in even strides.
 
+import ./anchors { can_read, nearest_place }
 import ./comb { strides_per_range }
-import ./mesh { can_read, nearest_place, overflow_distance, same_power }
+import ./mesh { overflow_distance, same_power }
 import ./refusal { Reading, Refusal }
 
 const infinity = F64.infinity()
