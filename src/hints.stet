@@ -2,15 +2,18 @@
 
 import ./refusal { Reading }
 
-// Each list runs from left to right, and has no anchor in it.
+// Each list runs from left to right.
 pub data Hints {
-  // Places where a cell has to end, so that the mass around them can't go unseen.
+  // Places where a cell has to end, so that the mass around them can't go unseen. None is an
+  // anchor.
   edges: List<F64> = [],
   // The NaNs and infinities that the search met. They're judged as if the mesh had met them.
   broken: List<Reading> = [],
-  // The last floats of the ladders toward ends where the integral is known to converge, though the
-  // density changes so fast there that it could pass for a pole or an overflow.
+  // The last float before each finite end that the density rises to so steeply that it could pass
+  // for a pole, though it has a top.
   cliffs: List<F64> = [],
+  // The infinite ends whose tails have died away. Where those drop to 0, they haven't overflowed.
+  dead_tails: List<F64> = [],
   // How far the rounding of the function's values can put a share off, however well it's
   // integrated.
   least_error: F64 = 0.0,

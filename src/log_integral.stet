@@ -88,6 +88,7 @@ fn hints_from(profiles: [Profile], scale: Scale) -> Hints {
     edges: profiles.flat_map(profile => profile.edges()).sorted_by(at => at),
     broken: profiles.flat_map(profile => profile.broken).sorted_by(reading => reading.at),
     cliffs: profiles.flat_map(profile => profile.cliffs()),
+    dead_tails: profiles.flat_map(profile => profile.dead_tails()),
     least_error: if is_level { 0.0 } else { scale.rounding_error() },
   }
 }

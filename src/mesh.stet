@@ -203,7 +203,7 @@ fn Mesh.climb<E>(
         and F64.smallest_normal() <= edge.density
         and max(overflow_distance, edge.distance) < next.distance
         and decay.is_near(decay_before, same_power)
-        and not hints.has_cliff(last)
+        and not hints.dead_tails.has(goal)
         and (overflow_distance < edge.distance or is_long_tail(density, anchor, goal)) {
       @doubts.push(Doubt { near: goal, mass: edge.mass_beyond(decay) })
     }

@@ -234,15 +234,18 @@ pub fn Profile.divergence(self) -> Refusal? {
   none
 }
 
-// Returns the last float toward each end that's steep, but where the integral converges.
+// Returns the last float before each finite end that's steep, but where the integral converges.
 pub fn Profile.cliffs(self) -> List<F64> {
   var places = List<F64>()
   for (end, other) in [(@low, @high), (@high, @low)] {
-    is_cliff = if end.is_finite() { @approach(end) is :cliff } else { @dies_away(end) }
-    if is_cliff { places.push(nearest_place(end, other)) }
+    if end.is_finite() and @approach(end) is :cliff { places.push(nearest_place(end, other)) }
   }
 
   places
+}
+
+pub fn Profile.dead_tails(self) -> List<F64> {
+  [@low, @high].filter(end => not end.is_finite() and @dies_away(end))
 }
 
 // Whether a tail has passed its peak, and has no density left, by its last finite value.
