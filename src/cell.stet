@@ -80,6 +80,13 @@ pub fn read_density<E>(density: fn(F64) -> F64 fails E, at: F64) -> F64 fails Re
   reading.value
 }
 
+// Whether it's a NaN or plus infinity. Minus infinity is left to be refused as negative.
+pub fn is_broken(value: F64) -> Bool { not value <= F64.max_value() }
+
+pub fn zero_if_broken(value: F64) -> F64 {
+  if is_broken(value) { 0.0 } else { value }
+}
+
 pub fn Cell.mass_below(self, x: F64) -> F64 {
   if x <= @low { return 0.0 }
   if x >= @high { return @mass }

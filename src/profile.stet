@@ -6,7 +6,7 @@
 
 import ./anchors { can_read, nearest_place }
 import ./comb { strides_per_range }
-import ./mesh { overflow_distance, same_power }
+import ./ladder { overflow_distance, same_power }
 import ./refusal { Reading, Refusal }
 
 const infinity = F64.infinity()
