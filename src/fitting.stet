@@ -2,11 +2,12 @@
 
 import math { pi }
 import cpu/simd512
-import ./curve { Curve, knots, steps, straight }
 import ./integral { Integral }
 import ./inverse { is_row }
-import ./piece { Piece, batch_size, grain_of, is_sound, ticks }
+import ./piece { Piece, batch_size, ticks }
 import ./refusal { Refusal }
+import ./shaping { shape_piece, surveys_of }
+import ./span { Mark, Span, first_spans }
 
 // A piece aims for this part of the tolerance. The rest is room for the integral's error, and for
 // what happens between test points.
@@ -14,9 +15,6 @@ const aim = 0.5
 
 // If the integral's error leaves less than that, a piece aims for what's left, down to this part.
 const least_aim = 0.25
-
-// A piece may leave out a thin end whose mass is this part of the tolerance.
-const thin_end = 0.01
 
 // A gap may get this share of the draws, on top of the tolerance. It's a little under the hundredth
 // that's promised, since the share is only estimated.
@@ -28,29 +26,8 @@ const gap_parts = 1 << 16
 // Where a piece is tested: at its knots, and at three places between each two.
 const test_fractions = List.filled_by(21, i => (1.0 - (pi * F64(i) / 20.0).cos()) / 2.0)
 
-// A share smaller than this gets no piece, since no random number would land in it.
-const min_share = F64.epsilon() * F64.epsilon()
-
 // The most trials that are split side by side.
 const max_batch = 256
-
-// A place, and the share of the mass that's below it.
-type Mark { at: F64, share: F64 }
-
-// The part of the range that one piece answers for.
-type Span { from: Mark, to: Mark }
-  claim @from.at < @to.at and @from.share < @to.share
-
-// The places in a span that its fit and its split depend on.
-type Survey {
-  // Where it would begin and end without its thin ends.
-  first: F64,
-  last: F64,
-  median: F64,
-  inner_knots: [F64; 4],
-}
-
-const places_per_survey = 7
 
 type Trial {
   span: Span,
@@ -223,161 +200,18 @@ fn decide(edit leaves: [Leaf], ranks: [Rank], integral: Integral, tolerance: F64
   }
 }
 
-fn first_spans(integral: Integral, cuts: [F64]) -> List<Span> {
-  proved require cuts.size > 0 and cuts[0] <= cuts[cuts.size - 1]
-
-  claim every span in result {
-    cuts[0] <= span.from.at and span.to.at <= cuts[cuts.size - 1]
-  }
-
-  claim are_in_order(result)
-
-  // The cells are laid between the cuts, so these clamps only spare the proof from following that.
-  (low, high) = integral.extent()
-  (least, most) = (cuts[0], cuts[cuts.size - 1])
-  (from, to) = (low.clamp(least, most), high.clamp(least, most))
-  var places = [from] + cuts.filter(cut => from < cut < to) + [to]
-
-  // On each side of zero, a width can't overflow.
-  if from < 0.0 < to and not (to - from).is_finite() {
-    places.insert(places.partition_point(at => at < 0.0), 0.0)
-  }
-
-  marks = places.map(at => Mark.of(integral, at))
-  spans_along(marks)
-}
-
-// Returns the spans between neighboring marks that have mass.
-fn spans_along(marks: [Mark]) -> List<Span> {
-  require marks.size > 0
-
-  claim are_in_order(result)
-  claim every span in result { marks.has(span.from) and marks.has(span.to) }
-
-  var spans = List<Span>(), from = marks[0]
-  for to in marks[1..] {
-    invariant are_in_order(spans) and any mark in marks { identical(mark, from) }
-    invariant every span in spans { span.to.at <= from.at and span.to.share <= from.share }
-
-    if Span.between(from, to) is some(span) { spans.push(span) }
-
-    // Nothing proves that the integral never steps back. If it did, the next span would run past
-    // this mark, and the step would count in its piece's error.
-    if from.at <= to.at and from.share <= to.share { from = to }
-  }
-
-  spans
-}
-
-spec fn are_in_order(spans: [Span]) -> Bool {
-  every j in 0..spans.size {
-    every i in 0..j { spans[i].is_before(spans[j]) }
-  }
-}
-
-fn Mark.of(integral: Integral, at: F64) -> Mark { Mark { at, share: integral.share_below(at) } }
-
-fn Span.share(self) -> F64 { @to.share - @from.share }
-
-// Returns none if there's no mass between the marks.
-fn Span.between(from: Mark, to: Mark) -> Span? {
-  if from.at < to.at and to.share - from.share >= min_share { Span { from, to } } else { none }
-}
-
-spec fn Span.is_before(self, other: Span) -> Bool {
-  @to.at <= other.from.at and @to.share <= other.from.share
-}
-
-spec fn Span.is_apart_from(self, other: Span) -> Bool { @is_before(other) or other.is_before(self) }
-
-spec fn Span.is_made_of(self, left: Span, right: Span) -> Bool {
-  left.from == @from and left.to == right.from and right.to == @to
-}
-
-spec fn Span.holds(self, piece: Piece) -> Bool {
-  piece.start == @from.share * ticks and @from.at <= piece.low and piece.high <= @to.at
-}
-
-// Returns the share that's a fraction of the way through the span's mass.
-fn Span.share_at(self, fraction: F64) -> F64 { min(@from.share + fraction * @share(), @to.share) }
-
-// Returns the shares whose places make up the span's survey.
-fn Span.survey_shares(self, tolerance: F64) -> [F64; places_per_survey] {
-  thin = min(tolerance * thin_end / @share(), 0.125)
-  var numbers = [thin, 1.0 - thin, 0.5, knots[1], knots[2], knots[3], knots[4]]
-  for edit number in numbers { number = @share_at(number) }
-  numbers
-}
-
-fn Span.survey(self, places: [F64]) -> Survey {
-  require places.size == places_per_survey
-
-  claim @covers(result)
-
-  // Where the density is 0, many places have the same share, and some may be outside the span.
-  var at = [0.0; places_per_survey]
-  for i, place in places { at[i] = place.clamp(@from.at, @to.at) }
-  Survey { first: at[0], last: at[1], median: at[2], inner_knots: [at[3], at[4], at[5], at[6]] }
-}
-
-// A NaN passes, and is left to the check in `Span.fit`.
-spec fn Span.covers(self, survey: Survey) -> Bool {
-  not (survey.first < @from.at or survey.last < @from.at or survey.last > @to.at)
-}
-
-// Splits at the median, or returns none if floats are too coarse to put mass on both sides.
-fn Span.halves(self, median: Mark) -> (Span, Span)? {
-  claim if result is some((left, right)) { @is_made_of(left, right) }
-
-  (try Span.between(@from, median), try Span.between(median, @to))
-}
-
-// Returns the span's ends, without any long stretch that has next to no mass. The last piece of a
-// tail would meet the tolerance with it, but its rare draws would be wild enough to spoil a mean.
-fn Span.trimmed(self, survey: Survey) -> (F64, F64) {
-  claim if @covers(survey) { not result.0 > result.1 }
-
-  long = (@to.at - @from.at) / 16.0
-  low = if survey.first - @from.at > long { min(survey.first, survey.last) } else { @from.at }
-  high = if @to.at - survey.last > long { survey.last } else { @to.at }
-  (low, high)
-}
-
 fn fit_spans(integral: Integral, spans: [Span], tolerance: F64) -> List<Trial> {
   claim result.size == spans.size and every i, span in spans { identical(result[i].span, span) }
 
-  var shares = List<F64>()
-  shares.reserve(spans.size * places_per_survey)
-  for span in spans { shares.extend(span.survey_shares(tolerance)) }
-  places = integral.places_of(shares)
-  surveys = List.filled_by(
-    spans.size,
-    i => spans[i].survey(places[i * places_per_survey..][..places_per_survey]),
-  )
-  pieces = List.filled_by(spans.size, i => spans[i].fit(surveys[i]))
+  surveys = surveys_of(spans, integral, tolerance)
+  pieces = List.filled_by(spans.size, i => shape_piece(spans[i], surveys[i]))
   misfits = misfits_of(pieces, spans, integral)
   List.filled_by(spans.size, i => {
-    misfit = spans[i].misfit_with_gaps(pieces[i], misfits[i], integral, tolerance)
+    misfit = misfit_with_gaps(spans[i], pieces[i], misfits[i], integral, tolerance)
     error = integral.error + misfit
     piece = Piece { ..pieces[i], own_error: error, error }
-    Trial { span: spans[i], median: surveys[i].median, piece, misfit }
+    Trial { span: spans[i], median: surveys[i].at(:median), piece, misfit }
   })
-}
-
-// Returns the span's piece, whose error has yet to be measured.
-fn Span.fit(self, survey: Survey) -> Piece {
-  claim if @covers(survey) { @holds(result) }
-
-  (low, high) = @trimmed(survey)
-  width = high - low
-  var heights = [0.0, 0.0, 0.0, 0.0, 0.0, 1.0]
-  for i, place in survey.inner_knots { heights[i + 1] = (place - low) / width }
-
-  // A straight line always rises, and if it fits badly then the piece is split.
-  curve = Curve.through(heights) else straight
-  (start, rate, grain) = (@from.share * ticks, F64(steps) / ticks / @share(), grain_of(width))
-  if not is_sound(start, rate, low, high, grain) { panic("a span's places and shares are finite") }
-  Piece { start, rate, curve, low, high, grain, own_error: 0.0, error: 0.0 }
 }
 
 // Returns each piece's largest error at the test points of its span.
@@ -392,7 +226,7 @@ simd fn misfits_of(pieces: [Piece], spans: [Span], integral: Integral) -> List<F
   for i, span in spans {
     invariant bounds.size == i + 1 and every bound in bounds { bound <= points.size }
 
-    span.add_test_points(edit points, integral)
+    add_test_points(span, edit points, integral)
     bounds.push(points.size)
   }
 
@@ -418,13 +252,13 @@ simd fn misfits_of(pieces: [Piece], spans: [Span], integral: Integral) -> List<F
 
 // The integral's cells crowd around whatever is awkward in the density, so their edges are tested
 // too.
-inline fn Span.add_test_points(self, edit points: List<F64>, integral: Integral) {
+inline fn add_test_points(span: Span, edit points: List<F64>, integral: Integral) {
   claim points.size >= old points.size
 
-  first = integral.shares.partition_point(share => share <= @from.share)
-  for fraction in test_fractions { points.push(@share_at(fraction)) }
+  first = integral.shares.partition_point(share => share <= span.from.share)
+  for fraction in test_fractions { points.push(span.share_at(fraction)) }
   for share in integral.shares[first..] {
-    if share >= @to.share { break }
+    if share >= span.to.share { break }
     points.push(share)
   }
 }
@@ -432,19 +266,19 @@ inline fn Span.add_test_points(self, edit points: List<F64>, integral: Integral)
 // The errors at a gap's two ends add up to its share of the draws, so a piece could meet a loose
 // tolerance and still draw there too often. Returns the excess as that piece's misfit, and any
 // other's as it is. Each end counts twice, since the other may be in the next piece.
-fn Span.misfit_with_gaps(
-  self,
+fn misfit_with_gaps(
+  span: Span,
   piece: Piece,
   misfit: F64,
   integral: Integral,
   tolerance: F64,
 ) -> F64 {
   var excess = 0.0
-  for end in integral.gap_ends[integral.gap_ends.partition_point(at => at < @from.at)..] {
-    if end > @to.at { break }
+  for end in integral.gap_ends[integral.gap_ends.partition_point(at => at < span.from.at)..] {
+    if end > span.to.at { break }
     below =
-      gap_parts.partition_point(i => piece.at(@share_at(F64(i) / F64(gap_parts)) * ticks) < end)
-    error = (@share_at(F64(below) / F64(gap_parts)) - integral.share_below(end)).abs()
+      gap_parts.partition_point(i => piece.at(span.share_at(F64(i) / F64(gap_parts)) * ticks) < end)
+    error = (span.share_at(F64(below) / F64(gap_parts)) - integral.share_below(end)).abs()
     excess = max(excess, 2.0 * error - gap_allowance)
   }
 

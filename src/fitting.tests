@@ -1,5 +1,7 @@
 import /tests/known { Known }
+import ./curve { steps, straight }
 import ./helpers { points_of }
+import ./piece { grain_of }
 
 fn pieces_for(density: fn(F64) -> F64, cuts: [F64], max_pieces: Int = 1000) -> List<Piece> {
   fit_pieces(Integral.of(density, cuts, 1e-12, 1000), cuts, 1e-10, max_pieces)
@@ -95,10 +97,4 @@ test "room for one more piece goes to the worst" {
     (pieces_for(x => (-x).exp(), cuts, limit), pieces_for(x => (-x).exp(), cuts, limit + 1))
   expect fewer.filter(piece => not more.has(piece)) is [gone]
     and fewer.all(piece => piece.error <= gone.error)
-}
-
-test "a mark that steps back is passed over" {
-  marks = [(0.0, 0.0), (1.0, 0.5), (2.0, each(0.4, F64.nan())), (3.0, 1.0)]
-  spans = spans_along(marks.map(((at, share)) => Mark { at, share }))
-  expect spans.map(span => (span.from.at, span.to.at)) == [(0.0, 1.0), (1.0, 3.0)]
 }
