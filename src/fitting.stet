@@ -1,10 +1,10 @@
-// Fits pieces to the inverse of an integral.
+// Fits pieces to the inverse of an integral, by choosing which spans to split. Each span's piece is
+// made in shaping.stet, and measured in piece_error.stet.
 
-import math { pi }
-import cpu/simd512
 import ./integral { Integral }
 import ./inverse { is_row }
-import ./piece { Piece, batch_size, ticks }
+import ./piece { Piece, ticks }
+import ./piece_error { PieceError, errors_of }
 import ./refusal { Refusal }
 import ./shaping { shape_piece, surveys_of }
 import ./span { Mark, Span, first_spans }
@@ -16,26 +16,10 @@ const aim = 0.5
 // If the integral's error leaves less than that, a piece aims for what's left, down to this part.
 const least_aim = 0.25
 
-// A gap may get this share of the draws, on top of the tolerance. It's a little under the hundredth
-// that's promised, since the share is only estimated.
-const gap_allowance = 0.009
-
-// A gap's ends are placed among a piece's draws to one part in this many.
-const gap_parts = 1 << 16
-
-// Where a piece is tested: at its knots, and at three places between each two.
-const test_fractions = List.filled_by(21, i => (1.0 - (pi * F64(i) / 20.0).cos()) / 2.0)
-
 // The most trials that are split side by side.
 const max_batch = 256
 
-type Trial {
-  span: Span,
-  median: F64,
-  piece: Piece,
-  // The part of the piece's error that splitting can cure.
-  misfit: F64,
-}
+type Trial { span: Span, median: F64, piece: Piece, error: PieceError }
   claim @span.holds(@piece)
 
 // A trial that's in the table so far, and what becomes of it when it's the worst.
@@ -48,7 +32,7 @@ type Outcome = undecided | kept | split(Box<Halves>)
 type Halves { left: Trial, right: Trial }
 
 // A leaf's place in the queue.
-type Rank { misfit: F64, leaf: Size }
+type Rank { curable_error: F64, leaf: Size }
 
 // Starts with a piece between each two cuts, and splits the worst piece until all are good enough
 // or there's no room for another. Returns them in order.
@@ -157,18 +141,21 @@ fn split(edit leaves: List<Leaf>, index: Size, tolerance: F64) -> Bool {
 }
 
 fn Leaf.of(trial: Trial, tolerance: F64) -> Leaf {
-  room = tolerance - (trial.piece.error - trial.misfit)
-  needs_split = trial.misfit > tolerance * aim or trial.misfit > room > tolerance * least_aim
-  Leaf { trial, outcome: if needs_split { :undecided } else { :kept } }
+  Leaf { trial, outcome: if needs_split(trial.error, tolerance) { :undecided } else { :kept } }
+}
+
+fn needs_split(error: PieceError, tolerance: F64) -> Bool {
+  room = tolerance - error.incurable()
+  error.curable > tolerance * aim or error.curable > room > tolerance * least_aim
 }
 
 fn rank_of(leaves: [Leaf], leaf: Size) -> Rank {
   require leaf < leaves.size
 
-  Rank { misfit: leaves[leaf].trial.misfit, leaf }
+  Rank { curable_error: leaves[leaf].trial.error.curable, leaf }
 }
 
-fn is_worse(a: Rank, b: Rank) -> Bool { a.misfit > b.misfit }
+fn is_worse(a: Rank, b: Rank) -> Bool { a.curable_error > b.curable_error }
 
 // Fits the halves of these leaves ahead of their turns, since many fits at once are much cheaper.
 fn decide(edit leaves: [Leaf], ranks: [Rank], integral: Integral, tolerance: F64) {
@@ -205,84 +192,12 @@ fn fit_spans(integral: Integral, spans: [Span], tolerance: F64) -> List<Trial> {
 
   surveys = surveys_of(spans, integral, tolerance)
   pieces = List.filled_by(spans.size, i => shape_piece(spans[i], surveys[i]))
-  misfits = misfits_of(pieces, spans, integral)
+  errors = errors_of(pieces, spans, integral, tolerance)
   List.filled_by(spans.size, i => {
-    misfit = misfit_with_gaps(spans[i], pieces[i], misfits[i], integral, tolerance)
-    error = integral.error + misfit
-    piece = Piece { ..pieces[i], own_error: error, error }
-    Trial { span: spans[i], median: surveys[i].at(:median), piece, misfit }
+    error = errors[i]
+    piece = Piece { ..pieces[i], own_error: error.total, error: error.total }
+    Trial { span: spans[i], median: surveys[i].at(:median), piece, error }
   })
-}
-
-// Returns each piece's largest error at the test points of its span.
-simd fn misfits_of(pieces: [Piece], spans: [Span], integral: Integral) -> List<F64> {
-  require pieces.size == spans.size
-
-  claim result.size == pieces.size
-
-  simd512.enable()
-  var points = List<F64>(), bounds: List<Size> = [0]
-  points.reserve(2 * spans.size * test_fractions.size)
-  for i, span in spans {
-    invariant bounds.size == i + 1 and every bound in bounds { bound <= points.size }
-
-    add_test_points(span, edit points, integral)
-    bounds.push(points.size)
-  }
-
-  // Each point goes through its piece and back through the integral.
-  var echoes = copy points
-  for i, piece in pieces {
-    for from in bounds[i]..bounds[i + 1] by batch_size {
-      piece.turn_into_draws(
-        edit echoes[from..min(from + batch_size, bounds[i + 1])],
-        piece.low,
-        piece.high,
-      )
-    }
-  }
-
-  integral.turn_into_shares(edit echoes)
-  List.filled_by(pieces.size, i => {
-    var misfit = 0.0
-    for j in bounds[i]..bounds[i + 1] { misfit = max(misfit, (echoes[j] - points[j]).abs()) }
-    misfit
-  })
-}
-
-// The integral's cells crowd around whatever is awkward in the density, so their edges are tested
-// too.
-inline fn add_test_points(span: Span, edit points: List<F64>, integral: Integral) {
-  claim points.size >= old points.size
-
-  first = integral.shares.partition_point(share => share <= span.from.share)
-  for fraction in test_fractions { points.push(span.share_at(fraction)) }
-  for share in integral.shares[first..] {
-    if share >= span.to.share { break }
-    points.push(share)
-  }
-}
-
-// The errors at a gap's two ends add up to its share of the draws, so a piece could meet a loose
-// tolerance and still draw there too often. Returns the excess as that piece's misfit, and any
-// other's as it is. Each end counts twice, since the other may be in the next piece.
-fn misfit_with_gaps(
-  span: Span,
-  piece: Piece,
-  misfit: F64,
-  integral: Integral,
-  tolerance: F64,
-) -> F64 {
-  var excess = 0.0
-  for end in integral.gap_ends[integral.gap_ends.partition_point(at => at < span.from.at)..] {
-    if end > span.to.at { break }
-    below =
-      gap_parts.partition_point(i => piece.at(span.share_at(F64(i) / F64(gap_parts)) * ticks) < end)
-    error = (span.share_at(F64(below) / F64(gap_parts)) - integral.share_below(end)).abs()
-    excess = max(excess, 2.0 * error - gap_allowance)
-  }
-
-  if integral.error + misfit <= tolerance < integral.error + excess { excess } else { misfit }
 }
 
 proof fn starts_rise(a: Trial, b: Trial) {

@@ -1,7 +1,6 @@
 import /tests/known { Known }
-import ./curve { steps, straight }
+import ./curve { steps }
 import ./helpers { points_of }
-import ./piece { grain_of }
 
 fn pieces_for(density: fn(F64) -> F64, cuts: [F64], max_pieces: Int = 1000) -> List<Piece> {
   fit_pieces(Integral.of(density, cuts, 1e-12, 1000), cuts, 1e-10, max_pieces)
@@ -58,26 +57,6 @@ test "a piece's error is its true one at its test points, with the integral's ad
     errors = (own + cell_edges).map(u => (known.share_below(piece.at(u * ticks)) - u).abs())
     expect errors.max() is some(worst) and worst <= piece.error <= worst + 2.0 * integral.error
   }
-}
-
-test "a piece is tested at both of its ends" {
-  integral = Integral.of(_ => 1.0, [0.0, 1.0], 1e-13, 10)
-
-  // This is inside one cell, so no cell's edge can stand in for an end.
-  span = Span.between(Mark.of(integral, 0.26), Mark.of(integral, 0.28)) else panic("it has mass")
-  (low, high) = each((0.27, 0.28), (0.26, 0.27))
-  piece = Piece {
-    start: 0.26 * ticks,
-    rate: F64(steps) / ticks / 0.02,
-    curve: straight,
-    low,
-    high,
-    grain: grain_of(high - low),
-    own_error: 0.0,
-    error: 0.0,
-  }
-
-  expect misfits_of([piece], [span], integral)[0].is_near(0.01, 1e-14)
 }
 
 test "the pieces serve every uniform number, with no gap or overlap" {

@@ -23,7 +23,8 @@ pub data Piece {
   high: F64,
   // The width for each unit of the curve's height.
   grain: F64,
-  // The largest error in probability at its test points, with the integral's own error added.
+  // Its error in probability: the integral's, plus either its misfit at its test points or its
+  // excess of draws in a gap. Restricting magnifies that, and it and converting add their rounding.
   own_error: F64,
   // That, and what the cuts of any restrictions add to it.
   error: F64,

@@ -174,6 +174,17 @@ test "the piece limit stops at the same piece, even among ties" {
   expect_same_fit(_ => 1.0, 0.0, 1.0, [], limits)
 }
 
+// Whether such a piece is split comes down to the last bit of `PieceError.incurable`.
+test "a piece whose error is exactly the tolerance" {
+  (jump, max_pieces) = each((0.0025, 9), (0.025, 8), (0.085, 7))
+  tolerance = fit(x => step_up(x, jump), 0.0, 1.0, max_pieces: max_pieces, max_splits: 0).error()
+  expect_same_fit(x => step_up(x, jump), 0.0, 1.0, [], Limits { tolerance, max_splits: 0 })
+}
+
+fn step_up(x: F64, jump: F64) -> F64 {
+  if x < jump { 1.0 } else { 2.0 }
+}
+
 test "many draws" {
   var rng = random.new(1)
   (fitted, model) = (fit(bell, -infinity, infinity), plain.fit(bell, -infinity, infinity))
