@@ -1,12 +1,13 @@
 // Integrates a density that's given by its logarithm, by scaling it until floats can hold it.
 
 import ./anchors { stretches }
-import ./comb { comb, stride_of }
 import ./hints { Hints }
 import ./integral { Integral }
-import ./profile { Profile }
 import ./progress { floats_apart, is_progress }
 import ./refusal { Reading, Refusal }
+import ./search/comb { comb }
+import ./search/profile { Profile }
+import ./search/strides { stride_of }
 
 const infinity = F64.infinity()
 

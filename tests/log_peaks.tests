@@ -281,3 +281,8 @@ test "a smooth peak with a broad top isn't swept far" {
   calls = [2, each(4, 8)].map(power => Kind.log.count_calls(x => -x.powi(power), -2.0, 2.0))
   expect calls[1] < calls[0] + 700
 }
+
+test "a peak with no density one stride away isn't swept at all" {
+  calls = Kind.log.count_calls(x => if x < 1e-5 { -1e5 * x } else { -infinity }, 0.0, 1.0)
+  expect calls < 7000
+}

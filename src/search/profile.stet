@@ -4,10 +4,10 @@
 // readings at each scale show roughly where it's highest, and the slope leads from there to the
 // peak. Where it's level there's no slope to follow, so it's swept in even strides.
 
-import ./anchors { can_read, nearest_place }
-import ./comb { strides_per_range }
-import ./ladder { overflow_distance, same_power }
-import ./refusal { Reading, Refusal }
+import ../anchors { can_read, nearest_place }
+import ../ladder { overflow_distance, same_power }
+import ../refusal { Reading, Refusal }
+import ./strides { Strides }
 
 const infinity = F64.infinity()
 
@@ -149,19 +149,21 @@ fn Profile.climb<E>(edit self, log_density: fn(F64) -> F64 fails E) fails E {
 }
 
 // Strides away from a place, and moves the peak to any higher value. It stops where the function
-// falls, since a single peak can't be beyond that. But a floor may go on past a gap.
+// falls, since a single peak can't be beyond that.
 fn Profile.sweep<E>(edit self, log_density: fn(F64) -> F64 fails E, from: F64, stride: F64)
     fails E {
   var previous = from
-  for count in 1..strides_per_range {
-    at = from + stride * F64(count)
-    if not can_read(at, @low, @high) { break }
+  for at in Strides(from, stride, @low, @high) {
     if at == previous { continue }
     previous = at
 
     reading = @read(log_density, at)
     if reading.value > @peak.value { @peak = reading }
-    if reading.value == -infinity and count > 1 { continue }
+
+    // A floor may go on past a gap. But if the very first stride finds no density, there's no floor
+    // on this side, and a lone peak shouldn't pay for a sweep of the whole range.
+    has_floor = at != from + stride
+    if reading.value == -infinity and has_floor { continue }
     if @peak.value - reading.value > level_slack + level_part * @peak.value.abs() { break }
   }
 }
