@@ -1,13 +1,10 @@
 // Integrates a density that's given by its logarithm, by scaling it until floats can hold it.
 
-import ./anchors { stretches }
-import ./hints { Hints }
 import ./integral { Integral }
 import ./progress { floats_apart, is_progress }
 import ./refusal { Reading, Refusal }
 import ./search/comb { comb }
-import ./search/profile { Profile }
-import ./search/strides { stride_of }
+import ./search/search { Search }
 
 const infinity = F64.infinity()
 
@@ -64,18 +61,17 @@ fn attempt<E>(
 ) -> Outcome fails Refusal | E {
   claim never fails :negative_density(_)
 
-  stride = stride_of(cuts)
-  profiles = stretches(cuts).map(((low, high)) => Profile.of(log_density, low, high, clue, stride))
-  scale = Scale.of(profiles, clue.value)
-  heaviest = profiles.max_by(profile => profile.rough_log_mass(scale.height))
-  if heaviest is some(profile) and profile.divergence() is some(refusal) { fail refusal }
+  search = Search.of(log_density, cuts, clue)
+  if search.divergence() is some(refusal) { fail refusal }
 
+  scale = Scale.of(search)
+  least_error = if search.is_level() { 0.0 } else { scale.rounding_error() }
   integral = Integral.of(
     at => scale.density(Reading { at, value: log_density(at) }),
     cuts,
     goal,
     max_splits,
-    hints_from(profiles, scale),
+    search.hints(least_error),
   ) catch TooHigh(found) {
     return :higher(found.reading)
   }
@@ -83,33 +79,12 @@ fn attempt<E>(
   :done(LogIntegral { integral, log_scale: scale.total() })
 }
 
-fn hints_from(profiles: [Profile], scale: Scale) -> Hints {
-  is_level = profiles.all(profile => profile.is_level_at(scale.height))
-  Hints {
-    edges: profiles.flat_map(profile => profile.edges()).sorted_by(at => at),
-    broken: profiles.flat_map(profile => profile.broken).sorted_by(reading => reading.at),
-    cliffs: profiles.flat_map(profile => profile.cliffs()),
-    dead_tails: profiles.flat_map(profile => profile.dead_tails()),
-    least_error: if is_level { 0.0 } else { scale.rounding_error() },
-  }
-}
-
-fn Scale.of(profiles: [Profile], least_height: F64) -> Scale {
-  var height = least_height
-  for profile in profiles {
-    if profile.peak.value > height { height = profile.peak.value }
-  }
-
-  if height == -infinity { return Scale { height, offset: 0.0 } }
+fn Scale.of(search: Search) -> Scale {
+  if search.height == -infinity { return Scale { height: -infinity, offset: 0.0 } }
 
   // With a peak of 1, the mass could be anything from 1e-308 to 1e308. Meeting halfway leaves both
   // of them room for faint tails.
-  var log_mass = -infinity
-  for profile in profiles {
-    log_mass = log_mass.max_ignoring_nan(profile.rough_log_mass(height))
-  }
-
-  Scale { height, offset: log_mass / 2.0 }
+  Scale { height: search.height, offset: search.rough_log_mass() / 2.0 }
 }
 
 fn Scale.total(self) -> F64 { @height + @offset }

@@ -5,14 +5,13 @@
 // peak. Where it's level there's no slope to follow, so it's swept in even strides.
 
 import ../anchors { can_read, nearest_place }
-import ../ladder { overflow_distance, same_power }
-import ../refusal { Reading, Refusal }
+import ../refusal { Reading }
 import ./strides { Strides }
 
 const infinity = F64.infinity()
 
 // Each place of a scan is this many times as far from its anchor as the one before.
-const scan_ratio = 16.0
+pub const scan_ratio = 16.0
 
 // That many steps lead from the smallest float to beyond the largest.
 const max_scan_steps = 525
@@ -35,26 +34,12 @@ const max_flank_steps = 54
 // A weight whose logarithm is this far below another's is lost in its rounding.
 const negligible = 36.0
 
-// A value that's this far below the peak has a density of 0 on any scale.
-const underflow_depth = 1500.0
-
 // A scan toward infinity looks this close to the largest float, to see if it's still rising there.
 const nearly = 0.999999
 
-// Rounding can put a rising formula's highest value some floats before its overflow, but seldom by
-// this factor.
-const just_past = 1.0 + 1e-10
-
-// A density that rises faster than any power has a larger logarithm than this before it overflows.
-const runaway_height = 1e6
-
-// How a function that climbs steeply toward an anchor goes on. Over each step of the scan, a pole
-// gains as much as before. A cliff gains far less, so it has a top.
-type Approach = gentle | pole | cliff
-
 pub type Profile {
-  low: F64,
-  high: F64,
+  pub readonly low: F64,
+  pub readonly high: F64,
   // The scan, from left to right.
   readings: List<Reading> = [],
   pub readonly peak: Reading,
@@ -62,8 +47,6 @@ pub type Profile {
   flanks: List<F64> = [],
   // The NaNs and plus infinities that were met, in no order.
   pub readonly broken: List<Reading> = [],
-  // A reading just past the peak, if it shows that the peak is only where the formula gives out.
-  overflow: Reading? = none,
 }
 
 // The clue is a reading that was made some other way, and may be outside this stretch. The stride
@@ -93,7 +76,6 @@ pub fn Profile.of<E>(
   if profile.bracket() is none { return profile }
   profile.add_flank(log_density, low)
   profile.add_flank(log_density, high)
-  profile.look_past_peak(log_density)
   profile
 }
 
@@ -110,7 +92,7 @@ fn Profile.scan<E>(edit self, log_density: fn(F64) -> F64 fails E) fails E {
   if @low == -infinity { @readings.reverse() }
 }
 
-fn Profile.is_tail(self) -> Bool { not (@high - @low).is_finite() }
+pub fn Profile.is_tail(self) -> Bool { not (@high - @low).is_finite() }
 
 // Whether an outward scan has left its mass well behind, and isn't gaining any. It stops there, as
 // the mesh would, since large terms that cancel can give any value at all further out.
@@ -128,7 +110,7 @@ fn Profile.is_spent(self) -> Bool {
 }
 
 // Returns the scan's places on either side of the peak.
-fn Profile.bracket(self) -> (F64, F64)? {
+pub fn Profile.bracket(self) -> (F64, F64)? {
   left = try @readings.last_where(reading => reading.at < @peak.at)
   right = try @readings.first_where(reading => reading.at > @peak.at)
   (left.at, right.at)
@@ -182,24 +164,6 @@ fn Profile.add_flank<E>(edit self, log_density: fn(F64) -> F64 fails E, anchor: 
   }
 }
 
-fn Profile.look_past_peak<E>(edit self, log_density: fn(F64) -> F64 fails E) fails E {
-  at = @peak.at * just_past
-  is_far_out = @is_tail() and @distance(@peak.at) > overflow_distance
-  is_runaway = is_far_out and (@peak.value > runaway_height or @rises_as_a_power())
-  if not (is_runaway and can_read(at, @low, @high)) { return }
-
-  value = log_density(at)
-  if not value.is_finite() { @overflow = Reading { at, value } }
-}
-
-// Whether the scan gains the same on its last two steps before the peak.
-fn Profile.rises_as_a_power(self) -> Bool {
-  outward = @readings_from(if @low.is_finite() { @low } else { @high })
-  before = outward.filter(reading => @distance(reading.at) <= @distance(@peak.at))
-  [.., a, b, c] = before else return false
-  ((c.value - b.value) / (b.value - a.value)).is_near(1.0, same_power)
-}
-
 // Returns the places that lead the mesh to all the mass that was seen here.
 pub fn Profile.edges(self) -> List<F64> {
   least = @rough_log_mass(@peak.value) - negligible
@@ -215,65 +179,7 @@ pub fn Profile.rough_log_mass(self, height: F64) -> F64 {
   most
 }
 
-// Returns a refusal if the weight grows without limit toward an end. The mesh can't tell that if
-// it's so steep that every reading but the last underflows.
-pub fn Profile.divergence(self) -> Refusal? {
-  claim result is not some(:negative_density(_))
-
-  if @overflow is some(reading) {
-    if reading.value != -infinity { return :density_not_finite(reading) }
-    return :infinite_mass(infinity.copysign(reading.at))
-  }
-
-  for end in [@low, @high] {
-    last = try @readings_from(end).first()
-    is_heaviest = @log_weight(last, @peak.value) == @rough_log_mass(@peak.value)
-    if is_heaviest and (not end.is_finite() or @approach(end) is :pole) {
-      return :infinite_mass(end)
-    }
-  }
-
-  none
-}
-
-// Returns the last float before each finite end that's steep, but where the integral converges.
-pub fn Profile.cliffs(self) -> List<F64> {
-  var places = List<F64>()
-  for (end, other) in [(@low, @high), (@high, @low)] {
-    if end.is_finite() and @approach(end) is :cliff { places.push(nearest_place(end, other)) }
-  }
-
-  places
-}
-
-pub fn Profile.dead_tails(self) -> List<F64> {
-  [@low, @high].filter(end => not end.is_finite() and @dies_away(end))
-}
-
-// Whether a tail has passed its peak, and has no density left, by its last finite value.
-fn Profile.dies_away(self, end: F64) -> Bool {
-  @readings_from(end).first_where(reading => reading.value.is_finite()) is some(last)
-    and @distance(last.at) > @distance(@peak.at)
-    and @peak.value - last.value > underflow_depth
-}
-
-// A pole whose power is under 2 counts as gentle, since the mesh judges those with more care.
-fn Profile.approach(self, anchor: F64) -> Approach {
-  [inner, middle, outer, ..] = @readings_from(anchor) else return :gentle
-
-  // A stretch of few floats has no room for two steps.
-  if (outer.at - anchor) / (inner.at - anchor) < scan_ratio * scan_ratio / 2.0 { return :gentle }
-
-  outer_power = (middle.value - outer.value) / scan_ratio.ln()
-  inner_power = (inner.value - middle.value) / scan_ratio.ln()
-  if inner_power < outer_power / 2.0 {
-    if outer_power > 1.0 { :cliff } else { :gentle }
-  } else {
-    if outer_power > 2.0 { :pole } else { :gentle }
-  }
-}
-
-fn Profile.readings_from(self, end: F64) -> List<Reading> {
+pub fn Profile.readings_from(self, end: F64) -> List<Reading> {
   if end == @low { @readings } else { @readings.reversed() }
 }
 
@@ -283,11 +189,11 @@ pub fn Profile.is_level_at(self, height: F64) -> Bool {
 }
 
 // A weight is the mass that a level density would have between a reading and the nearer anchor.
-fn Profile.log_weight(self, reading: Reading, height: F64) -> F64 {
+pub fn Profile.log_weight(self, reading: Reading, height: F64) -> F64 {
   (reading.value - height) + @distance(reading.at).ln()
 }
 
-fn Profile.distance(self, at: F64) -> F64 { (at - @low).min_ignoring_nan(@high - at) }
+pub fn Profile.distance(self, at: F64) -> F64 { (at - @low).min_ignoring_nan(@high - at) }
 
 // A NaN or plus infinity is noted for the mesh to judge. Here both read as a NaN, which is neither
 // above nor below any value.
