@@ -4,6 +4,7 @@ import ./integral { Integral }
 import ./progress { floats_apart, is_progress }
 import ./refusal { Reading, Refusal }
 import ./search/comb { comb }
+import ./search/profile { height_of }
 import ./search/search { Search }
 
 const infinity = F64.infinity()
@@ -18,11 +19,8 @@ pub data LogIntegral { integral: Integral, log_scale: F64 }
 // other.
 type Scale { height: F64, offset: F64 }
 
-// The integration has met a peak that's far above any that the search found.
-type TooHigh { reading: Reading }
-
-// An attempt ends early if it comes upon a reading that its scale can't hold.
-type Outcome = done(LogIntegral) | higher(Reading)
+// The one way to start again. The clue is a reading that's far above all that the search found.
+type Restart { clue: Reading }
 
 pub fn LogIntegral.of<E>(
   log_density: fn(F64) -> F64 fails E,
@@ -32,23 +30,18 @@ pub fn LogIntegral.of<E>(
 ) -> LogIntegral fails Refusal | E {
   claim never fails :negative_density(_)
 
-  // This is the highest reading that has made the integration start again, if any has.
-  var clue = Reading { at: 0.0, value: -infinity }
+  var clue: Reading? = none
   loop {
-    decreases (Int(clue.value != infinity), floats_apart(clue.value, infinity))
+    decreases (Int(height_of(clue) != infinity), floats_apart(height_of(clue), infinity))
 
-    outcome = attempt(log_density, cuts, goal, max_splits, clue) catch Refusal.no_mass {
-      if clue.value > -infinity { fail Refusal.no_mass }
-      Outcome.higher(comb(log_density, cuts) else fail Refusal.no_mass)
+    return attempt(log_density, cuts, goal, max_splits, clue) catch Restart(restart) {
+      if not is_progress(height_of(clue), restart.clue.value, infinity) {
+        panic("each attempt starts higher")
+      }
+
+      clue = restart.clue
+      continue
     }
-
-    higher = match outcome {
-      :done(scaled) => return scaled
-      :higher(reading) => reading
-    }
-
-    if not is_progress(clue.value, higher.value, infinity) { panic("each attempt starts higher") }
-    clue = higher
   }
 }
 
@@ -57,8 +50,8 @@ fn attempt<E>(
   cuts: [F64],
   goal: F64,
   max_splits: Int,
-  clue: Reading,
-) -> Outcome fails Refusal | E {
+  clue: Reading?,
+) -> LogIntegral fails Restart | Refusal | E {
   claim never fails :negative_density(_)
 
   search = Search.of(log_density, cuts, clue)
@@ -72,11 +65,13 @@ fn attempt<E>(
     goal,
     max_splits,
     search.hints(least_error),
-  ) catch TooHigh(found) {
-    return :higher(found.reading)
+  ) catch Refusal.no_mass {
+    // With a clue, a finite value is known already, and the comb could do no better.
+    if clue is not none { fail Refusal.no_mass }
+    fail Restart { clue: comb(log_density, cuts) else fail Refusal.no_mass }
   }
 
-  :done(LogIntegral { integral, log_scale: scale.total() })
+  LogIntegral { integral, log_scale: scale.total() }
 }
 
 fn Scale.of(search: Search) -> Scale {
@@ -102,7 +97,7 @@ fn Scale.density(self, reading: Reading) -> F64 {
 
   if reading.value == -infinity { return 0.0 }
   if not reading.value.is_finite() { return reading.value }
-  if reading.value - @height > headroom { fail TooHigh { reading } }
+  if reading.value - @height > headroom { fail Restart { clue: reading } }
 
   // The `abs` changes nothing, but the prover can't see that `exp` is never negative.
   (reading.value - @height - @offset).exp().abs()

@@ -55,18 +55,18 @@ pub fn Profile.of<E>(
   log_density: fn(F64) -> F64 fails E,
   low: F64,
   high: F64,
-  clue: Reading,
+  clue: Reading?,
   stride: F64,
 ) -> Profile fails E {
   var profile = Profile { low, high, peak: Reading { at: low, value: -infinity } }
-  if low < clue.at < high { profile.peak = clue }
+  if clue is some(reading) and low < reading.at < high { profile.peak = reading }
   profile.scan(log_density)
   profile.climb(log_density)
 
   // A stretch that's all minus infinity is left to the comb. One that's below the clue could only
   // hide a second peak, and sweeping it on each attempt would cost too many calls.
   top = profile.peak
-  if top.value > -infinity and top.value >= clue.value {
+  if top.value > -infinity and top.value >= height_of(clue) {
     profile.sweep(log_density, top.at, -stride)
     profile.sweep(log_density, top.at, stride)
     if profile.peak.value > top.value { profile.climb(log_density) }
@@ -78,6 +78,8 @@ pub fn Profile.of<E>(
   profile.add_flank(log_density, high)
   profile
 }
+
+pub fn height_of(clue: Reading?) -> F64 { clue?.value else -infinity }
 
 fn Profile.scan<E>(edit self, log_density: fn(F64) -> F64 fails E) fails E {
   var places = scan_places(@low, @high)

@@ -7,7 +7,7 @@ import ../anchors { stretches }
 import ../hints { Hints }
 import ../refusal { Reading, Refusal }
 import ./ends { Ends }
-import ./profile { Profile }
+import ./profile { Profile, height_of }
 import ./strides { stride_of }
 
 // What was found in one stretch.
@@ -19,7 +19,7 @@ pub type Search {
   pub readonly height: F64,
 }
 
-pub fn Search.of<E>(log_density: fn(F64) -> F64 fails E, cuts: [F64], clue: Reading) -> Search
+pub fn Search.of<E>(log_density: fn(F64) -> F64 fails E, cuts: [F64], clue: Reading?) -> Search
     fails E {
   stride = stride_of(cuts)
   findings = stretches(cuts).map(((low, high)) => {
@@ -28,7 +28,7 @@ pub fn Search.of<E>(log_density: fn(F64) -> F64 fails E, cuts: [F64], clue: Read
     Finding { profile, ends }
   })
 
-  var height = clue.value
+  var height = height_of(clue)
   for found in findings {
     if found.profile.peak.value > height { height = found.profile.peak.value }
   }
