@@ -18,13 +18,11 @@ import ./src/integral { Integral }
 import ./src/inverse { Inverse, all_in_order, inverse_rises }
 import ./src/log_integral { LogIntegral }
 import ./src/piece { Piece, ticks, worst_error }
+import ./src/refinement { integration_aim }
 import ./src/refusal
 import ./src/stream
 import ./src/truncation { inherits, truncate }
 import ./src/uniform { advanced, next_tick }
-
-// The part of the tolerance that integration may use up.
-const integration_aim = 0.05
 
 pub type Refusal = refusal.Refusal
 pub type Reading = refusal.Reading

@@ -73,6 +73,9 @@ pub fn Cell.flat(low: F64, high: F64, mass: F64) -> Cell {
   Cell { low, high, mass, error: 0.0, odd_point: none, integral: integral_of(series) }
 }
 
+// A flat cell stands for what a ladder has left beside an anchor, so it's never probed or split.
+fn Cell.is_flat(self) -> Bool { @odd_point is none }
+
 // Every value that goes into a table comes through here.
 pub fn read_density<E>(density: fn(F64) -> F64 fails E, at: F64) -> F64 fails Refusal | E {
   reading = Reading { at, value: density(at) }
@@ -135,7 +138,7 @@ pub fn Cell.with_hidden_gaps<E>(self, density: fn(F64) -> F64 fails E, whole_mas
     fails Refusal | E {
   claim if fails :negative_density(found) { found.value < 0.0 and density(found.at) == found.value }
 
-  if @odd_point is none or not @mass / whole_mass > unread_share { return none }
+  if @is_flat() or not @mass / whole_mass > unread_share { return none }
 
   var error = 0.0, odd_point = @odd_point
   for j in 0..degree {

@@ -6,6 +6,9 @@ import ./cell { Cell }
 import ./mesh { Mesh }
 import ./refusal { Refusal }
 
+// The integration's goal is this part of the tolerance.
+pub const integration_aim = 0.05
+
 // A split has stalled if it leaves more than this part of the error.
 const stalled_part = 0.25
 
@@ -16,20 +19,26 @@ const max_rounding = 0.01
 const rounding_margin = 2.5
 
 // An error of this many goals misses the tolerance, whatever else is cured.
-const hopeless_goals = 20.0
+const hopeless_goals = 1.0 / integration_aim
 
-// The sums are exact, because a first estimate can be so much too large that taking it back out of
-// a float would leave only rounding.
+// An open cell may still be split. A settled one isn't worth it, but its error counts all the same.
+type Standing = open | settled
+
+// Sums over the cells, which only `add` and `remove` change. Two are exact, because a first
+// estimate can be so much too large that taking it back out of a float would leave only rounding.
+type Totals {
+  mass: ExactSum = ExactSum.new(),
+  open_error: ExactSum = ExactSum.new(),
+  // The error of the settled cells and the mesh's doubts.
+  lasting_error: F64,
+}
+
 type Refinement {
   goal: F64,
   splits_left: Int,
-  mass: ExactSum = ExactSum.new(),
   open: Heap<Cell> = Heap(),
-  open_error: ExactSum = ExactSum.new(),
-  // These cells aren't worth splitting. Their errors still count in the integral's.
   settled: List<Cell> = [],
-  // The error of the settled cells and the mesh's doubts.
-  lasting_error: F64,
+  totals: Totals,
   // How many splits have stalled since rounding was last found.
   stalls: Size = 0,
 }
@@ -43,8 +52,9 @@ pub fn refined<E>(
 ) -> List<Cell> fails Refusal | E {
   claim if fails :negative_density(found) { found.value < 0.0 and density(found.at) == found.value }
 
-  var work = Refinement { goal, splits_left: max_splits, lasting_error: mesh.doubtful_mass() }
-  for cell in mesh.cells { work.add(cell) }
+  totals = Totals { lasting_error: mesh.doubtful_mass() }
+  var work = Refinement { goal, splits_left: max_splits, totals }
+  for cell in mesh.cells { work.add(cell, :open) }
   loop {
     decreases work.splits_left
 
@@ -58,25 +68,27 @@ pub fn refined<E>(
   work.open.into_list() + work.settled
 }
 
-fn Refinement.meets_goal(self) -> Bool { @open_error.value() <= @goal * @mass.value() }
+fn Refinement.meets_goal(self) -> Bool {
+  @totals.open_error.value() <= @goal * @totals.mass.value()
+}
 
 // Looks in every cell for gaps, and reopens those that have one.
 fn Refinement.probe<E>(edit self, density: fn(F64) -> F64 fails E) fails Refusal | E {
   claim if fails :negative_density(found) { found.value < 0.0 and density(found.at) == found.value }
 
-  mass = @mass.value()
+  mass = @totals.mass.value()
   var open = replace(edit @open, Heap()).into_list()
   for edit cell in open {
     gapped = cell.with_hidden_gaps(density, mass) else continue
-    @open_error.add(-cell.error)
-    @open_error.add(gapped.error)
+    @totals.remove(cell, :open)
+    @totals.add(gapped, :open)
     cell = gapped
   }
 
   for i in reverse 0..@settled.size {
     gapped = @settled[i].with_hidden_gaps(density, mass) else continue
-    @lasting_error -= @settled.swap_remove(i).error
-    @open_error.add(gapped.error)
+    @totals.remove(@settled.swap_remove(i), :settled)
+    @totals.add(gapped, :open)
     open.push(gapped)
   }
 
@@ -90,60 +102,80 @@ fn Refinement.split<E>(edit self, density: fn(F64) -> F64 fails E, cell: Cell) f
   claim 0 <= @splits_left < old @splits_left
 
   @splits_left -= 1
-  edges = cell.finer_edges() else return @settle(cell)
+  edges = cell.finer_edges() else return @add(cell, :settled)
   var parts = List<Cell>()
   for i in 1..edges.size { parts.push(Cell.measure(density, edges[i - 1], edges[i])) }
 
   error = parts.sum(part => part.error)
   has_stalled = cell.error * stalled_part < error < cell.mass * max_rounding
-  should_stop = has_stalled and (@is_drowned(error) or @finds_rounding(density, cell, error))
-  for part in parts {
-    if should_stop { @settle(part) } else { @add(part) }
+  standing: Standing = if not has_stalled {
+    :open
+  } else if @is_drowned(error) {
+    :settled
+  } else {
+    @look_for_rounding(density, cell, error)
   }
+
+  for part in parts { @add(part, standing) }
 }
 
 // Whether the tolerance is lost already, and by more than this error and all the open ones.
 fn Refinement.is_drowned(self, error: F64) -> Bool {
-  @lasting_error > max(hopeless_goals * @goal * @mass.value(), error + @open_error.value())
+  hopeless_error = hopeless_goals * @goal * @totals.mass.value()
+  @totals.lasting_error > max(hopeless_error, error + @totals.open_error.value())
 }
 
-// Whether rounding is found to explain the error that a cell's split has left. A look counts as a
-// split, so they get ever rarer while they find only real detail.
-fn Refinement.finds_rounding<E>(
+// Counts a stall, and spends a split on a look if one is due. Looks get ever rarer while they find
+// only real detail. The cell's parts are settled if rounding explains the error that's left in
+// them.
+fn Refinement.look_for_rounding<E>(
   edit self,
   density: fn(F64) -> F64 fails E,
   cell: Cell,
   error: F64,
-) -> Bool fails Refusal | E {
+) -> Standing fails Refusal | E {
   claim if fails :negative_density(found) { found.value < 0.0 and density(found.at) == found.value }
 
   is_due = @stalls.isqrt().pow(2) == @stalls
   @stalls += 1
-  if not is_due or @splits_left <= 0 { return false }
+  if not is_due or @splits_left <= 0 { return :open }
 
   @splits_left -= 1
   is_explained = error <= cell.measure_rounding(density) * rounding_margin
-  if is_explained { @stalls = 0 }
-  is_explained
+  if not is_explained { return :open }
+
+  @stalls = 0
+  :settled
 }
 
-fn Refinement.add(edit self, take cell: Cell) {
-  @mass.add(cell.mass)
-  @open_error.add(cell.error)
-  @open.push(cell, is_worse)
-}
-
-fn Refinement.settle(edit self, take cell: Cell) {
-  @mass.add(cell.mass)
-  @lasting_error += cell.error
-  @settled.push(cell)
+fn Refinement.add(edit self, take cell: Cell, standing: Standing) {
+  @totals.add(cell, standing)
+  match standing {
+    :open => @open.push(cell, is_worse)
+    :settled => @settled.push(cell)
+  }
 }
 
 fn Refinement.pop_worst(edit self) -> Cell? {
   worst = try @open.pop(is_worse)
-  @mass.add(-worst.mass)
-  @open_error.add(-worst.error)
+  @totals.remove(worst, :open)
   worst
+}
+
+fn Totals.add(edit self, cell: Cell, standing: Standing) {
+  @mass.add(cell.mass)
+  match standing {
+    :open => @open_error.add(cell.error)
+    :settled => @lasting_error += cell.error
+  }
+}
+
+fn Totals.remove(edit self, cell: Cell, standing: Standing) {
+  @mass.add(-cell.mass)
+  match standing {
+    :open => @open_error.add(-cell.error)
+    :settled => @lasting_error -= cell.error
+  }
 }
 
 fn is_worse(a: Cell, b: Cell) -> Bool { a.error > b.error }
