@@ -6,9 +6,10 @@ import ./mirror { mirror }
 import ./piece { Piece, grain_of, is_sound, ticks }
 
 // A change of units that keeps places in order.
-type Scale { factor: F64, offset: F64 } where 0.0 < factor <= F64.max_value() and offset.is_finite()
+type UnitChange { factor: F64, offset: F64 }
+  where 0.0 < factor <= F64.max_value() and offset.is_finite()
 
-fn Scale.apply(self, x: F64) -> F64 { @factor * x + @offset }
+fn UnitChange.apply(self, x: F64) -> F64 { @factor * x + @offset }
 
 // Returns the table for `factor * X + offset`, or none if a piece would overflow.
 pub fn converted(inverse: Inverse, factor: F64, offset: F64) -> Inverse? {
@@ -23,10 +24,10 @@ pub fn converted(inverse: Inverse, factor: F64, offset: F64) -> Inverse? {
     any piece in inverse.pieces { overflows(piece, factor, offset) }
   }
 
-  if factor > 0.0 { return rescaled(inverse, Scale { factor, offset }) }
+  if factor > 0.0 { return rescaled(inverse, UnitChange { factor, offset }) }
 
   prove every x: F64 { identical(-factor * -x, factor * x) }
-  rescaled(mirror(inverse), Scale { factor: -factor, offset })
+  rescaled(mirror(inverse), UnitChange { factor: -factor, offset })
 }
 
 // The ends of a stretch in the new units, with the lower one first.
@@ -60,15 +61,15 @@ pub spec fn overflows(piece: Piece, factor: F64, offset: F64) -> Bool {
   not (high - low).is_finite()
 }
 
-fn rescaled(inverse: Inverse, scale: Scale) -> Inverse? {
+fn rescaled(inverse: Inverse, change: UnitChange) -> Inverse? {
   claim if result is some(moved) {
-    has_moved_pieces(moved, inverse, scale.factor, scale.offset)
-      and moved.low == scale.apply(inverse.low)
-      and moved.high == scale.apply(inverse.high)
+    has_moved_pieces(moved, inverse, change.factor, change.offset)
+      and moved.low == change.apply(inverse.low)
+      and moved.high == change.apply(inverse.high)
   }
 
   claim if result is none {
-    any piece in inverse.pieces { overflows(piece, scale.factor, scale.offset) }
+    any piece in inverse.pieces { overflows(piece, change.factor, change.offset) }
   }
 
   var pieces = List<Piece>()
@@ -76,38 +77,38 @@ fn rescaled(inverse: Inverse, scale: Scale) -> Inverse? {
   for i, piece in inverse.pieces {
     invariant pieces.size == i
     invariant every k in 0..i {
-      is_moved(pieces[k], inverse.pieces[k], scale.factor, scale.offset)
+      is_moved(pieces[k], inverse.pieces[k], change.factor, change.offset)
         and pieces[k].start == inverse.pieces[k].start
     }
 
-    pieces.push(try rescale(piece, scale, rounding_error(inverse.pieces, piece, scale)))
+    pieces.push(try rescale(piece, change, conversion_error(inverse.pieces, piece, change)))
   }
 
-  proof keeps_order(scale, inverse.low, inverse.high)
+  proof keeps_order(change, inverse.low, inverse.high)
   prove every i, piece in pieces {
-    scale.apply(inverse.low) <= piece.high and piece.low <= scale.apply(inverse.high)
+    change.apply(inverse.low) <= piece.high and piece.low <= change.apply(inverse.high)
   } by {
-    keeps_order(scale, inverse.low, inverse.pieces[i].high)
-    keeps_order(scale, inverse.pieces[i].low, inverse.high)
+    keeps_order(change, inverse.low, inverse.pieces[i].high)
+    keeps_order(change, inverse.pieces[i].low, inverse.high)
   }
 
   prove every i in 1..pieces.size { pieces[i - 1].high <= pieces[i].low } by {
-    keeps_order(scale, inverse.pieces[i - 1].high, inverse.pieces[i].low)
+    keeps_order(change, inverse.pieces[i - 1].high, inverse.pieces[i].low)
   }
 
-  Inverse.new(pieces, scale.apply(inverse.low), scale.apply(inverse.high), inverse.cut_error)
+  Inverse.new(pieces, change.apply(inverse.low), change.apply(inverse.high), inverse.cut_error)
 }
 
-fn rescale(piece: Piece, scale: Scale, rounding: F64) -> Piece? {
+fn rescale(piece: Piece, change: UnitChange, rounding: F64) -> Piece? {
   proved require not rounding < 0.0
 
-  claim (result is none) == overflows(piece, scale.factor, scale.offset)
+  claim (result is none) == overflows(piece, change.factor, change.offset)
   claim if result is some(moved) {
-    is_moved(moved, piece, scale.factor, scale.offset) and moved.start == piece.start
+    is_moved(moved, piece, change.factor, change.offset) and moved.start == piece.start
   }
 
-  proof keeps_order(scale, piece.low, piece.high)
-  (low, high) = (scale.apply(piece.low), scale.apply(piece.high))
+  proof keeps_order(change, piece.low, piece.high)
+  (low, high) = (change.apply(piece.low), change.apply(piece.high))
   proof if (high - low).is_finite() { width_is_sound(low, high) }
   grain = grain_of(high - low)
   if not is_sound(piece.start, piece.rate, low, high, grain) { return none }
@@ -117,14 +118,14 @@ fn rescale(piece: Piece, scale: Scale, rounding: F64) -> Piece? {
 
 // Returns what converting adds to a piece's error: the mass that rounding can carry a draw past.
 // At an end, that includes the mass of its neighbors, which may be far denser than it is.
-fn rounding_error(pieces: [Piece], piece: Piece, scale: Scale) -> F64 {
+fn conversion_error(pieces: [Piece], piece: Piece, change: UnitChange) -> F64 {
   require pieces.size > 0
 
   claim not result < 0.0
 
   var worst = 0.0
   for x in [piece.low, piece.low + (piece.high - piece.low) / 2.0, piece.high] {
-    reach = scale.rounding_at(x)
+    reach = change.rounding_at(x)
     worst = max(worst, (tick_near(pieces, x, reach) - tick_near(pieces, x, -reach)) / ticks)
   }
 
@@ -137,7 +138,7 @@ fn rounding_error(pieces: [Piece], piece: Piece, scale: Scale) -> F64 {
 
 // Returns how far rounding can move a draw that's near x, in the old units. The ends of its piece
 // are rounded and then so is the draw, so an inexact operation costs a whole gap between floats.
-fn Scale.rounding_at(self, x: F64) -> F64 {
+fn UnitChange.rounding_at(self, x: F64) -> F64 {
   product = @factor * x
   is_power_of_two = @factor.frexp().0 == 0.5
   is_exact = is_power_of_two and product.abs() >= F64.smallest_normal()
@@ -163,12 +164,12 @@ fn tick_near(pieces: [Piece], x: F64, shift: F64) -> F64 {
   piece.start + (x - piece.low + shift) / (piece.high - piece.low) * piece.run()
 }
 
-proof fn keeps_order(scale: Scale, a: F64, b: F64) {
+proof fn keeps_order(change: UnitChange, a: F64, b: F64) {
   require a <= b
 
-  claim scale.apply(a) <= scale.apply(b)
+  claim change.apply(a) <= change.apply(b)
 
-  prove scale.factor * a <= scale.factor * b
+  prove change.factor * a <= change.factor * b
 }
 
 proof fn width_is_sound(low: F64, high: F64) {

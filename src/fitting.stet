@@ -23,12 +23,10 @@ type Trial { span: Span, median: F64, piece: Piece, error: PieceError }
   claim @span.holds(@piece)
 
 // A trial that's in the table so far, and what becomes of it when it's the worst.
-type Leaf { trial: Trial, outcome: Outcome }
-  claim if @outcome is :split(halves) {
-    @trial.span.is_made_of(halves.left.span, halves.right.span)
-  }
+type Leaf { trial: Trial, fate: Fate }
+  claim if @fate is :split(halves) { @trial.span.is_made_of(halves.left.span, halves.right.span) }
 
-type Outcome = undecided | kept | split(Box<Halves>)
+type Fate = undecided | kept | split(Box<Halves>)
 type Halves { left: Trial, right: Trial }
 
 // A leaf's place in the queue.
@@ -107,7 +105,7 @@ fn split_leaves(edit leaves: List<Leaf>, integral: Integral, tolerance: F64, max
     invariant are_apart(leaves)  // Two halves take up just the room that their parent did.
 
     worst = open.pop(is_worse) else break
-    if leaves[worst.leaf].outcome is :undecided {
+    if leaves[worst.leaf].fate is :undecided {
       // Those at the front of the heap are likely to be next.
       batch = [worst] + open.unordered().first_items(min(max_pieces - leaves.size, max_batch) - 1)
       decide(edit leaves, batch, integral, tolerance)
@@ -133,7 +131,7 @@ fn split(edit leaves: List<Leaf>, index: Size, tolerance: F64) -> Bool {
     }
   }
 
-  :split(halves) = leaves[index].outcome else return false
+  :split(halves) = leaves[index].fate else return false
   (left, right) = (Leaf.of(halves.left, tolerance), Leaf.of(halves.right, tolerance))
   leaves[index] = left
   leaves.push(right)
@@ -141,7 +139,7 @@ fn split(edit leaves: List<Leaf>, index: Size, tolerance: F64) -> Bool {
 }
 
 fn Leaf.of(trial: Trial, tolerance: F64) -> Leaf {
-  Leaf { trial, outcome: if needs_split(trial.error, tolerance) { :undecided } else { :kept } }
+  Leaf { trial, fate: if needs_split(trial.error, tolerance) { :undecided } else { :kept } }
 }
 
 fn needs_split(error: PieceError, tolerance: F64) -> Bool {
@@ -172,8 +170,8 @@ fn decide(edit leaves: [Leaf], ranks: [Rank], integral: Integral, tolerance: F64
     }
 
     edit leaf = leaves[rank.leaf]
-    if leaf.outcome is not :undecided { continue }
-    leaf.outcome = :kept
+    if leaf.fate is not :undecided { continue }
+    leaf.fate = :kept
     if leaf.trial.span.halves(Mark.of(integral, leaf.trial.median)) is some((left, right)) {
       parents.push(rank.leaf)
       halves.extend([left, right])
@@ -182,8 +180,7 @@ fn decide(edit leaves: [Leaf], ranks: [Rank], integral: Integral, tolerance: F64
 
   trials = fit_spans(integral, halves, tolerance)
   for i, parent in parents {
-    leaves[parent].outcome =
-      :split(Box.of(Halves { left: trials[2 * i], right: trials[2 * i + 1] }))
+    leaves[parent].fate = :split(Box.of(Halves { left: trials[2 * i], right: trials[2 * i + 1] }))
   }
 }
 

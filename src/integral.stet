@@ -10,7 +10,7 @@ import ./refinement { refined }
 import ./refusal { Refusal }
 
 // What rounding alone can add to a share.
-const rounding_error = 4.0 * F64.epsilon()
+const share_rounding = 4.0 * F64.epsilon()
 
 pub type Integral {
   // The cells that have any mass, in order.
@@ -36,7 +36,7 @@ pub fn Integral.of<E>(
   claim if fails :negative_density(found) { found.value < 0.0 and density(found.at) == found.value }
 
   mesh = Mesh.lay(density, cuts, hints)
-  reachable_goal = max(goal, max(rounding_error, hints.least_error))
+  reachable_goal = max(goal, max(share_rounding, hints.least_error))
   var cells = refined(density, mesh, reachable_goal, max_splits)
   for lapse in mesh.lapses { cells.push(lapse.cell) }  // Splitting these would meet their NaNs.
   error = cells.sum(cell => cell.error) + mesh.doubtful_mass()
@@ -54,7 +54,7 @@ pub fn Integral.of<E>(
     cells,
     shares: totals.map(total => total / mass),
     mass,
-    error: max(error / mass, hints.least_error) + rounding_error,
+    error: max(error / mass, hints.least_error) + share_rounding,
     gap_ends: gap_ends_of(cells),
   }
 }

@@ -17,7 +17,7 @@ pub data LogIntegral { integral: Integral, log_scale: F64 }
 
 // What's taken off each value. The parts are kept apart, since a huge height would absorb the
 // other.
-type Scale { height: F64, offset: F64 }
+type LogScale { height: F64, offset: F64 }
 
 // The one way to start again. The clue is a reading that's far above all that the search found.
 type Restart { clue: Reading }
@@ -57,8 +57,8 @@ fn attempt<E>(
   search = Search.of(log_density, cuts, clue)
   if search.divergence() is some(refusal) { fail refusal }
 
-  scale = Scale.of(search)
-  least_error = if search.is_level() { 0.0 } else { scale.rounding_error() }
+  scale = LogScale.of(search)
+  least_error = if search.is_level() { 0.0 } else { scale.least_error() }
   integral = Integral.of(
     at => scale.density(Reading { at, value: log_density(at) }),
     cuts,
@@ -74,25 +74,25 @@ fn attempt<E>(
   LogIntegral { integral, log_scale: scale.total() }
 }
 
-fn Scale.of(search: Search) -> Scale {
-  if search.height == -infinity { return Scale { height: -infinity, offset: 0.0 } }
+fn LogScale.of(search: Search) -> LogScale {
+  if search.height == -infinity { return LogScale { height: -infinity, offset: 0.0 } }
 
   // With a peak of 1, the mass could be anything from 1e-308 to 1e308. Meeting halfway leaves both
   // of them room for faint tails.
-  Scale { height: search.height, offset: search.rough_log_mass() / 2.0 }
+  LogScale { height: search.height, offset: search.rough_log_mass() / 2.0 }
 }
 
-fn Scale.total(self) -> F64 { @height + @offset }
+fn LogScale.total(self) -> F64 { @height + @offset }
 
 // Each value is off by up to half the spacing of floats at this height. At worst they're too high
 // on one side of the median and too low on the other, which moves its share by half of that.
-fn Scale.rounding_error(self) -> F64 {
+fn LogScale.least_error(self) -> F64 {
   spacing = (@total() - @total().nextafter(0.0)).abs()
   min(spacing / 4.0, 1.0)
 }
 
 // A NaN or plus infinity is passed on as it is, to be refused or forgiven like a plain density's.
-fn Scale.density(self, reading: Reading) -> F64 {
+fn LogScale.density(self, reading: Reading) -> F64 {
   claim if succeeds { not result < 0.0 }
 
   if reading.value == -infinity { return 0.0 }

@@ -1,6 +1,5 @@
 // Cuts an inverse table down to a subrange, without the density.
 
-import ./curve { steps }
 import ./inverse { Inverse, all_in_order, inverse_rises, is_row }
 import ./piece { Piece, is_sound, ticks }
 
@@ -186,7 +185,7 @@ fn guess_tick(inverse: Inverse, x: F64) -> F64 {
   piece =
     inverse.pieces.get(inverse.pieces.partition_point(other => other.high < x)) else return ticks
   var before = piece.start, miss_before = piece.low - x
-  var tick = piece.start + F64(steps) / piece.rate, miss = piece.high - x
+  var tick = piece.start + piece.run(), miss = piece.high - x
   if miss_before >= 0.0 { return before }
   for _ in 0..secants {
     if miss == miss_before { break }

@@ -1,4 +1,4 @@
-import ./curve { straight }
+import ./curve { steps, straight }
 import ./fitting { fit_pieces }
 import ./integral { Integral }
 import ./piece { grain_of }

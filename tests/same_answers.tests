@@ -1,4 +1,4 @@
-// Compares the package with its plain version in plain/. Every answer has to match to the last bit.
+// Compares the package with its plain model in plain/. Every answer has to match to the last bit.
 
 import random { Rng }
 import samplers { Refusal, Table, fit }

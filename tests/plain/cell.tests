@@ -1,4 +1,5 @@
-// The plain version of src/cell.stet, from before it was tuned.
+// The plain model of src/cell.stet.
+// plain.tests says what the model is for.
 
 import math { pi }
 import /src/refusal { Reading, Refusal }

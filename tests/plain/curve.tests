@@ -1,4 +1,5 @@
-// The plain version of src/curve.stet, from before it was tuned.
+// The plain model of src/curve.stet.
+// plain.tests says what the model is for.
 
 import math { pi }
 

@@ -1,4 +1,5 @@
-// The plain version of src/fitting.stet, from before it was tuned.
+// The plain model of src/fitting.stet, with span.stet, shaping.stet and piece_error.stet.
+// plain.tests says what the model is for.
 
 import math { pi }
 import ./curve { Curve, knots, straight }

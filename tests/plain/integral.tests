@@ -1,4 +1,5 @@
-// The plain version of src/integral.stet, from before it was tuned.
+// The plain model of src/integral.stet and refinement.stet.
+// plain.tests says what the model is for.
 
 import math { ExactSum }
 import ./cell { Cell }

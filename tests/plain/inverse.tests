@@ -1,4 +1,5 @@
-// The plain version of src/inverse.stet, from before it was tuned.
+// The plain model of src/inverse.stet.
+// plain.tests says what the model is for.
 
 import ./piece { Piece }
 

@@ -1,4 +1,5 @@
-// The plain version of src/mesh.stet, from before it was tuned.
+// The plain model of src/mesh.stet, with anchors.stet and ladder.stet.
+// plain.tests says what the model is for.
 
 import ./cell { Cell, read_density }
 import /src/refusal { Reading, Refusal }

@@ -1,4 +1,5 @@
-// The plain version of src/piece.stet, from before it was tuned.
+// The plain model of src/piece.stet.
+// plain.tests says what the model is for.
 
 import ./curve { Curve }
 

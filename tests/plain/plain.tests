@@ -1,4 +1,9 @@
-// The plain version of samplers.stet, from before it was tuned.
+// A plain model of today's `fit`, `restrict` and ways of drawing. It covers neither `fit_log` nor
+// `convert`. This file stands for samplers.stet, and the others in its folder for those in src/.
+//
+// It follows the same rules as the package, without the batches, vectors and shortcuts, and
+// tests/same_answers.tests compares the two. So a change of rule has to be made in both. Keep their
+// code apart, or one slip would change both. They share only src/refusal.stet.
 
 import random { Rng }
 import ./fitting { fit_pieces }

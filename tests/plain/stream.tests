@@ -1,4 +1,5 @@
-// The plain version of src/stream.stet, from before it was tuned.
+// The plain model of src/stream.stet.
+// plain.tests says what the model is for.
 
 import random { Rng }
 import ./inverse { Inverse }

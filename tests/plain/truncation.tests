@@ -1,4 +1,5 @@
-// The plain version of src/truncation.stet, from before it was tuned.
+// The plain model of src/truncation.stet.
+// plain.tests says what the model is for.
 
 import ./inverse { Inverse }
 import ./piece { Piece }
