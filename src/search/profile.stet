@@ -143,12 +143,13 @@ fn Profile.sweep<E>(edit self, log_density: fn(F64) -> F64 fails E, from: F64, s
 
     reading = @read(log_density, at)
     if reading.value > @peak.value { @peak = reading }
+    has_fallen = @peak.value - reading.value > level_slack + level_part * @peak.value.abs()
+    if not has_fallen { continue }
 
     // A floor may go on past a gap. But if the very first stride finds no density, there's no floor
     // on this side, and a lone peak shouldn't pay for a sweep of the whole range.
-    has_floor = at != from + stride
-    if reading.value == -infinity and has_floor { continue }
-    if @peak.value - reading.value > level_slack + level_part * @peak.value.abs() { break }
+    is_gap_in_floor = reading.value == -infinity and at != from + stride
+    if not is_gap_in_floor { break }
   }
 }
 
