@@ -1,7 +1,8 @@
 # samplers
-A Stet package that draws random numbers from any density you can write down. It integrates your function once, and fits a table of rising polynomials to the inverse. The table then turns uniform numbers into draws, and never calls the function again.
+This Stet package draws random numbers from any density that you can write down. It integrates your function once, and fits a table of rising polynomial *pieces* to the inverse. The table then turns uniform numbers into draws, and never calls your function again.
 
-Add it to a project with `stet add PATH/TO/THIS/FOLDER local/samplers`, and then:
+## Fitting a density and drawing from it
+Add the package to your project with `stet add PATH/TO/THIS/FOLDER local/samplers`. Then give `fit` your density and its range. The density needn't integrate to 1, and either end of the range may be infinite.
 
 ```stet
 import random
@@ -31,36 +32,32 @@ one draw is 3.632
 7.200
 ```
 
-demo/main.stet is a longer example, which `stet build demo/main.stet -o tmp/demo` builds.
+**Look at `misses()` whenever you fit, restrict or convert.** A table that couldn't reach the tolerance is still returned, and each piece that fell short is listed there as a *miss*. If there can be no table at all, the call fails with a `Refusal`, which prints as a sentence. For a negative density, that's `:negative_density(found)`, with `found.at` and `found.value`.
 
-| Call | What it does |
+| Option | Default | What it sets |
+|-|-|-|
+| `breaks` | none | The places where the density jumps, has a corner, is infinite or has a narrow peak. |
+| `tolerance` | 1e-10 | How far the probability below `quantile(u)` may be from `u`. |
+| `max_pieces` | 10,000 | The most pieces that the table may have. |
+| `max_splits` | 50,000 | How often the integration may subdivide. |
+
+| On a table | What it does |
 |-|-|
-| `fit(density, low, high)` | Makes a table. The density needn't integrate to 1, and either end may be infinite. |
-| `fit_log(log_density, low, high)` | Makes a table from the density's natural logarithm. |
-| `quantile(u)` | Turns your own uniform number, from 0 to 1, into a draw. |
 | `draw(edit rng)` | Makes one draw. |
+| `quantile(u)` | Turns your own uniform number, from 0 to 1, into a draw. |
 | `draw_pair(edit rng)` | Makes an antithetic pair, from `u` and `1 - u`. |
 | `draw_with(other, edit rng)` | Makes a draw from each of two tables, with the same `u`. |
 | `sorted_draws(count, edit rng)` | Streams a sample from least to greatest, in constant memory. |
 | `restrict(low, high)` | Makes a table for a subrange. It can take a new `tolerance`. |
-| `convert(factor, offset)` | Makes a table for `factor * X + offset`, in other units. The offset is 0 unless you give one. |
-| `misses()` | Lists the pieces that missed the tolerance, each with its range and error. |
+| `convert(factor, offset)` | Makes a table for `factor * X + offset`. The offset is 0 unless you give one. |
+| `misses()` | Lists the misses, each with its range and error. |
 | `error()`, `piece_count()`, `low()`, `high()`, `tolerance` | Describe the table. |
-| `mass`, `log_mass` | The density's integral, and its natural logarithm. `mass` is 0 or infinity where a float can't hold it, but `log_mass` is always finite. |
+| `mass`, `log_mass` | Give the density's integral, and its natural logarithm. `mass` is 0 or infinity where a float can't hold it. |
 
-| Option of `fit` and `fit_log` | Default | Meaning |
-|-|-|-|
-| `breaks` | none | Places where the density jumps, has a corner, is infinite or has a narrow peak. |
-| `tolerance` | 1e-10 | How far the probability below `quantile(u)` may be from `u`. |
-| `max_pieces` | 10,000 | The most pieces that the table may have. |
-| `max_splits` | 50,000 | How often the integration may subdivide. It stops sooner by itself, once only rounding is left. |
+demo/main.stet is a longer example, which `stet run demo/main.stet` runs.
 
-`fit`, `fit_log`, `restrict` and `convert` fail with a `Refusal`, which prints as a sentence. For a negative density it's `:negative_density(found)`, with `found.at` and `found.value`.
-
-A normal distribution takes 186 pieces and about 4,000 calls of its density. Up to 300 of any smooth density's calls go to looking for gaps. The normal's table takes 24 KB. Each break costs about 900 more calls, and 23 KB while `fit` runs. When bench/load.stet was measured, a typical fit took 0.6 ms, a draw 5 ns, a sorted draw 8 ns and a restriction about 1 µs. To time it yourself, run `stet build bench/load.stet -o tmp/load && tmp/load`.
-
-## Fitting a log density
-A likelihood is often too large or too small for a float. `fit_log` takes its logarithm, and finds its height and its peak for you. This is the posterior of a coin's bias, after 599 heads and 1,399 tails:
+### Fitting a log density
+A likelihood is often too large or too small for a float. `fit_log` takes its natural logarithm, with the same options as `fit`, and finds its height and its peak for you. Any finite value is allowed, and minus infinity is a density of 0. This is the posterior of a coin's bias, after 599 heads and 1,399 tails:
 
 ```stet
 import local/samplers
@@ -82,15 +79,8 @@ It prints:
 the log of the evidence is -1223.829636
 ```
 
-- **Values.** Any finite value is allowed, and minus infinity is a density of 0. A NaN or plus infinity is refused or forgiven as it is by `fit`.
-- **One peak needs no break,** even if it's narrow and far from 0, so long as the function rises to it and then falls. Its far tails may overflow to minus infinity. But if that leaves it finite only over less than a thousandth of its distance from 0, it may be refused as having no mass until you list it. Beyond 1e9 or under 1e-9, that grows slowly to a fortieth. A ten-thousandth of a finite range is always enough.
-- **A peak on a level floor** has no slope that leads to it. On a finite range, it needs no break if it stands above the floor over at least a ten-thousandth of the range. A narrower one can go unseen, and no miss will say so. A floor that rises away from the peak counts as a second peak.
-- **With several peaks, list the narrow ones as breaks.** The search climbs only one peak between each two breaks. Another narrow one can go unseen, and no miss will say so.
-- **Height.** A constant of up to 10,000 costs no accuracy at the default tolerance. From about two million on, the rounding of the values puts that tolerance out of reach, and the table lists its misses. A function that rounds to the same value everywhere is taken to be level.
-- **Cost.** A standard normal takes about 4,600 calls, the posterior above 6,300, and a likelihood of 20,000 observations 7,000. A function that's level at its highest, over all or part of a finite range, takes up to about 14,000 more, in case a peak is hiding there. An infinite stretch with no mass, such as the half of the line that the peak isn't in, takes about 23,000 more, so leave it out of the range if you can. A function that's minus infinity wherever it's read is tried at up to half a million more places before it's refused.
-
-## Converting to other units
-`convert` turns a table for X into one for `factor * X + offset`, without another fit. The result is an ordinary table, with the same mass, log mass and tolerance. Its range, its misses and any subrange that you give it are in the new units.
+### Converting to other units
+`convert` gives an ordinary table without another fit. Its range, its misses and any subrange that you give it are in the new units.
 
 ```stet
 import local/samplers
@@ -117,55 +107,74 @@ the median job takes 46.588831 minutes
 one job in ten leaves under 336.844894 minutes
 ```
 
-- **A negative factor turns the table around,** so that its draws still rise. Its draw for `u` is the old one for `1 - u`, converted. So `minutes.draw_with(left, edit rng)` pairs a long job with a lot of time left, and the two don't add up to 480.
-- **Look at `misses()` again.** Floats may be too far apart in the new units, as they are if you add 1e9 to a standard normal, or move a pole off zero. Each piece's error allows for the worst of that rounding, so it can be overstated. At the default tolerance, a standard normal lists misses from an offset of about a million.
-- **Refusals.** A factor of 0 is refused, and so is a factor or an offset that's infinite or NaN. So is a conversion in which an end or the width of a piece would overflow.
+## Limits and warnings
+Your function is only sampled, most closely around the range's ends, the breaks and 0, though never right at them. Each piece's *recorded error* is an estimate from those samples, so **a table with no misses can still be wrong.**
 
-## Getting an accurate table
-- **Look at `misses()`.** A table that couldn't reach the tolerance is still returned.
-- **List narrow peaks as breaks.** The density is only sampled, so a peak or a negative dip that falls between the samples goes unseen, and isn't listed. The search is closest around the ends, the breaks and zero.
-- **List the ends of small gaps as breaks.** In a freshly fitted table with no misses, no unlisted stretch where the density is 0 gets more than a hundredth of the draws, plus the tolerance. A smaller gap can go unseen and get its full share, and restricting the table makes that share larger.
-- **List each pole as a break, at its very float.** An unlisted one is often refused. If it isn't, the true error can be tens of times the recorded one, and a miss can go unlisted.
-- **If the formula can overflow where it has mass, give its logarithm to `fit_log`.** A NaN or an infinity in a tail that seems empty counts as 0, so a second peak can hide behind it.
-- **List a tail's end as a break, if it's more than 1e30 out.** An infinite tail that follows a power and then drops to 0 beyond that is taken to have overflowed, as `x^4 / (1 + x^5)` does. The rest of it counts in the error, or is refused if it diverges. One that drops nearer in is taken to end there, with no miss, even if that's an overflow of `x^11`.
-- **Rounding in your function costs few calls, but counts in the error.** That covers a long sum, or a density far from 0. A unit normal at a million has no misses, and one at 1e9 lists them. Real detail takes the calls that it needs, such as 60,000 for `1 + 1e-5 * sin(10000 * x)` on 0 to 1. Rounding passes for real detail if it's over about a hundredth of the density, or makes a staircase of wide steps, as `(1 - cos(x)) / x^2` does beside 0. That can use up `max_splits`, which is 2.5 million calls by default.
-- **Restricting magnifies the error,** by up to about 200 times for a subrange with a hundredth of the mass. The first restriction can double it even if it cuts little off, but a chain of them costs about what a single one would. For a very rare tail, call `fit` or `fit_log` on that range itself.
-- **Put a pole at zero if you can.** Floats are too far apart elsewhere: `1 / sqrt(1 - x)` has 1e-8 of its mass between 1 and the float before it, so it misses any finer tolerance. No density gets much below 1e-14.
+### What to list as a break
+- **List narrow peaks.** A peak or a negative dip that falls between the samples goes unseen. `fit_log` finds one peak between each two breaks by itself, even a narrow one far from 0, if the function rises to it and then falls. There are two exceptions:
+  - A peak on a level floor is sure to be found only if it stands above the floor over a ten-thousandth of a finite range. A floor that rises away from it counts as a second peak.
+  - A peak with minus infinity on both sides may be refused as having no mass, if it's finite over less than a thousandth of its distance from 0. Beyond 1e9 or under 1e-9, that grows slowly to a fortieth. A ten-thousandth of a finite range is always enough.
+- **List the ends of small gaps,** where the density is 0. In a freshly fitted table with no misses, no unlisted gap gets more than a hundredth of the draws, plus the tolerance. A smaller gap can go unseen and get its full share, which restricting the table makes larger.
+- **List each pole, at its very float.** An unlisted one is often refused. If it isn't, the true error can be tens of times the recorded one.
+- **List the end of a tail, if it's more than 1e30 out.** An infinite tail that follows a power and drops to 0 beyond that is taken to have overflowed, as `x^4 / (1 + x^5)` does. The rest of it counts in the error, or is refused if it diverges. One that drops nearer in is taken to end there, with no miss, even if that's an overflow of `x^11`.
 
-## When a formula loses its digits
-Your function is taken at its word. If rounding makes it return wrong values, the table follows them, and no miss need say so. The search goes very close to 0 and very far along an infinite tail, which is where textbook formulas break down. The sign is a median that's absurdly tiny or huge.
+### Where a formula breaks down
+Your function is taken at its word. If rounding or an overflow makes its values wrong, the table follows them, and no miss need say so.
+- **An overflow can hide a second peak.** Both fits count a NaN or plus infinity as a density of 0 in a tail that seems empty, and refuse one beside real mass. If your formula can overflow where it has mass, give its logarithm to `fit_log`.
+- **An overflow to minus infinity can hide infinite mass.** On the whole line, the log density `10 (x - ln(1 + exp(x)))` levels off and never falls. But `exp` overflows at 710, so it gets a table with a median of 356. Written as `-10 ln(1 + exp(-x))`, it's refused.
+- **Lost digits can make a false peak,** very close to 0 or very far along a tail. The sign is a median that's absurdly tiny or huge. In both formulas below, `1 + t` rounds to 1 once `t` is under about 1e-16, so a term that should be -60 vanishes. `fit` is misled just as `fit_log` is.
 
-| Where | Log density | Range | Its median | The true one |
+| Log density | Range | Its median | The true one | On a shorter range |
 |-|-|-|-|-|
-| Beside 0 | `-30 (1 + 1/x) ln(1 + 2x)` | 0 to 5 | 2.8e-17 | 0.145894 |
-| Far out | `-30 (x + 1) ln(1 + 2/x) - 2 ln(1 + x)` | 0 to infinity | 3.6e16 | 8.614933 |
+| `-30 (1 + 1/x) ln(1 + 2x)` | 0 to 5 | 2.8e-17 | 0.145894 | 0.145894, from 1e-9 |
+| `-30 (x + 1) ln(1 + 2/x) - 2 ln(1 + x)` | 0 to infinity | 3.6e16 | 8.614933 | 8.614875, up to 1e6 |
 
-In both, `1 + t` rounds to 1 once `t` is under about 1e-16. Its logarithm is then 0, so a term that should be -60 vanishes, and that false peak takes nearly all of the draws. `fit` does the same. There are two cures:
-- **Rewrite the formula.** With `t.log1p()` in place of `(1.0 + t).ln()`, both get their true medians. `t.expm1()` does as much for `t.exp() - 1.0`.
-- **Move the range's end** to where the formula still works. As first written, but on 1e-9 to 5 and on 0 to 1e6, their medians are 0.145894 and 8.614875. The mass beyond the new end is left out.
+One cure is to write `t.log1p()` for `(1.0 + t).ln()`, which gives both their true medians, and likewise `t.expm1()` for `t.exp() - 1.0`. The other is to move the range's end to where the formula still works, which leaves out the mass beyond it.
 
-**An overflow to minus infinity can hide infinite mass,** since it reads as a density of 0. On the whole line, the log density `10 (x - ln(1 + exp(x)))` levels off and never falls. But `exp` overflows at 710, so it gets a table with a median of 356 and no misses. Written as `-10 ln(1 + exp(-x))`, it's refused.
+### What floats can't resolve
+- No density gets an error much below 1e-14. Where the spacing of floats is the limit, a recorded error can be a few times too small.
+- Put a pole at 0 if you can. `1 / sqrt(1 - x)` has 1e-8 of its mass between 1 and the float before it, so it misses any finer tolerance.
+- Rounding in your function counts in the error, as it does in a long sum or far from 0. A unit normal at a million has no misses, and one at 1e9 lists them.
+- A constant of up to 10,000, of either sign, costs a log density no accuracy at the default tolerance. From about two million on, the table lists misses. A function that rounds to the same value everywhere is taken to be level.
+
+### Restricting and converting
+- **Restricting magnifies the error,** by up to about 200 times for a subrange with a hundredth of the mass. The first restriction can double it even if it cuts little off, but a chain of them costs about what a single one would. For a very rare tail, fit a table to that range itself.
+- **Converting adds error where floats are too far apart in the new units,** as they are after a huge offset, or if a pole moves off 0. It allows for the worst rounding, so the error can be overstated. At the default tolerance, a standard normal lists misses from an offset of about a million.
+- **A negative factor turns the table around,** so that its draws still rise. Its draw for `u` is the old one for `1 - u`, converted. So `minutes.draw_with(left, edit rng)` pairs a long job with a lot of time left, and the two don't add up to 480.
+- **A conversion is refused** if the factor is 0, or if the factor or the offset isn't finite. It's also refused if an end or the width of a piece would overflow, even where every draw would fit.
+
+### What it costs
+A fit stops subdividing once only rounding is left, so rounding usually costs few calls. But it passes for real detail if it's over about a hundredth of the density, or makes a staircase of wide steps, as `(1 - cos(x)) / x^2` does beside 0. That can use up `max_splits`.
+
+| For | Calls of your function, roughly |
+|-|-|
+| A normal | 4,000, or 4,600 by `fit_log` |
+| The coin's posterior above | 6,300 |
+| A log likelihood of 20,000 observations | 7,000 |
+| The fine detail of `1 + 1e-5 * sin(10000 * x)`, on 0 to 1 | 60,000 |
+| Using up the default `max_splits` | 2.5 million |
+| Looking for gaps in a smooth density | up to 300 of its calls |
+| Each break | 900 more |
+| A log density that's level at its highest, over any part of a finite range | up to 14,000 more |
+| An infinite stretch where a log density has no mass, so leave that out if you can | 23,000 more |
+| A log density that's minus infinity wherever it's read | up to half a million more, before it's refused |
+
+A normal's table has 186 pieces and takes 24 KB, and each break takes 23 KB while a fit runs. When it was measured, a typical fit took 0.6 ms, a draw 5 ns, a sorted draw 8 ns and a restriction about 1 µs. To time your own machine, run `stet build bench/load.stet -o tmp/load && tmp/load`.
 
 ## What's proved
-These hold for every table, from `fit` or from `fit_log`, however it's been restricted or converted, with floating-point rounding included. What's said of the two fits is proved for any function that returns or fails, and has no side effects.
-
-**None of them says that the draws follow your density.** That's only tested, for fitted, restricted and converted tables alike. A piece's *recorded error* is an estimate from the places where your function was called, so a table with no misses can still be wrong.
+These hold for every table, from either fit, however it's been restricted or converted, with floating-point rounding included. What's said of the two fits is proved for any function that returns or fails, and has no side effects. **None of them says that the draws follow your density.**
 
 **Draws**
 - A larger uniform number never gives a smaller draw.
-- Every draw is finite and in the range that was given to `fit` or `fit_log`, and in any that was given to `restrict`. After `convert`, it's in the converted range.
-- `draw`, `draw_pair` and `draw_with` each take one number `u` from the generator. They give the draws for `u`, for `u` and `1 - u`, and for the same `u` in both tables. That `draw` gives exactly what `quantile(rng.float())` would is only tested.
+- Every draw is finite, and is in the range that was fitted and in any that was given to `restrict`. After `convert`, it's in the converted range.
+- `draw`, `draw_pair` and `draw_with` each take one number `u` from the generator. They give the draws for `u`, for `u` and `1 - u`, and for the same `u` in both tables.
 - No draw panics, apart from a `quantile` outside 0 to 1.
-
-**Sorted streams**
-- A stream gives exactly the number of draws that was asked for, in order and in range.
-- The stream makes uniform numbers one at a time, and gives the table's draw for each. If rounding puts a number out of order, it repeats the draw before. That those numbers are a fair sample is only tested.
+- A sorted stream gives exactly the number of draws that was asked for, in order and in range. Each is the table's draw for a uniform number that the stream made. If rounding puts that number out of order, the draw before is repeated.
 
 **Fitting**
-- If any call of the density returns a negative value, `fit` gives no table, and its refusal has that value and its place. It never reports a negative value that the density doesn't have.
+- If any call of the density returns a negative value, `fit` gives no table, and its refusal has that value and its place. It never reports a negative value that the density doesn't have, and `fit_log` never refuses a function as negative.
 - A table never has more than `max_pieces` pieces. They're in order and don't overlap.
-- `fit_log` never refuses a function as negative.
-- Neither `fit` nor `fit_log` runs forever. That relies on the first two run-time checks below, which would panic rather than loop.
+- Neither fit runs forever. That relies on the first two run-time checks below, which would panic rather than loop.
 
 **Misses**
 - `misses()` has one entry for each piece whose recorded error is over the tolerance, and no others. Each has that piece's range and error, and they run from left to right.
@@ -174,13 +183,13 @@ These hold for every table, from `fit` or from `fit_log`, however it's been rest
 
 **Restricting**
 - `restrict` never runs forever. Of the uniform numbers that a generator can make, it finds exactly those at which the table's draws enter and leave the subrange.
-- Every piece that reaches into the subrange is kept, and its recorded error doesn't shrink. The count of pieces doesn't grow. Which draw each uniform number then gets, and how much the errors grow, is only tested.
+- Every piece that reaches into the subrange is kept, and its recorded error doesn't shrink. The count of pieces doesn't grow.
 
 **Converting**
 - The mass, the log mass, the tolerance and the count of pieces stay the same.
-- The ends of the range and of every piece become `factor * x + offset`, in reverse order if the factor is negative. No piece's recorded error shrinks, so no miss is lost. Which draw each uniform number then gets, and how much the errors grow, is only tested.
+- The ends of the range and of every piece become `factor * x + offset`, in reverse order if the factor is negative. No piece's recorded error shrinks, so no miss is lost, even if you convert back.
 - A factor of 1 with an offset of 0 gives the very same table.
-- A factor of 0, and a factor or an offset that isn't finite, are refused as such. Anything else is refused only if an end or the width of a piece overflows, which can happen even where every draw would fit.
+- A bad factor or offset is refused as such, and anything else is refused only if a piece overflows.
 - It can't call the density, which a table doesn't keep, or change the old table, which it only reads. The compiler sees to both.
 
 ## What's checked at run time
@@ -188,16 +197,16 @@ No index or integer can go out of range. But `fit`, `fit_log`, `restrict` and `c
 - Each step of the integration toward an end, a break or 0 gets closer to it.
 - If `fit_log` starts its integration again, it's from a higher value than the time before.
 - A table's `log_mass` is finite, and restricting it doesn't raise that. It's proved that every table goes through this check.
-- The share of the mass between two readings, which sets how closely gaps are looked for, is a finite number.
+- The share of the mass between two samples is a finite number.
 - A density that has mass gets at least one piece.
 - A new piece's own numbers are finite, and its ends are in order. The proofs of order and range use this.
 
 ## What's only tested
-- **That a recorded error is right.** It's an estimate from test points, and not a bound. Tests compare each piece with distributions that are known exactly, after `fit` and after `restrict`, and do the same for draws after `convert`. Where the spacing of floats is the limit, it can be a few times too small.
-- That a converted table's draws are the old ones in the new units, to within rounding. Tests compare them with draws that were converted by hand, at generated factors and offsets.
-- That `mass` is the density's integral, and `log_mass` its logarithm.
-- That `fit_log` finds the height and the peak, is as accurate as `fit`, never reports a finite value as infinite, and never calls the function outside the range, at an end, at a break or at 0. Tests compare it with known distributions at generated places, widths and heights.
-- That a peak on a floor is found, that no gap gets over a hundredth of the draws plus the tolerance, and that an overflowed tail is counted. Tests generate such peaks, gaps and tails, right up to the limits above.
-- That a fit stops at rounding but not at real detail, and that stopping hides no miss. Tests compare blurred and rippled densities with their exact distributions.
-- That good densities and subranges are accepted, that the other refusals are given, and the other rules in NOTES.md.
-- That `fit` gives the same tables, draws and refusals, to the last bit, as its untuned version in tests/plain. That shows only that the tuning changed nothing.
+- **Accuracy is only tested.** Tests compare the draws, recorded errors and masses of fitted, restricted and converted tables with distributions that are known exactly. That covers which draw each uniform number gets after `restrict` or `convert`, and how much the errors grow.
+- Tests generate peaks, heights, floors, gaps and overflowing tails, right up to the limits above, and check that each is found or counted.
+- Blurred and rippled densities test that a fit stops at rounding but not at real detail, and that stopping hides no miss.
+- Tests check that `draw` gives exactly what `quantile(rng.float())` would, and that a sorted stream is a fair sample.
+- Tests check that good densities and subranges are accepted, that the other refusals are given, and where your function is called. They also cover the rest of NOTES.md, and run the examples on this page.
+- `fit`, `restrict` and every way of drawing are compared, to the last bit, with a plain model of the same rules in tests/plain. That shows only that the package's shortcuts change nothing. The model covers neither `fit_log` nor `convert`.
+
+To check it all, run `stet prove --thorough` and `stet test --thorough --scripts`. Then `sh slow/install.sh` tries installing the package, which takes about a minute.
