@@ -1,4 +1,4 @@
-// The rules in NOTES.md that a user would notice, and that no claim covers.
+// The rules in README.md and NOTES.md that no claim covers.
 
 import random
 import samplers { fit }
