@@ -117,6 +117,8 @@ fn Mesh.cover_tail<E>(
 // A formula that's broken where a stretch's ladders start may be so all along, as exp(-sqrt(x)) is
 // below zero. Mass in another stretch doesn't excuse that.
 fn Mesh.check_start(self, reading: Reading) {
+  claim if reading.value < 0.0 { fails :negative_density(found) and identical(found, reading) }
+
   refusal = reading.refusal() else return
   if not is_broken(reading.value) or @rough_mass() == 0.0 { fail refusal }
   @check_lapses()
